@@ -1,0 +1,141 @@
+// The points that the shopkeeper has put on her cumulative curve.
+import json { Json }
+
+// The page keeps a chance for every whole quantity, so there has to be a largest.
+pub const max_quantity = 100_000
+
+pub type Quantity = Int where 0 <= it <= max_quantity, "Enter a whole number from 0 to 100,000."
+pub type Percent = Int where 0 <= it <= 100, "Enter a whole number from 0 to 100."
+
+// The curve starts one below the fewest that people might want, which is -1 if that's none at all.
+pub type Threshold = Int where -1 <= it <= max_quantity
+
+// It says that there's this chance that people will want `at_most` or fewer.
+pub data Point is Json { percent: Percent, at_most: Threshold }
+
+// The five points that every sketch has. Each stays at its own percent.
+pub table Guess | percent: Percent | label: Str {
+  fewest        | 0                | "Fewest"
+  low           | 10               | "Low"
+  middle        | 50               | "Middle"
+  high          | 90               | "High"
+  most          | 100              | "Most"
+}
+
+// Returns none for a point that she added.
+pub fn Point.guess(self) -> Guess? { Guess.all.first_where(guess => guess.percent == @percent) }
+
+// The number that she knows the point by. For the first point, that's the fewest that's possible.
+pub fn Point.quantity(self) -> Int {
+  if @percent == 0 { @at_most + 1 } else { @at_most }
+}
+
+pub fn Point.is_before(self, other: Point) -> Bool {
+  @percent < other.percent and @at_most < other.at_most
+}
+
+pub type Sketch { pub readonly points: List<Point> }
+  claim @points.size >= 2
+  claim @points[0].percent == 0 and @points[@points.size - 1].percent == 100
+  // Each point is above and to the right of all those before it.
+  // allow(slow-guard): Percents are whole, so the test stops by the 102nd point.
+  claim every later in 0..@points.size {
+    every earlier in 0..later { @points[earlier].is_before(@points[later]) }
+  }
+  claim every guess in Guess.all {
+    any point in @points { point.percent == guess.percent }
+  }
+
+pub Sketch is Json
+
+pub fn Sketch.new(
+  fewest: Quantity,
+  low: Quantity,
+  middle: Quantity,
+  high: Quantity,
+  most: Quantity,
+) -> Sketch {
+  require fewest <= low < middle < high < most
+
+  Sketch {
+    points: [
+      Point { percent: 0, at_most: fewest - 1 },
+      Point { percent: 10, at_most: low },
+      Point { percent: 50, at_most: middle },
+      Point { percent: 90, at_most: high },
+      Point { percent: 100, at_most: most },
+    ],
+  }
+}
+
+pub fn Sketch.fewest(self) -> Int { @points[0].at_most + 1 }
+pub fn Sketch.most(self) -> Int { @points[@points.size - 1].at_most }
+
+// Slides a point sideways, and pushes along any others that are in its way. It stops short only if
+// they'd be pushed out of the range of quantities.
+pub fn Sketch.slide(edit self, index: Size, at_most: Int) {
+  require index < @points.size
+  claim @points.size == old @points.size
+  claim every i, point in @points { point.percent == (old @points)[i].percent }
+  claim if index - 1 <= at_most <= max_quantity - (@points.size - 1 - index) {
+    @points[index].at_most == at_most
+  }
+
+  // Any other point that has moved was pushed by its neighbor.
+  claim every i in 0..index {
+    @points[i] == (old @points)[i] or @points[i].at_most == @points[i + 1].at_most - 1
+  }
+
+  claim every i in index + 1..@points.size {
+    @points[i] == (old @points)[i] or @points[i].at_most == @points[i - 1].at_most + 1
+  }
+
+  target = at_most.clamp(index - 1, max_quantity - (@points.size - 1 - index))
+  @points = List.filled_by(@points.size, i => pushed(@points[i], i - index, target))
+}
+
+// Where a point ends up, if it comes `places` after the one that slides to `target`.
+fn pushed(point: Point, places: Int, target: Int) -> Point {
+  nearest = target + places
+  is_clear = (places < 0 and point.at_most < nearest) or (places > 0 and point.at_most > nearest)
+  if is_clear { point } else { Point { ..point, at_most: nearest } }
+}
+
+// Moves an added point up or down, as far as its neighbors allow. The five guesses don't move.
+pub fn Sketch.lift(edit self, index: Size, percent: Int) {
+  require index < @points.size
+  claim @points.size == old @points.size
+  claim every i, point in @points { i == index or point == (old @points)[i] }
+
+  if @points[index].guess() is not none { return }
+  @points[index].percent =
+    percent.clamp(@points[index - 1].percent + 1, @points[index + 1].percent - 1)
+}
+
+// Adds a point as near to the wanted one as there's room for, without moving any other. Returns its
+// index, or none if there's no room.
+pub fn Sketch.add(edit self, wanted: Point) -> Size? {
+  claim match result {
+    some(index) => index < @points.size and @points.without(index) == old @points
+    none => identical(self, old self)
+  }
+
+  index = try @points.find_where(point => point.percent >= wanted.percent)
+  if @points[index].percent == wanted.percent { return none }
+  (left, right) = (@points[index - 1].at_most + 1, @points[index].at_most - 1)
+  if left > right { return none }
+  @points.insert(index, Point { ..wanted, at_most: wanted.at_most.clamp(left, right) })
+  index
+}
+
+// Removes an added point. The five guesses stay.
+pub fn Sketch.remove(edit self, index: Size) {
+  require index < @points.size
+  claim if (old @points)[index].guess() is none {
+    @points == (old @points).without(index)
+  } else {
+    identical(self, old self)
+  }
+
+  if @points[index].guess() is none { _ = @points.remove(index) }
+}
