@@ -1,6 +1,6 @@
 import json
+import ./samples { wreaths }
 
-fn wreaths() -> Sketch { Sketch(20, 70, 120, 200, 300) }
 fn quantities(sketch: Sketch) -> List<Int> { sketch.points.map(point => point.quantity()) }
 
 test "a point that slides pushes only those in its way" {

@@ -1,0 +1,103 @@
+// The cumulative curve that a sketch stands for, with a chance for every whole quantity. Chances
+// are whole millionths, so sums and ties are exact.
+import ./sketch { Sketch, max_quantity }
+import ./spline
+
+pub const one_percent = 10_000
+pub const certain = 100 * one_percent
+
+pub type Chance = Int where 0 <= it <= certain
+
+// below[n] is the chance that people want fewer than n.
+pub type Curve { below: List<Chance> }
+  claim 2 <= @below.size <= max_quantity + 2
+  claim @below[0] == 0 and @below[@below.size - 1] == certain
+  claim never_falls(@below)
+
+spec fn never_falls(chances: [Chance]) -> Bool {
+  every later in 0..chances.size {
+    every earlier in 0..later { chances[earlier] <= chances[later] }
+  }
+}
+
+pub fn Curve.new(sketch: Sketch) -> Curve {
+  // It goes exactly through each of her points.
+  claim every point in sketch.points {
+    result.at_most(point.at_most) == point.percent * one_percent
+  }
+
+  claim result.most() == sketch.most()
+
+  points = sketch.points
+  stretches = spline.through(points)
+  var below: List<Chance> = List.filled(sketch.fewest() + 1, 0)
+  for i in 1..points.size {
+    invariant below.size == points[i - 1].at_most + 2 and below[0] == 0 and never_falls(below)
+    invariant every j in 0..i {
+      below.get(points[j].at_most + 1) == points[j].percent * one_percent
+    }
+
+    items = points[i].at_most - points[i - 1].at_most
+    climb(edit below, items, points[i].percent * one_percent, stretches[i - 1])
+  }
+
+  Curve { below }
+}
+
+// Carries the curve on for some more items, so that it ends at `top`. The spline only proposes each
+// height, so none of its rounding can make the curve fall, or reach the top early.
+fn climb(edit below: List<Chance>, items: Int, top: Chance, stretch: spline.Stretch) {
+  proved require items >= 1 and below.size >= 1 and below[below.size - 1] + 1 < top
+  proved require never_falls(below)
+  claim never_falls(below)
+  claim below.size == old below.size + items and below[below.size - 1] == top
+  claim every i in 0..old below.size { below[i] == (old below)[i] }
+
+  bottom = below[below.size - 1]
+  var height = bottom + 1
+  for item in 1..items {
+    proposed = F64(bottom) + F64(top - bottom) * stretch.share_risen(item)
+    height = proposed.round().to_int_clamped(height, top - 1)
+    below.push(height)
+  }
+
+  below.push(top)
+}
+
+// The largest quantity that has any chance.
+pub fn Curve.most(self) -> Int { @below.size - 2 }
+
+// The chance that people want this quantity or fewer.
+pub fn Curve.at_most(self, quantity: Int) -> Chance { @below[quantity.clamp(-1, @most()) + 1] }
+
+// The chance that people want exactly this quantity.
+pub fn Curve.exactly(self, quantity: Int) -> Chance {
+  if 0 <= quantity <= @most() { @below[quantity + 1] - @below[quantity] } else { 0 }
+}
+
+// The quantity at which the curve comes nearest to this chance.
+pub fn Curve.nearest_to(self, chance: Chance) -> Int {
+  reaching = @below.partition_point(height => height < chance) - 1
+  is_closer_before = chance - @at_most(reaching - 1) < @at_most(reaching) - chance
+  if is_closer_before { reaching - 1 } else { reaching }
+}
+
+// The same as `exactly`, for a proof's numbers, which have no limit.
+pub spec fn Curve.chance_of(self, quantity: Int) -> Int {
+  if 0 <= quantity <= @most() { @exactly(quantity) } else { 0 }
+}
+
+pub proof fn the_curve_never_falls(curve: Curve, smaller: Int, larger: Int) {
+  claim if smaller <= larger { curve.at_most(smaller) <= curve.at_most(larger) }
+}
+
+pub proof fn the_chances_add_up_to_the_curve(curve: Curve, quantity: Size) {
+  claim range_list(0, quantity + 1).sum(wanted => curve.chance_of(wanted))
+    == curve.at_most(quantity)
+}
+
+pub proof fn the_chances_add_up_to_one(curve: Curve) {
+  claim range_list(0, curve.most() + 1).sum(wanted => curve.chance_of(wanted)) == 1_000_000
+
+  the_chances_add_up_to_the_curve(curve, curve.most())
+}
