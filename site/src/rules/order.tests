@@ -1,16 +1,4 @@
-import ./samples { Edit, edited, flat, wreaths }
-
-// Adds up every season's cost, one at a time.
-fn slow_cost(curve: Curve, costs: Costs, order: Int) -> Int {
-  var total = 0
-  for wanted in 0..=curve.most() {
-    cents =
-      max(order - wanted, 0) * costs.leftover.units + max(wanted - order, 0) * costs.missed.units
-    total += curve.exactly(wanted) * cents
-  }
-
-  total
-}
+import ./samples { Edit, edited, flat, slow_cost, wreaths }
 
 test "a dearer missed sale means a larger order" {
   curve = Curve(flat())

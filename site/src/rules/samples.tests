@@ -1,4 +1,6 @@
-// Sketches for the tests of the rules.
+// Sketches for the tests of the rules, and a slow model of the cost.
+import ./curve { Curve }
+import ./order { Costs }
 import ./sketch { Point, Sketch }
 
 pub fn wreaths() -> Sketch { Sketch(20, 70, 120, 200, 300) }
@@ -19,4 +21,16 @@ pub fn edited(edits: [Edit]) -> Sketch {
   }
 
   sketch
+}
+
+// Adds up every season's cost, one at a time.
+pub fn slow_cost(curve: Curve, costs: Costs, order: Int) -> Int {
+  var total = 0
+  for wanted in 0..=curve.most() {
+    cents =
+      max(order - wanted, 0) * costs.leftover.units + max(wanted - order, 0) * costs.missed.units
+    total += curve.exactly(wanted) * cents
+  }
+
+  total
 }

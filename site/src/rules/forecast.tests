@@ -1,0 +1,40 @@
+import ./samples { Edit, edited, flat, slow_cost }
+
+test "an order's outcome on a flat curve is as worked out by hand" {
+  forecast = Forecast(flat(), Costs { leftover: 1.00, missed: 3.00 })
+
+  // The leftovers are (74 + 73 + … + 1) / 100, and the missed sales (1 + 2 + … + 25) / 100.
+  expect forecast.best == 75 and forecast.break_even() == 750_000
+  expect forecast.outcome(75) == Outcome {
+    order: 75,
+    leftovers: 27_750_000,
+    missed: 3_250_000,
+    cost: 3750 * certain,
+    runs_short: 250_000,
+  }
+}
+
+test "the largest costs and quantities don't overflow" {
+  forecast =
+    Forecast(Sketch(0, 0, 1, 2, 100_000), Costs { leftover: 100_000.00, missed: 100_000.00 })
+  expect forecast.outcome(100_000).cost == slow_cost(forecast.curve, forecast.costs, 100_000)
+}
+
+test "any order's cost is the sum over all its seasons" (
+  edits: List<Edit>,
+  costs: Costs,
+  order: u8,
+) {
+  forecast = Forecast(edited(edits), costs)
+  expect forecast.outcome(order).cost == slow_cost(forecast.curve, costs, order)
+}
+
+test "the best order is where the curve first reaches the break-even chance" (
+  edits: List<Edit>,
+  costs: Costs,
+) {
+  forecast = Forecast(edited(edits), costs)
+  needed = forecast.break_even() else 0
+  expect forecast.curve.at_most(forecast.best) >= needed
+  expect forecast.best == 0 or forecast.curve.at_most(forecast.best - 1) < needed
+}
