@@ -1,0 +1,70 @@
+import ./bets { even_bet }
+import ./samples { Edit, edited, flat, wreaths }
+
+fn bet_on(sketch: Sketch, kind: Kind) -> Bet {
+  even_bet(Curve(sketch), kind) else panic("there's no such bet")
+}
+
+fn picking(
+  sketch: Sketch,
+  kind: Kind,
+  choice: Choice,
+  strength: Strength = full_strength,
+) -> Sketch {
+  corrected(sketch, bet_on(sketch, kind), choice, strength) else panic("there was no room")
+}
+
+fn listed(sketch: Sketch) -> Text {
+  sketch.points.map(point => "{point.percent}%:{point.quantity()}").join(" ")
+}
+
+test "each correction of a flat curve is as worked out by hand" {
+  expect listed(picking(flat(), :halfway, :first)) == "0%:1 10%:6 50%:40 90%:86 100%:100"
+  expect listed(picking(flat(), :halfway, :second, strength: 10))
+    == "0%:1 10%:12 50%:55 90%:92 100%:100"
+  expect listed(picking(flat(), :slow, :first)) == "0%:1 10%:7 25%:20 50%:50 90%:90 100%:100"
+  expect listed(picking(flat(), :busy, :second)) == "0%:1 10%:10 50%:50 75%:80 90%:93 100%:100"
+  expect listed(picking(flat(), :spread, :second))
+    == "0%:1 10%:7 25%:20 50%:50 75%:80 90%:93 100%:100"
+  expect listed(picking(flat(), :surprise, :second)) == "0%:1 10%:12 50%:50 90%:92 100%:100"
+}
+
+test "the side that she picks becomes about 60 against 40" {
+  (kind, choice) = (Kind.all[each(0..5)], each(Choice.first, Choice.second))
+  (bet, curve) = (bet_on(wreaths(), kind), Curve(picking(wreaths(), kind, choice)))
+  (first, second) = (bet.first.chance(curve), bet.second.chance(curve))
+  picked = if choice == :first { first } else { second }
+  expect 57 <= 100 * picked / (first + second) <= 63
+}
+
+test "the gentlest correction still moves the bet by an item" {
+  expect bet_on(picking(flat(), :halfway, :second, strength: 1), :halfway).first == :at_most(51)
+}
+
+test "a curve with no room is left alone" {
+  sketch = Sketch(5, 5, 6, 7, 8)
+  expect corrected(
+    sketch,
+    bet_on(sketch, :halfway),
+    each(Choice.first, Choice.second),
+    full_strength,
+  ) is none
+}
+
+test "a corrected bet isn't offered again" (
+  edits: List<Edit>,
+  kind: Kind,
+  choice: Choice,
+  strength: Strength,
+) {
+  sketch = edited(edits)
+  bet = even_bet(Curve(sketch), kind) else return
+  leaned = corrected(sketch, bet, choice, strength) else return
+  expect even_bet(Curve(leaned), kind) != bet
+}
+
+test "a gentle correction of a cramped curve doesn't leave the same bet" {
+  sketch = edited([:add(20, 0), :add(26, 0)])
+  expect even_bet(Curve(picking(sketch, :slow, :second, strength: 8)), :slow)
+    != bet_on(sketch, :slow)
+}
