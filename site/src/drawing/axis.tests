@@ -1,0 +1,19 @@
+import ../rules/samples { Edit, edited, wreaths }
+
+test "an axis has round labels, and starts at zero only if the sketch is near it" {
+  expect Axis.around(wreaths()).ticks() == [0, 50, 100, 150, 200, 250, 300, 350]
+  expect Axis.around(Sketch(5000, 5020, 5050, 5080, 5100))
+    == Axis { from: 4980, to: 5120, step: 20 }
+  expect Axis.around(Sketch(0, 0, 1, 2, 3)).ticks() == [0, 1, 2, 3, 4]
+  expect Axis.around(Sketch(0, 1, 2, 3, 100_000)).to == 100_000
+}
+
+test "every quantity of a sketch is on its axis, and is found where it's drawn" (
+  edits: List<Edit>,
+) {
+  sketch = edited(edits)
+  axis = Axis.around(sketch)
+  for quantity in sketch.fewest()..=sketch.most() + 1 {
+    expect axis.quantity_at(axis.center_of(quantity)) == quantity
+  }
+}

@@ -1,0 +1,37 @@
+// What the page tests share: steps that a person takes, and ways to read back what's drawn.
+import test_tabs { BrowserTab, css, open_tab }
+
+const guess_labels: List<Text> = ["Fewest", "Low", "Middle", "High", "Most"]
+
+pub fn enter(tab: BrowserTab, field: Str, text: Str) {
+  tab.type(field, text)
+  tab.press("enter")
+}
+
+pub fn guesses(tab: BrowserTab) -> Text { guess_labels.map(label => tab.value(label)).join(" ") }
+
+pub fn enter_guesses(tab: BrowserTab, quantities: [Int]) {
+  for i, label in guess_labels { enter(tab, label, "{quantities[i]}") }
+}
+
+// Each quantity from 1 to 100 has a chance of 1%, and the axis has the 121 slots from 0 to 120.
+pub fn open_flat() -> BrowserTab {
+  tab = open_tab("/")
+  enter_guesses(tab, [1, 10, 50, 90, 100])
+  tab
+}
+
+// A path's corners, as percents from the left and from the bottom of its chart.
+pub fn corners(tab: BrowserTab, selector: Str) -> List<(F64, F64)> {
+  path = tab.attribute(css(selector), "d") else panic("it isn't a path")
+  path.replace("M", "").split(' ').list().filter_map(word => {
+    (x, y) = word.cut(',')
+    (try x.to_float(), 100.0 - try (try y).to_float())
+  })
+}
+
+pub fn is_near(a: F64, b: F64) -> Bool { (a - b).abs() < 0.01 }
+
+pub fn passes_through(tab: BrowserTab, selector: Str, x: F64, height: F64) -> Bool {
+  corners(tab, selector).any(corner => is_near(corner.0, x) and is_near(corner.1, height))
+}

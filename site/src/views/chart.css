@@ -1,0 +1,64 @@
+figure { margin: 0 }
+
+figcaption {
+  display: flex;
+  flex-wrap: wrap;
+  align-items: baseline;
+  justify-content: space-between;
+  gap: 0 1rem;
+}
+
+h3 { font: 600 0.875rem/1.5 var(--font-sans) }
+
+.plot {
+  position: relative;
+  height: var(--plot-height);
+  margin: 0.8rem 0.75rem 1.5rem 2.9rem;
+  color: var(--muted-foreground);
+  font-size: 0.75rem;
+  user-select: none;
+}
+
+svg {
+  position: absolute;
+  inset: 0;
+  width: 100%;
+  height: 100%;
+  overflow: visible;
+  pointer-events: none;
+}
+
+svg :global(path) {
+  vector-effect: non-scaling-stroke;
+  stroke-linejoin: round;
+}
+
+.tick, .level, .tick span, .level span {
+  position: absolute;
+  white-space: nowrap;
+  pointer-events: none;
+}
+
+.tick {
+  inset-block: 0;
+  border-left: 1px solid color-mix(in srgb, var(--rule) 60%, transparent);
+}
+
+.tick span {
+  top: calc(100% + 0.5rem);
+  translate: -50%;
+}
+
+.level {
+  inset-inline: 0;
+  border-top: 1px solid var(--rule);
+}
+
+.level span {
+  right: calc(100% + 0.6rem);
+  translate: 0 -50%;
+}
+
+@media (max-width: 40rem) {
+  .tick:nth-child(even) span { display: none }
+}

@@ -1,0 +1,12 @@
+import ./curve_chart { CurveChart }
+import ./hump_chart { HumpChart }
+import ./point_fields { GuessFields }
+
+pub view SketchPanel() {
+  <section class="panel">
+    <header><h2 data-step="1">"How many will people want?"</h2></header>
+    <GuessFields/>
+    <CurveChart/>
+    <HumpChart/>
+  </section>
+}
