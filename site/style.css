@@ -16,7 +16,7 @@
   --order: light-dark(#b8480b, #ffa463);
 }
 
-body {
+html, body {
   background: var(--paper);
   font-variant-numeric: tabular-nums;
 }
@@ -40,7 +40,7 @@ body {
   gap: 0.5rem 1rem;
 }
 
-.panel h2 { font-size: 1.3rem }
+.panel h2 { font: 700 1.35rem/1.3 var(--font-heading) }
 .panel :is(h2, h3, p) { margin: 0 }
 
 .panel h2[data-step]::before {

@@ -1,14 +1,45 @@
 import site
+import widgets/shortcuts
+import widgets/tabs
+import widgets/toasts
+import widgets/tooltips
+import ./state/desk
+import ./views/product_bar { ProductBar }
 import ./views/sketch_panel { SketchPanel }
 
 const config = site.Config { base: "./" }
 
+type Command = undo | redo
+
+const commands = [
+  shortcuts.Command { id: Command.undo, label: "Undo", keys: "mod+z" },
+  shortcuts.Command { id: Command.redo, label: "Redo", keys: "mod+shift+z" },
+]
+
 view Page() {
-  <main class="page">
+  var listener = shortcuts.Listener()
+
+  fn press(key: KeyEvent) {
+    match @listener.press(key, commands) else return {
+      :undo => desk.go_back()
+      :redo => desk.go_forward()
+    }
+  }
+
+  <main class="page" on.keydown={press(event)}>
     <header>
       <h1>"Sketch Your Uncertainty"</h1>
       <p>"No sales history? Draw what you think is likely, and see how many to order."</p>
     </header>
-    <SketchPanel/>
+    <ProductBar/>
+    <tabs.Panel id="products"><Workbench key={desk.product.id}/></tabs.Panel>
+    <toasts.ToastList/>
+    <tooltips.Tooltips/>
   </main>
+}
+
+view Workbench() {
+  <div class="workbench">
+    <SketchPanel/>
+  </div>
 }

@@ -1,0 +1,63 @@
+// All that's saved: the products that she's planning for.
+import json { Json }
+import ./order { Costs }
+import ./sketch { Point, Sketch }
+
+pub data Product is Json { key id: Int, name: Text, sketch: Sketch, costs: Costs }
+
+pub fn Product.title(self) -> Text {
+  if @name.is_blank() { "Unnamed" } else { @name.trim() }
+}
+
+pub data Shop is Json { products: List<Product> } where products.size >= 1
+
+// The first visit has three shapes to play with: a plain hump, two humps, and just a few items.
+pub fn Shop.example() -> Shop {
+  var snow_or_not = Sketch(0, 14, 44, 138, 170)
+  _ = snow_or_not.add(Point { percent: 35, at_most: 28 })
+  _ = snow_or_not.add(Point { percent: 65, at_most: 104 })
+
+  Shop {
+    products: [
+      Product {
+        id: 1,
+        name: "Wreaths",
+        sketch: Sketch(20, 70, 120, 200, 300),
+        costs: Costs { leftover: 9.00, missed: 21.00 },
+      },
+      Product {
+        id: 2,
+        name: "Sleds",
+        sketch: snow_or_not,
+        costs: Costs { leftover: 14.00, missed: 12.00 },
+      },
+      Product {
+        id: 3,
+        name: "Gift hampers",
+        sketch: Sketch(0, 4, 9, 16, 25),
+        costs: Costs { leftover: 60.00, missed: 35.00 },
+      },
+    ],
+  }
+}
+
+pub fn Shop.add_product(edit self) {
+  id = (@products.map(product => product.id).max() else 0) + 1
+  @products.push(Product {
+    id,
+    name: "",
+    sketch: Sketch(0, 25, 50, 75, 100),
+    costs: Costs { leftover: 5.00, missed: 10.00 },
+  })
+}
+
+// The last product stays, so that there's always one to show.
+pub fn Shop.remove_product(edit self, id: Int) {
+  others = @products.filter(product => product.id != id)
+  if not others.is_empty() { @products = others }
+}
+
+// The id of a product that's new or different since `before`.
+pub fn Shop.changed_since(self, before: Shop) -> Int? {
+  @products.first_where(product => not before.products.has(product))?.id
+}

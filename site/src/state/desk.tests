@@ -1,0 +1,81 @@
+import test_tabs { css, open_blank_tab, open_tab, role }
+import ../reading { enter, guesses }
+
+with test_tabs
+
+test "each product keeps its own sketch, through a reload" {
+  tab = open_tab("/")
+  tab.click("New product")
+  expect tab.is_focused("Product name")
+  enter(tab, "Product name", "Candles")
+  enter(tab, "Middle", "61")
+  tab.reload()
+  expect tab.texts(role(:tab)) == ["Wreaths", "Sleds", "Gift hampers", "Candles"]
+  expect guesses(tab) == "0 25 61 75 100"
+  tab.click(role(:tab, "Wreaths"))
+  expect guesses(tab) == "20 70 120 200 300"
+}
+
+test "a guess that's left half typed goes to the product that it was typed for" {
+  tab = open_tab("/")
+  tab.type("Middle", "99")
+  tab.click(role(:tab, "Gift hampers"))
+  expect guesses(tab) == "0 4 9 16 25"
+  tab.click(role(:tab, "Wreaths"))
+  expect guesses(tab) == "20 70 99 200 300"
+}
+
+test "Undo and Redo go to the product that they change" {
+  tab = open_tab("/")
+  expect tab.is_disabled("Undo") and tab.is_disabled("Redo")
+  enter(tab, "High", "250")
+  tab.click(role(:tab, "Sleds"))
+  tab.press("ctrl+z")
+  expect guesses(tab) == "20 70 120 200 300"
+  tab.click(role(:tab, "Sleds"))
+  tab.click("Redo")
+  expect guesses(tab) == "20 70 120 250 300"
+}
+
+test "a removed product can be brought back, and the last can't be removed" {
+  tab = open_tab("/")
+  tab.click("Remove this product")
+  tab.click("Remove this product")
+  expect tab.texts(role(:tab)) == ["Gift hampers"] and tab.is_disabled("Remove this product")
+  tab.click("Undo")
+  expect tab.texts(role(:tab)) == ["Sleds", "Gift hampers"] and tab.value("Product name") == "Sleds"
+}
+
+test "two tabs keep each other's work, and neither can undo the other's" {
+  (first, second) = (open_tab("/"), open_tab("/"))
+  second.click(role(:tab, "Gift hampers"))
+  enter(first, "Low", "60")
+  enter(second, "Most", "30")
+  expect guesses(first) == "20 60 120 200 300" and first.is_disabled("Undo")
+  first.click(role(:tab, "Gift hampers"))
+  expect guesses(first) == "0 4 9 16 30"
+}
+
+test "a change that a sleeping tab never heard of isn't overwritten" {
+  tab = open_tab("/")
+  enter(tab, "Low", "60")
+  tab.store(:local, "shop", tab.stored(:local, "shop")?.replace("Sleds", "Skis"), is_heard: false)
+  if each(true, false) { enter(tab, "Low", "65") } else { tab.click("Undo") }
+  expect tab.texts(role(:tab)) == ["Wreaths", "Skis", "Gift hampers"]
+}
+
+test "saved text that can't be read gives way to the examples" {
+  tab = open_blank_tab()
+  tab.store(:local, "shop", each("nonsense", `{"products":[]}`))
+  tab.visit("/")
+  expect guesses(tab) == "20 70 120 200 300"
+}
+
+test "she can go on working when the browser has no room to save" {
+  tab = open_tab("/")
+  tab.set_storage_full(true)
+  tab.click(role(:tab, "Gift hampers"))
+  enter(tab, "Low", "6")
+  enter(tab, "High", "20")
+  expect guesses(tab) == "0 6 9 20 25"
+}
