@@ -20,6 +20,7 @@ view Page() {
   var listener = shortcuts.Listener()
 
   fn press(key: KeyEvent) {
+    if key.key == "Escape" { desk.cancel_drag() }
     match @listener.press(key, commands) else return {
       :undo => desk.go_back()
       :redo => desk.go_forward()

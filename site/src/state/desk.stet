@@ -2,24 +2,37 @@
 import storage
 import extra/undo
 import ../drawing/axis { Axis }
+import ../drawing/drag { Drag, Spot }
 import ../rules/forecast { Forecast }
 import ../rules/shop { Product, Shop }
+import ../rules/sketch { Point, Sketch }
 
-// After another tab's change, Undo would erase that tab's work.
-live saved = storage.slot("shop", Shop.example(), on.outside_change: @history.clear())
+live saved = storage.slot("shop", Shop.example(), on.outside_change: yield_to_other_tab())
 live chosen_id = storage.slot("open product", 0, area: :tab)
 
 var history = undo.History<Shop>.new()
 
+// A drag shows as it goes, but isn't saved until it's let go.
+pub var held: Drag? = none
+
 pub live products = @saved.value.products
 pub live product: Product = @products.first_where(it => it.id == @chosen_id.value) else @products[0]
-pub live sketch = @product.sketch
+pub live axis = Axis.around(@product.sketch)  // It holds still during a drag.
+pub live sketch = @held?.sketch(@axis) else @product.sketch
 pub live forecast = Forecast(@sketch, @product.costs)
-pub live axis = Axis.around(@product.sketch)
 pub live can_undo = @history.can_undo()
 pub live can_redo = @history.can_redo()
 
-pub fn open(id: Int) { @chosen_id.set(id) }
+pub fn open(id: Int) {
+  cancel_drag()
+  @chosen_id.set(id)
+}
+
+// An Undo or a drag that began before another tab's change would erase it.
+fn yield_to_other_tab() {
+  @history.clear()
+  cancel_drag()
+}
 
 // A tab that was asleep may not have heard what another one saved.
 fn newest() -> Shop {
@@ -29,6 +42,7 @@ fn newest() -> Shop {
 
 // The product that has changed is opened, so that an Undo is never out of sight.
 fn show(shop: Shop) {
+  cancel_drag()
   changed = shop.changed_since(@saved.value)
   @saved.set(shop)
   if changed is some(id) { open(id) }
@@ -69,7 +83,37 @@ pub fn remove_product() {
   change_shop(shop => shop.remove_product(id))
 }
 
-pub fn set_quantity(index: Size, quantity: Int) {
-  point = @sketch.points[index]
-  change(it => it.sketch.slide(index, point.at_most + quantity - point.quantity()))
+// The closure gets the point's index. It isn't called if another tab has taken the point away.
+pub fn change_point(point: Point, make_change: fn(edit Sketch, Size)) {
+  change(it => {
+    index = it.sketch.points.find_where(other => other.percent == point.percent) else return
+    make_change(edit it.sketch, index)
+  })
 }
+
+pub fn set_quantity(point: Point, quantity: Int) {
+  change_point(
+    point,
+    (sketch, index) => sketch.slide(index, point.at_most + quantity - point.quantity()),
+  )
+}
+
+// A second finger is ignored while the first holds a point.
+pub fn grab(pointer: Int, index: Size, spot: Spot) {
+  if @held is none {
+    @held = Drag { pointer, index, from: spot, to: spot, start: @product.sketch }
+  }
+}
+
+pub fn drag_to(pointer: Int, spot: Spot) {
+  if @held is some(held) and held.pointer == pointer { @held = Drag { ..held, to: spot } }
+}
+
+pub fn release(pointer: Int) {
+  if @held?.pointer != pointer { return }
+  dropped = copy @sketch
+  cancel_drag()
+  change(it => it.sketch = dropped)
+}
+
+pub fn cancel_drag() { @held = none }

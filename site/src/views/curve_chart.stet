@@ -1,4 +1,5 @@
 import ./chart { Chart, Level, Shapes }
+import ./handles { Handles }
 import ../drawing/paths
 import ../rules/sketch { Guess }
 import ../state/desk
@@ -14,5 +15,6 @@ pub view CurveChart() {
       <path class="wash" d={paths.area_under(@line)}/>
       <path class="line" d={@line}/>
     </Shapes>
+    <Handles/>
   </Chart>
 }

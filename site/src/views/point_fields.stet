@@ -12,7 +12,7 @@ table hint(guess: Guess) -> Str {
 
 pub view GuessFields() {
   <div class="guesses">
-    for index, point in desk.sketch.points key point.percent {
+    for point in desk.sketch.points key point.percent {
       guess = point.guess() else continue
       quantity: Quantity = point.quantity()
       <label>
@@ -21,7 +21,7 @@ pub view GuessFields() {
           inputmode="numeric"
           aria-label={guess.label}
           value={quantity}
-          on.change={desk.set_quantity(index, value)}
+          on.change={desk.set_quantity(point, value)}
         />
         <small>{hint(guess)}</small>
       </label>

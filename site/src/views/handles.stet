@@ -1,0 +1,66 @@
+// The points on the curve, which move by the pointer or by the arrow keys.
+import page
+import ../drawing/drag { Spot }
+import ../rules/sketch { Point, max_quantity }
+import ../state/desk
+
+fn spot_of(pointer: PointerEvent) -> Spot {
+  box = page.rect("#handles") else panic("the chart has to be there to be pointed at")
+  Spot {
+    x: 100.0 * (pointer.client_x - box.x) / box.width,
+    height: 100.0 - 100.0 * (pointer.client_y - box.y) / box.height,
+  }
+}
+
+pub view Handles() {
+  <div
+    id="handles"
+    class.dragging={desk.held is not none}
+    // With this handler, the box goes on hearing a pointer that has left it.
+    on.pointerdown={}
+    on.pointermove={desk.drag_to(event.id, spot_of(event))}
+    on.pointerup={desk.release(event.id)}
+    on.pointercancel={if desk.held?.pointer == event.id { desk.cancel_drag() }}
+  >
+    for index, point in desk.sketch.points key index { <Handle index={index} point={point}/> }
+  </div>
+}
+
+view Handle(index: Size, point: Point) {
+  live name = point.guess()?.label else "{point.percent}%"
+  live x = desk.axis.right_of(point.at_most)
+
+  <div
+    id="point-{index}"
+    class="handle"
+    class.held={desk.held?.index == index}
+    class.tag-below={point.percent > 50}
+    class.tag-after={point.percent > 50 and @x < 90.0}
+    style.left="{@x}%"
+    style.bottom="{point.percent}%"
+    role="slider"
+    tabindex="0"
+    aria-label="{@name} point"
+    aria-valuemin="0"
+    aria-valuemax={max_quantity}
+    aria-valuenow={point.quantity()}
+    on.pointerdown={if event.button == 0 { desk.grab(event.id, index, spot_of(event)) }}
+    on.keydown={nudge(point, event)}
+  >
+    <span class="tag">
+      <span class="tag-name">"{@name} "</span><b>{point.quantity().with_commas()}</b>
+    </span>
+  </div>
+}
+
+fn nudge(point: Point, key: KeyEvent) {
+  if key.ctrl or key.meta or key.alt { return }
+  step = if key.shift { 10 } else { 1 }
+  match key.key {
+    "ArrowLeft" => desk.set_quantity(point, point.quantity() - step)
+    "ArrowRight" => desk.set_quantity(point, point.quantity() + step)
+    else => return
+  }
+
+  key.prevent_default()
+}

@@ -1,0 +1,74 @@
+import test_tabs { BrowserTab, css, open_tab }
+import ../reading { enter, guesses, move_to, open_flat, passes_through, place }
+
+with test_tabs
+
+fn dragging_middle_to(at_most: Int) -> BrowserTab {
+  tab = open_flat()
+  move_to(tab, 50, 50)
+  tab.pointer_down()
+  move_to(tab, at_most, 20)
+  tab
+}
+
+test "a guess follows the pointer sideways, and the whole drag is one step to undo" {
+  tab = dragging_middle_to(60)
+  expect guesses(tab) == "1 10 60 90 100"
+  expect passes_through(tab, "#curve .line", 61.0 / 1.21, 50.0)
+  move_to(tab, 30, 80)
+  tab.pointer_up()
+  move_to(tab, 80, 20)
+  expect tab.texts(css(".handle")) == ["Fewest 1", "Low 10", "Middle 30", "High 90", "Most 100"]
+  tab.click("Undo")
+  expect guesses(tab) == "1 10 50 90 100"
+}
+
+test "points that a drag has pushed spring back" {
+  tab = dragging_middle_to(110)
+  expect guesses(tab) == "1 10 110 111 112"
+  move_to(tab, 70, 50)
+  expect guesses(tab) == "1 10 70 90 100"
+}
+
+test "a drag that ends outside the chart is saved, and the axis then makes room" {
+  tab = dragging_middle_to(124)
+  expect tab.texts(css("#curve .tick")).last() == "120"
+  tab.pointer_up()
+  tab.reload()
+  expect guesses(tab) == "1 10 118 119 120" and tab.texts(css("#curve .tick")).last() == "150"
+}
+
+test "Escape takes a drag back" {
+  tab = dragging_middle_to(70)
+  tab.press("escape")
+  move_to(tab, 80, 50)
+  tab.pointer_up()
+  expect guesses(tab) == "1 10 50 90 100"
+}
+
+test "a change in another tab ends a drag, and is kept" {
+  tab = dragging_middle_to(70)
+  enter(open_tab("/"), "Low", "20")
+  tab.pointer_up()
+  expect guesses(tab) == "1 20 50 90 100"
+}
+
+test "a second finger is ignored, and an interrupted touch changes nothing" {
+  tab = open_flat()
+  (middle, high, target) = (place(tab, 50, 50), place(tab, 90, 90), place(tab, 70, 50))
+  tab.finger_down(css("#handles"), middle.0, middle.1)
+  tab.finger_move(css("#handles"), target.0, target.1)
+  tab.finger_down(css("#handles"), high.0, high.1, finger: 2)
+  tab.finger_move(css("#handles"), high.0 + 40.0, high.1, finger: 2)
+  tab.finger_up(finger: 2)
+  expect guesses(tab) == "1 10 70 90 100"
+  tab.cancel_touch()
+  expect guesses(tab) == "1 10 50 90 100"
+}
+
+test "the arrow keys move a point by one, or by ten with Shift" {
+  tab = open_tab("/")
+  tab.press_in("Fewest point", "left")
+  tab.press_in("High point", "shift+right")
+  expect guesses(tab) == "19 70 120 210 300"
+}
