@@ -44,3 +44,8 @@ pub fn Axis.center_of(self, quantity: Int) -> F64 {
 pub fn Axis.quantity_at(self, position: F64) -> Int {
   (F64(@from) + position / 100.0 * F64(@slots())).floor().to_int_clamped(@from, @to)
 }
+
+// The quantity whose slot ends nearest to this position.
+pub fn Axis.nearest_right_edge(self, position: F64) -> Int {
+  @quantity_at(position - @center_of(@from))
+}

@@ -1,10 +1,24 @@
 // A point that's being dragged. Each move starts again from the sketch as it was at the press, so
 // points that were pushed aside spring back.
 import ./axis { Axis }
-import ../rules/sketch { Sketch }
+import ../rules/curve { Curve, one_percent }
+import ../rules/sketch { Point, Sketch }
+
+// A press on the curve may miss it by this many percent of the chart's height.
+const aiming_error = 5.0
 
 // A place on the curve's chart, in percents from its left and its bottom.
 pub data Spot { x: F64, height: F64 }
+
+// The point that a press on the curve means. It lies on the curve, so adding it changes little.
+pub fn Spot.point_on(self, curve: Curve, axis: Axis) -> Point {
+  above = F64(curve.at_most(axis.nearest_right_edge(@x))) / F64(one_percent)
+
+  // Where the curve is steep, the height of the press says more than its quantity does.
+  percent =
+    above.clamp(@height - aiming_error, @height + aiming_error).round().to_int_clamped(1, 99)
+  curve.point_at(percent)
+}
 
 pub data Drag { pointer: Int, index: Size, from: Spot, to: Spot, start: Sketch }
   where index < start.points.size

@@ -2,7 +2,7 @@
 // correction leans the curve that way.
 import ./bets { Bet, Kind, even_bet }
 import ./curve { Curve, one_percent }
-import ./sketch { Percent, Point, Sketch }
+import ./sketch { Percent, Sketch }
 
 pub type Choice = first | second
 
@@ -69,7 +69,7 @@ fn lead(curve: Curve, bet: Bet, choice: Choice) -> Int {
 
 fn lean(edit sketch: Sketch, before: Curve, zone: Zone, strength: Strength) {
   center = (zone.from + zone.to) / 2
-  _ = sketch.add(Point { percent: center, at_most: before.nearest_to(center * one_percent) })
+  _ = sketch.add(before.point_at(center))
 
   for index in 0..sketch.points.size {
     percent = sketch.points[index].percent

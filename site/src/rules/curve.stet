@@ -1,6 +1,6 @@
 // The cumulative curve that a sketch stands for, with a chance for every whole quantity. Chances
 // are whole millionths, so sums and ties are exact.
-import ./sketch { Sketch, max_quantity }
+import ./sketch { Percent, Point, Sketch, max_quantity }
 import ./spline
 
 pub const one_percent = 10_000
@@ -80,6 +80,10 @@ pub fn Curve.nearest_to(self, chance: Chance) -> Int {
   reaching = @below.partition_point(height => height < chance) - 1
   is_closer_before = chance - @at_most(reaching - 1) < @at_most(reaching) - chance
   if is_closer_before { reaching - 1 } else { reaching }
+}
+
+pub fn Curve.point_at(self, percent: Percent) -> Point {
+  Point { percent, at_most: @nearest_to(percent * one_percent) }
 }
 
 // The same as `exactly`, for a proof's numbers, which have no limit.

@@ -128,6 +128,15 @@ pub fn Sketch.add(edit self, wanted: Point) -> Size? {
   index
 }
 
+// The percent that's halfway up the tallest gap in which there's room for another point.
+pub fn Sketch.roomiest_percent(self) -> Percent? {
+  gaps = List.filled_by(@points.size - 1, i => (@points[i], @points[i + 1]))
+  roomy =
+    gaps.filter(((from, to)) => to.percent - from.percent > 1 and to.at_most - from.at_most > 1)
+  (below, above) = try roomy.max_by(((from, to)) => to.percent - from.percent)
+  (below.percent + above.percent) / 2
+}
+
 // Removes an added point. The five guesses stay.
 pub fn Sketch.remove(edit self, index: Size) {
   require index < @points.size

@@ -84,7 +84,7 @@ pub fn remove_product() {
 }
 
 // The closure gets the point's index. It isn't called if another tab has taken the point away.
-pub fn change_point(point: Point, make_change: fn(edit Sketch, Size)) {
+fn change_point(point: Point, make_change: fn(edit Sketch, Size)) {
   change(it => {
     index = it.sketch.points.find_where(other => other.percent == point.percent) else return
     make_change(edit it.sketch, index)
@@ -98,11 +98,30 @@ pub fn set_quantity(point: Point, quantity: Int) {
   )
 }
 
+pub fn set_percent(point: Point, percent: Int) {
+  change_point(point, (sketch, index) => sketch.lift(index, percent))
+}
+
+pub fn remove_point(point: Point) { change_point(point, (sketch, index) => sketch.remove(index)) }
+
+pub fn add_point() {
+  point = @forecast.curve.point_at(@sketch.roomiest_percent() else return)
+  change(it => _ = it.sketch.add(point))
+}
+
 // A second finger is ignored while the first holds a point.
 pub fn grab(pointer: Int, index: Size, spot: Spot) {
   if @held is none {
     @held = Drag { pointer, index, from: spot, to: spot, start: @product.sketch }
   }
+}
+
+// A press on the curve takes hold of a new point there.
+pub fn grab_curve(pointer: Int, spot: Spot) {
+  if @held is not none { return }
+  var start = copy @product.sketch
+  index = start.add(spot.point_on(@forecast.curve, @axis)) else return
+  @held = Drag { pointer, index, from: spot, to: spot, start }
 }
 
 pub fn drag_to(pointer: Int, spot: Spot) {

@@ -16,8 +16,15 @@ pub view Chart(title: Str, children: view(), ...figure) {
   </figure>
 }
 
-pub view Shapes(label: Str, children: view()) {
-  <svg viewBox="0 0 100 100" preserveAspectRatio="none" role="img" aria-label={label}>
+// Without a label, they're hidden from screen readers.
+pub view Shapes(label: Str? = none, children: view()) {
+  <svg
+    viewBox="0 0 100 100"
+    preserveAspectRatio="none"
+    role="img"
+    aria-label={label}
+    aria-hidden={label is none}
+  >
     children()
   </svg>
 }

@@ -15,6 +15,6 @@ pub view CurveChart() {
       <path class="wash" d={paths.area_under(@line)}/>
       <path class="line" d={@line}/>
     </Shapes>
-    <Handles/>
+    <Handles line={@line}/>
   </Chart>
 }

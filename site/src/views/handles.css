@@ -1,6 +1,7 @@
 #handles {
   position: absolute;
   inset: 0;
+  touch-action: pan-y pinch-zoom;
 }
 
 .dragging { cursor: grabbing }
@@ -53,4 +54,28 @@
 
 @media (max-width: 40rem) {
   .tag-name { display: none }
+}
+
+.grip {
+  fill: none;
+  stroke: transparent;
+  stroke-width: 20;
+  cursor: copy;
+  pointer-events: stroke;
+  transition: stroke 120ms;
+}
+
+.grip:hover { stroke: color-mix(in srgb, var(--ink) 9%, transparent) }
+
+.added { cursor: move }
+
+.added::before {
+  width: 0.85rem;
+  height: 0.85rem;
+  border-width: 2.5px;
+}
+
+.added:not(:hover, :focus-visible, .held) .tag {
+  opacity: 0;
+  pointer-events: none;
 }

@@ -1,5 +1,6 @@
 // The points on the curve, which move by the pointer or by the arrow keys.
 import page
+import ./chart { Shapes }
 import ../drawing/drag { Spot }
 import ../rules/sketch { Point, max_quantity }
 import ../state/desk
@@ -12,18 +13,32 @@ fn spot_of(pointer: PointerEvent) -> Spot {
   }
 }
 
-pub view Handles() {
+// `line` is the curve's path.
+pub view Handles(line: Str) {
   <div
     id="handles"
     class.dragging={desk.held is not none}
     // With this handler, the box goes on hearing a pointer that has left it.
     on.pointerdown={}
     on.pointermove={desk.drag_to(event.id, spot_of(event))}
-    on.pointerup={desk.release(event.id)}
+    on.pointerup={release(event)}
     on.pointercancel={if desk.held?.pointer == event.id { desk.cancel_drag() }}
   >
+    <Shapes>
+      <path
+        class="grip"
+        d={line}
+        on.pointerdown={if event.button == 0 { desk.grab_curve(event.id, spot_of(event)) }}
+      />
+    </Shapes>
     for index, point in desk.sketch.points key index { <Handle index={index} point={point}/> }
   </div>
+}
+
+// The point gets the focus even if it's new, so that the keys can go on from there.
+fn release(pointer: PointerEvent) {
+  if desk.held is some(held) { Window.focus("point-{held.index}") }
+  desk.release(pointer.id)
 }
 
 view Handle(index: Size, point: Point) {
@@ -33,6 +48,7 @@ view Handle(index: Size, point: Point) {
   <div
     id="point-{index}"
     class="handle"
+    class.added={point.guess() is none}
     class.held={desk.held?.index == index}
     class.tag-below={point.percent > 50}
     class.tag-after={point.percent > 50 and @x < 90.0}
@@ -59,6 +75,9 @@ fn nudge(point: Point, key: KeyEvent) {
   match key.key {
     "ArrowLeft" => desk.set_quantity(point, point.quantity() - step)
     "ArrowRight" => desk.set_quantity(point, point.quantity() + step)
+    "ArrowUp" => desk.set_percent(point, point.percent + step)
+    "ArrowDown" => desk.set_percent(point, point.percent - step)
+    "Delete" | "Backspace" => desk.remove_point(point)
     else => return
   }
 

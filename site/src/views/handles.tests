@@ -72,3 +72,54 @@ test "the arrow keys move a point by one, or by ten with Shift" {
   tab.press_in("High point", "shift+right")
   expect guesses(tab) == "19 70 120 210 300"
 }
+
+fn added(tab: BrowserTab) -> List<Text> {
+  List.filled_by(tab.count(css(".added-point")), i => {
+    "{tab.value("Percent of added point {i + 1}")}% {tab.value("Quantity of added point {i + 1}")}"
+  })
+}
+
+test "a press near the curve adds a point on it, which drags both ways, and Delete removes" {
+  tab = open_flat()
+  move_to(tab, 30, 32)
+  tab.pointer_down()
+  expect added(tab) == ["30% 30"]
+  move_to(tab, 20, 42)
+  tab.pointer_up()
+  expect added(tab) == ["40% 20"] and passes_through(tab, "#curve .line", 21.0 / 1.21, 40.0)
+  tab.press("up")
+  expect added(tab) == ["41% 20"]
+  tab.press("delete")
+  tab.press("delete")
+  expect added(tab) == [] and guesses(tab) == "1 10 50 90 100"
+}
+
+test "a press away from the curve adds nothing, and nor does one that's taken back" {
+  tab = open_flat()
+  move_to(tab, 30, 70)
+  tab.pointer_down()
+  tab.pointer_up()
+  move_to(tab, 70, 70)
+  tab.pointer_down()
+  expect added(tab) == ["70% 70"]
+  tab.press("escape")
+  tab.pointer_up()
+  expect added(tab) == []
+}
+
+test "points can be added, changed and removed without a pointer" {
+  tab = open_flat()
+  tab.click("Add a point")
+  tab.click("Add a point")
+  expect added(tab) == ["30% 30", "70% 70"]
+  enter(tab, "Percent of added point 2", "95")
+  enter(tab, "Quantity of added point 2", "60")
+  tab.click("Remove added point 1")
+  expect added(tab) == ["89% 60"]
+}
+
+test "no point can be added when every quantity has one" {
+  tab = open_tab("/")
+  enter(tab, "Most", "3")
+  expect tab.is_disabled("Add a point")
+}

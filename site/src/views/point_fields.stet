@@ -1,5 +1,6 @@
 // The sketch's points as numbers, for reading them exactly or typing them in.
-import ../rules/sketch { Guess, Quantity }
+import icons { Icon }
+import ../rules/sketch { Guess, Point, Quantity }
 import ../state/desk
 
 table hint(guess: Guess) -> Str {
@@ -26,5 +27,52 @@ pub view GuessFields() {
         <small>{hint(guess)}</small>
       </label>
     }
+  </div>
+}
+
+pub view AddedPoints() {
+  live added = desk.sketch.points.filter(point => point.guess() is none)
+
+  <div class="added-points" tabindex="-1">
+    <button
+      class="small"
+      disabled={desk.sketch.roomiest_percent() is none}
+      on.click={desk.add_point()}
+    >
+      <Icon name={icons.plus}/>"Add a point"
+    </button>
+    if @added.is_empty() {
+      <span class="muted">"Or press anywhere on the curve, and pull it into shape."</span>
+    }
+    for i, point in @added key i { <AddedPoint number={i + 1} point={point}/> }
+  </div>
+}
+
+view AddedPoint(number: Int, point: Point) {
+  live quantity: Quantity = point.quantity()
+
+  <div class="added-point">
+    <input
+      class="percent"
+      inputmode="numeric"
+      aria-label="Percent of added point {number}"
+      value={point.percent}
+      on.change={desk.set_percent(point, value)}
+    />
+    "% chance of"
+    <input
+      inputmode="numeric"
+      aria-label="Quantity of added point {number}"
+      value={@quantity}
+      on.change={desk.set_quantity(point, value)}
+    />
+    "or fewer"
+    <button
+      class="ghost icon small"
+      aria-label="Remove added point {number}"
+      on.click={desk.remove_point(point)}
+    >
+      <Icon name={icons.x}/>
+    </button>
   </div>
 }

@@ -1,6 +1,6 @@
 import ./curve_chart { CurveChart }
 import ./hump_chart { HumpChart }
-import ./point_fields { GuessFields }
+import ./point_fields { AddedPoints, GuessFields }
 import ./product_bar { ProductName }
 
 pub view SketchPanel() {
@@ -9,5 +9,6 @@ pub view SketchPanel() {
     <GuessFields/>
     <CurveChart/>
     <HumpChart/>
+    <AddedPoints/>
   </section>
 }
