@@ -24,3 +24,16 @@ header p {
   margin: 0;
   color: var(--muted-foreground);
 }
+
+.workbench, .beside {
+  display: grid;
+  grid-template-columns: minmax(0, 1fr);
+  gap: 0.9rem;
+}
+
+.beside { grid-template-columns: repeat(auto-fit, minmax(min(20rem, 100%), 1fr)) }
+
+@media (min-width: 62rem) {
+  .workbench { grid-template-columns: minmax(0, 1fr) clamp(24rem, 35%, 29rem) }
+  .beside { grid-template-rows: auto 1fr }
+}

@@ -4,6 +4,7 @@ import widgets/tabs
 import widgets/toasts
 import widgets/tooltips
 import ./state/desk
+import ./views/order_panel { OrderPanel }
 import ./views/product_bar { ProductBar }
 import ./views/sketch_panel { SketchPanel }
 
@@ -42,5 +43,6 @@ view Page() {
 view Workbench() {
   <div class="workbench">
     <SketchPanel/>
+    <div class="beside"><OrderPanel/></div>
   </div>
 }

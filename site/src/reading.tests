@@ -21,6 +21,11 @@ pub fn open_flat() -> BrowserTab {
   tab
 }
 
+pub fn enter_costs(tab: BrowserTab, leftover: Str, missed: Str) {
+  enter(tab, "Each leftover", leftover)
+  enter(tab, "Each missed sale", missed)
+}
+
 // A path's corners, as percents from the left and from the bottom of its chart.
 pub fn corners(tab: BrowserTab, selector: Str) -> List<(F64, F64)> {
   path = tab.attribute(css(selector), "d") else panic("it isn't a path")

@@ -1,0 +1,31 @@
+// How the rules' exact millionths are rounded for reading.
+import ../rules/curve { certain, one_percent }
+
+const million = 1_000_000
+
+fn rounded(number: Int, unit: Int) -> Int { (number + unit / 2) / unit }
+
+fn tenths(count: Int) -> Text {
+  whole = (count / 10).with_commas()
+  if count % 10 == 0 { whole } else { "{whole}.{count % 10}" }
+}
+
+// Only what's impossible is called 0%, and only what's certain 100%.
+pub fn percent(chance: Int) -> Text {
+  count = rounded(chance, one_percent / 10)
+  if count == 0 and chance > 0 { return "under 0.1%" }
+  if count == 1000 and chance < certain { return "over 99.9%" }
+  "{tenths(count)}%"
+}
+
+pub fn items(millionths: Int) -> Text { tenths(rounded(millionths, million / 10)) }
+
+pub fn money(millionths_of_a_cent: Int) -> Text {
+  cents = rounded(millionths_of_a_cent, million)
+  "${(cents / 100).with_commas()}.{(cents % 100).zero_pad(2)}"
+}
+
+expect [0, 499, 500, 666_667, 700_000].map(percent) == ["0%", "under 0.1%", "0.1%", "66.7%", "70%"]
+expect [999_499, 999_500, certain].map(percent) == ["99.9%", "over 99.9%", "100%"]
+expect items(1_234_950_000) == "1,235"
+expect money(123_404_500_000) == "$1,234.05"
