@@ -4,6 +4,7 @@ import widgets/tabs
 import widgets/toasts
 import widgets/tooltips
 import ./state/desk
+import ./views/bet_panel { BetPanel }
 import ./views/order_panel { OrderPanel }
 import ./views/product_bar { ProductBar }
 import ./views/sketch_panel { SketchPanel }
@@ -43,6 +44,6 @@ view Page() {
 view Workbench() {
   <div class="workbench">
     <SketchPanel/>
-    <div class="beside"><OrderPanel/></div>
+    <div class="beside"><BetPanel/><OrderPanel/></div>
   </div>
 }

@@ -2,13 +2,7 @@
 import json { Json }
 import ./curve { Curve, certain, one_percent }
 
-pub table Kind | title: Str      | setting: Str {
-  halfway      | "Over or under" | "The season has ended. How many did people want?"
-  slow         | "A slow season" | "Suppose you knew that the season would be a slow one. How slow?"
-  busy         | "A busy season" | "Suppose you knew that the season would be a busy one. How busy?"
-  spread       | "Near or far"   | "Will it land near your middle guess? Most people are too sure that it will."
-  surprise     | "A surprise"    | "Suppose you knew that the season would surprise you. Which way?"
-}
+pub type Kind = halfway | slow | busy | spread | surprise
 
 // The quantities that win one side of a bet. `within` includes both its ends, and `outside` is all
 // the rest.
@@ -22,6 +16,16 @@ pub fn Side.has(self, quantity: Int) -> Bool {
     :over(limit) => quantity > limit
     :within(from, to) => from <= quantity <= to
     :outside(from, to) => quantity < from or quantity > to
+  }
+}
+
+// The runs of winning quantities, out of those from `lowest` to `highest`.
+pub fn Side.ranges(self, lowest: Int, highest: Int) -> List<(Int, Int)> {
+  match self {
+    :at_most(limit) => [(lowest, limit)]
+    :over(limit) => [(limit + 1, highest)]
+    :within(from, to) => [(from, to)]
+    :outside(from, to) => [(lowest, from - 1), (to + 1, highest)]
   }
 }
 

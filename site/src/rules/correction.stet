@@ -1,10 +1,14 @@
 // If she'd rather have one side of an even bet, she thinks it likelier than her curve says. A
 // correction leans the curve that way.
-import ./bets { Bet, Kind, even_bet }
+import ./bets { Bet, Kind, Side, even_bet }
 import ./curve { Curve, one_percent }
 import ./sketch { Percent, Sketch }
 
 pub type Choice = first | second
+
+pub fn Choice.side_of(self, bet: Bet) -> Side {
+  if self == :first { bet.first } else { bet.second }
+}
 
 // How far to lean, as the percent of one side's chance that goes to the other side. So the full
 // strength turns an even bet into one of about 60 against 40.

@@ -1,9 +1,16 @@
 // All that's saved: the products that she's planning for.
 import json { Json }
+import ./bets { Bet }
 import ./order { Costs }
 import ./sketch { Point, Sketch }
 
-pub data Product is Json { key id: Int, name: Text, sketch: Sketch, costs: Costs }
+pub data Product is Json {
+  key id: Int,
+  name: Text,
+  sketch: Sketch,
+  costs: Costs,
+  accepted: List<Bet> = [],
+}
 
 pub fn Product.title(self) -> Text {
   if @name.is_blank() { "Unnamed" } else { @name.trim() }

@@ -5,3 +5,7 @@
   stroke: var(--ink);
   stroke-width: 1.5;
 }
+
+.shading { overflow: hidden; fill-opacity: 0.45 }
+.first { fill: var(--first) }
+.second { fill: var(--second) }

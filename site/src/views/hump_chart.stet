@@ -1,5 +1,7 @@
 import ./chart { Chart, Shapes }
 import ../drawing/paths
+import ../rules/correction { Choice }
+import ../state/betting
 import ../state/desk
 
 pub view HumpChart() {
@@ -7,7 +9,30 @@ pub view HumpChart() {
 
   <Chart id="hump" class="hump-chart" title="How likely each quantity is">
     <Shapes label="The hump of likelihood, which is tallest where the curve is steepest">
+      if betting.current is some(bet) {
+        for choice in Choice.all {
+          for i, range in choice.side_of(bet).ranges(desk.axis.from, desk.axis.to) key i {
+            <Shading outline={@outline} from={range.0} to={range.1} choice={choice}/>
+          }
+        }
+      }
       <path class="outline" d={@outline}/>
     </Shapes>
   </Chart>
+}
+
+// Colors the part of the hump that wins a ticket. The inner <svg> is a window onto just that part.
+view Shading(outline: Str, from: Int, to: Int, choice: Choice) {
+  live left = desk.axis.left_of(from)
+  live width = desk.axis.right_of(to) - @left
+
+  <svg
+    class="shading {choice.name}"
+    x={@left}
+    width={@width}
+    height="100"
+    viewBox="{@left} 0 {@width} 100"
+  >
+    <path d={outline}/>
+  </svg>
 }

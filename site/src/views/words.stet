@@ -1,4 +1,5 @@
-// How the rules' exact millionths are rounded for reading.
+// The rules' values, rounded and worded for reading.
+import ../rules/bets { Side }
 import ../rules/curve { certain, one_percent }
 
 const million = 1_000_000
@@ -25,6 +26,18 @@ pub fn money(millionths_of_a_cent: Int) -> Text {
   "${(cents / 100).with_commas()}.{(cents % 100).zero_pad(2)}"
 }
 
+pub fn side(winning: Side) -> Text {
+  match winning {
+    :at_most(0) => "none at all"
+    :at_most(limit) => "{limit.with_commas()} or fewer"
+    :over(limit) => "{(limit + 1).with_commas()} or more"
+    :within(from, to) if from == to => "exactly {from.with_commas()}"
+    :within(from, to) => "{from.with_commas()} to {to.with_commas()}"
+    :outside(from, to) => "under {from.with_commas()} or over {to.with_commas()}"
+  }
+}
+
+expect side(:at_most(0)) == "none at all" and side(:within(7, 7)) == "exactly 7"
 expect [0, 499, 500, 666_667, 700_000].map(percent) == ["0%", "under 0.1%", "0.1%", "66.7%", "70%"]
 expect [999_499, 999_500, certain].map(percent) == ["99.9%", "over 99.9%", "100%"]
 expect items(1_234_950_000) == "1,235"

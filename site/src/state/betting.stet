@@ -1,0 +1,61 @@
+// Which bet she's looking at, and what she has said about it.
+import ./desk
+import ../rules/bets { Bet, Kind, even_bet }
+import ../rules/correction { Choice, Strength, corrected, full_strength }
+import ../rules/sketch { Sketch }
+
+const gentlest_strength = 5
+
+// A side that she picked, and the sketch that came of it.
+pub data Pick { bet: Bet, choice: Choice, strength: Strength, had_room: Bool, sketch: Sketch }
+
+// A product's id, and the bet that she has turned to for it.
+var turned_to: (Int, Kind)? = none
+var latest_pick: Pick? = none
+
+pub live offered = Kind.all.filter_map(kind => even_bet(desk.forecast.curve, kind))
+
+// It's none once she has accepted them all.
+pub live current: Bet? = @offered.first_where(bet => @turned_to == (desk.product.id, bet.kind))
+  else @offered.first_where(bet => not is_accepted(bet))
+
+// A pick is only news until the sketch or the bet changes.
+pub live fresh_pick: Pick? = match @latest_pick {
+  some(pick) if pick.sketch == desk.sketch and pick.bet.kind == @current?.kind => pick
+  else => none
+}
+
+// She accepts a bet's very numbers, so it's asked again if the curve moves them.
+pub fn is_accepted(bet: Bet) -> Bool { desk.product.accepted.has(bet) }
+
+pub fn turn_to(kind: Kind) { @turned_to = (desk.product.id, kind) }
+
+pub fn accept(bet: Bet) {
+  @turned_to = none
+  @latest_pick = none
+  if is_accepted(bet) { return }
+  desk.change(it => {
+    it.accepted.retain(other => other.kind != bet.kind)
+    it.accepted.push(bet)
+  })
+}
+
+pub fn prefer(bet: Bet, choice: Choice) {
+  // If she turns back, the last step went too far. Halving it lets the bet settle in between.
+  strength: Strength = match @fresh_pick {
+    none => full_strength
+    some(last) if last.choice == choice => last.strength
+    some(last) => max(last.strength / 2, gentlest_strength)
+  }
+
+  var had_room = false
+  desk.change(it => {
+    leaned = corrected(it.sketch, bet, choice, strength)
+    had_room = leaned is not none
+    if leaned is some(sketch) { it.sketch = sketch }
+    it.accepted.retain(other => other.kind != bet.kind)
+  })
+
+  turn_to(bet.kind)
+  @latest_pick = Pick { bet, choice, strength, had_room, sketch: desk.sketch }
+}

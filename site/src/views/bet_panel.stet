@@ -1,0 +1,104 @@
+import icons { Icon }
+import ./words
+import ../rules/bets { Bet, Kind }
+import ../rules/correction { Choice }
+import ../state/betting { Pick }
+import ../state/desk
+
+table title(kind: Kind) -> Str {
+  :halfway  => "Over or under"
+  :slow     => "A slow season"
+  :busy     => "A busy season"
+  :spread   => "Near or far"
+  :surprise => "A surprise"
+}
+
+table question(kind: Kind) -> Str {
+  :halfway  => "Will the season beat your middle guess?"
+  :slow     => "Would it be very slow, or just a bit?"
+  :busy     => "Would it be a bit busy, or very?"
+  :spread   => "How close will your middle guess be?"
+  :surprise => "Is a flop likelier, or a runaway hit?"
+}
+
+pub view BetPanel() {
+  <section class="panel bets" tabindex="-1">
+    <header><h2 data-step="2">"Would you bet on it?"</h2><Progress/></header>
+    if betting.current is some(bet) { <Question bet={bet}/> } else { <AllAccepted/> }
+    if betting.offered.size < Kind.all.size {
+      <p class="aside">"Some bets are left out, since whole numbers can't make them even."</p>
+    }
+  </section>
+}
+
+view Progress() {
+  <div class="progress" role="group" aria-label="Bets">
+    for i, bet in betting.offered key bet.kind {
+      is_accepted = betting.is_accepted(bet)
+      <button
+        class="plain"
+        class.accepted={is_accepted}
+        aria-label={if is_accepted { "{title(bet.kind)}, accepted" } else { "{title(bet.kind)}" }}
+        aria-current={betting.current == bet}
+        data-tip={title(bet.kind)}
+        on.click={betting.turn_to(bet.kind)}
+      >
+        if is_accepted { <Icon name={icons.check}/> } else { "{i + 1}" }
+      </button>
+    }
+  </div>
+}
+
+view Question(bet: Bet) {
+  <div>
+    <p class="question"><b>"{title(bet.kind)}. "</b>{question(bet.kind)}</p>
+    <p class="muted">"Your curve calls this even. Which would you rather hold?"</p>
+  </div>
+  <div class="tickets"><Ticket bet={bet} choice={:first}/><Ticket bet={bet} choice={:second}/></div>
+
+  // The second half of a double click would accept a bet that she hasn't seen.
+  <button class="primary" on.click={if event.click_count < 2 { betting.accept(bet) }}>
+    "Either one. It's a fair bet"
+  </button>
+  <p class="aside news" role="status">
+    if betting.fresh_pick is some(pick) {
+      {news(pick)}
+    } else {
+      "If one ticket feels like the better deal, pick it, and your curve will lean that way."
+    }
+  </p>
+}
+
+view Ticket(bet: Bet, choice: Choice) {
+  live side = choice.side_of(bet)
+
+  <button class="plain ticket {choice.name}" on.click={betting.prefer(bet, choice)}>
+    <small>"Wins if people want"</small>
+    <strong>{words.side(@side)}</strong>
+    <small class="odds">"{words.percent(@side.chance(desk.forecast.curve))} chance"</small>
+  </button>
+}
+
+fn news(pick: Pick) -> Text {
+  if not pick.had_room {
+    return "Your curve has no room to lean further that way. Spread its points out, and try again."
+  }
+
+  side = pick.choice.side_of(pick.bet)
+  chance = words.percent(side.chance(desk.forecast.curve))
+  "The chance of “{words.side(side)}” is now {chance}, so the bet has moved. Is it fair now?"
+}
+
+view AllAccepted() {
+  <p role="status"><b>"Your curve says what you believe. "</b>"You called these fair:"</p>
+  <ul class="settled">
+    for bet in betting.offered key bet.kind {
+      <li>
+        <span class="first">{words.side(bet.first)}</span>
+        " against "
+        <span class="second">{words.side(bet.second)}</span>
+      </li>
+    }
+  </ul>
+  <p class="aside">"If you move the curve, any bet that changes is asked again."</p>
+}

@@ -1,0 +1,92 @@
+import test_tabs { BrowserTab, css, open_tab, role }
+import ../reading { enter, enter_guesses, guesses, open_flat }
+
+with test_tabs
+
+const fair = "Either one. It's a fair bet"
+
+fn tickets(tab: BrowserTab) -> List<Text> { tab.texts(css(".ticket strong")) }
+
+// The first and last quantities in one of the hump's shaded parts, on the axis of `open_flat`.
+fn shaded(tab: BrowserTab, selector: Str) -> (Int, Int)? {
+  left = try (try tab.attribute(css(selector), "x")).to_float()
+  width = try (try tab.attribute(css(selector), "width")).to_float()
+  (try (left * 1.21).round().to_int(), try ((left + width) * 1.21 - 1.0).round().to_int())
+}
+
+test "accepting every bet leaves the curve alone, and is remembered" {
+  tab = open_flat()
+  for chance in ["50%", "25%", "25%", "50%", "10%"] {
+    expect tab.texts(css(".odds")) == ["{chance} chance", "{chance} chance"]
+    tab.click(fair)
+  }
+
+  tab.reload()
+  expect guesses(tab) == "1 10 50 90 100"
+  expect tab.texts(css(".settled li")) == [
+    "50 or fewer against 51 or more",
+    "25 or fewer against 26 to 50",
+    "51 to 75 against 76 or more",
+    "26 to 75 against under 26 or over 75",
+    "10 or fewer against 91 or more",
+  ]
+}
+
+test "the hump is shaded where each ticket wins" {
+  tab = open_flat()
+  expect shaded(tab, ".shading.first") == (0, 50) and shaded(tab, ".shading.second") == (51, 120)
+  tab.click("Near or far")
+  expect shaded(tab, ".shading.first") == (26, 75)
+  expect shaded(tab, ".shading.first + .second") == (0, 25)
+  expect shaded(tab, ".shading.second + .second") == (76, 120)
+}
+
+test "picking a ticket moves the curve, the bet and the order, and turning back goes half as far" {
+  tab = open_flat()
+  tab.click(css(".ticket.second"))
+  expect guesses(tab) == "1 14 60 94 100" and tickets(tab) == ["60 or fewer", "61 or more"]
+  expect tab.has_text(css(".news"), "The chance of “51 or more” is now 59.5%")
+
+  // These costs call for 70%, and the new curve has 69.8% at 79.
+  expect tab.texts(css(".order")) == ["Order 80"]
+  tab.click(css(".ticket.first"))
+  expect tickets(tab) == ["55 or fewer", "56 or more"]
+  tab.click("Undo")
+  tab.click("Undo")
+  expect guesses(tab) == "1 10 50 90 100" and not tab.has_text(css(".news"), "is now")
+}
+
+test "an accepted bet is asked again only if its numbers change" {
+  tab = open_flat()
+  tab.click(fair)
+  enter(tab, "High", "80")
+  expect tab.is_visible("Over or under, accepted")
+  enter(tab, "Middle", "45")
+  expect tab.count(css(".accepted")) == 0 and tickets(tab) == ["45 or fewer", "46 or more"]
+}
+
+test "a bet stays up while it's corrected, though that reopens an earlier one" {
+  tab = open_flat()
+  for _ in 0..3 { tab.click(fair) }
+  tab.click(css(".ticket.second"))
+  expect tickets(tab) == ["21 to 80", "under 21 or over 80"]
+  tab.click(fair)
+  expect tickets(tab) == ["20 or fewer", "21 to 50"]
+}
+
+test "a double click accepts one bet, for one product" {
+  tab = open_tab("/")
+  tab.double_click(fair)
+  expect tab.count(css(".accepted")) == 1
+  tab.click(role(:tab, "Sleds"))
+  expect tab.count(css(".accepted")) == 0
+}
+
+test "a cramped curve says which bets it can't offer or correct" {
+  tab = open_tab("/")
+  enter_guesses(tab, [0, 0, 1, 2, 3])
+  tab.click(css(".ticket.first"))
+  expect tab.has_text(css(".news"), "no room") and guesses(tab) == "0 0 1 2 3"
+  expect tab.count(css(".progress button")) == 2
+    and tab.has_text(css(".bets"), "Some bets are left out")
+}
