@@ -28,6 +28,8 @@ pub fn round_step(least: Int) -> Int {
 
 pub fn Axis.slots(self) -> Int { @to - @from + 1 }
 
+pub fn Axis.has(self, quantity: Int) -> Bool { @from <= quantity <= @to }
+
 pub fn Axis.ticks(self) -> List<Int> {
   List.filled_by((@to - @from) / @step + 1, i => @from + i * @step)
 }

@@ -1,6 +1,7 @@
 // The charts' shapes, as SVG paths in a box that's 100 by 100.
-import ./axis { Axis }
-import ../rules/curve { Curve, one_percent }
+import ./axis { Axis, round_step }
+import ../rules/curve { Curve, certain, one_percent }
+import ../rules/forecast { Forecast }
 import ../rules/sketch { Sketch }
 
 // A chart is at most about a thousand pixels wide, so more corners than this wouldn't show.
@@ -18,6 +19,14 @@ fn line(corners: [Corner]) -> Text {
   "M" + corners.map(at => "{at.x.to_fixed(2)},{(100.0 - at.height).to_fixed(2)}").join(" ")
 }
 
+// A line, and the same line closed along the bottom of the chart so that it can be filled.
+pub data Trace { line: Text, area: Text }
+
+fn trace_of(corners: [Corner]) -> Trace {
+  path = line(corners)
+  Trace { area: "{path} V100 H{corners[0].x.to_fixed(2)} Z", line: path }
+}
+
 fn stride(axis: Axis) -> Int { axis.slots().ceil_div(max_samples) }
 
 // Evenly spaced quantities across the axis, along with some that the line has to go through.
@@ -32,13 +41,27 @@ fn samples(axis: Axis, take landmarks: List<Int>) -> List<Int> {
 
 pub fn height_of(chance: Int) -> F64 { F64(chance) / F64(one_percent) }
 
-pub fn cumulative(curve: Curve, sketch: Sketch, axis: Axis) -> Text {
+pub fn cumulative(curve: Curve, sketch: Sketch, axis: Axis) -> Trace {
   quantities = samples(axis, sketch.points.map(point => Int(point.at_most)) + [axis.from - 1])
-  line(quantities.map(n => Corner { x: axis.right_of(n), height: height_of(curve.at_most(n)) }))
+  trace_of(quantities.map(n => Corner { x: axis.right_of(n), height: height_of(curve.at_most(n)) }))
 }
 
-// Closes a line that runs right across the chart, so that what's under it can be filled.
-pub fn area_under(path: Str) -> Text { "{path} V100 H0 Z" }
+// A round number of dollars for the top of the chart of costs, which are highest at one end of it.
+pub fn cost_ceiling(forecast: Forecast, axis: Axis) -> Int {
+  dollar = 100 * certain
+  highest = max(forecast.outcome(axis.from).cost, forecast.outcome(axis.to).cost)
+  step = round_step(highest.ceil_div(8 * dollar)) * dollar
+  max(highest.ceil_div(step), 1) * step
+}
+
+pub fn costs(forecast: Forecast, axis: Axis) -> Trace {
+  scale = 100.0 / F64(cost_ceiling(forecast, axis))
+  orders = samples(axis, [max(forecast.best, axis.from)])
+  trace_of(orders.map(n => Corner {
+    x: axis.center_of(n),
+    height: F64(forecast.outcome(n).cost) * scale,
+  }))
+}
 
 // Some neighboring quantities, and their mean chance.
 data Column { left: F64, right: F64, chance: F64 }
@@ -57,7 +80,7 @@ pub fn hump(curve: Curve, axis: Axis) -> Text {
   }
 
   tops = columns.map(it => Corner { x: (it.left + it.right) / 2.0, height: it.chance * scale })
-  "{line(tops)} V100 H{tops[0].x.to_fixed(2)} Z"
+  trace_of(tops).area
 }
 
 fn column(curve: Curve, axis: Axis, from: Int, to: Int) -> Column {
@@ -68,5 +91,5 @@ fn column(curve: Curve, axis: Axis, from: Int, to: Int) -> Column {
 fn bar(column: Column, scale: F64) -> Text {
   gap = (column.right - column.left) / 10.0
   (left, right, height) = (column.left + gap, column.right - gap, column.chance * scale)
-  "{line([Corner { x: left, height }, Corner { x: right, height }])} V100 H{left.to_fixed(2)} Z"
+  trace_of([Corner { x: left, height }, Corner { x: right, height }]).area
 }

@@ -1,4 +1,4 @@
-figure { margin: 0 }
+figure { margin: 0; container-type: inline-size }
 
 figcaption {
   display: flex;
@@ -17,6 +17,7 @@ h3 { font: 600 0.875rem/1.5 var(--font-sans) }
   color: var(--muted-foreground);
   font-size: 0.75rem;
   user-select: none;
+  touch-action: pan-y pinch-zoom;
 }
 
 svg {
@@ -59,6 +60,29 @@ svg :global(path) {
   translate: 0 -50%;
 }
 
-@media (max-width: 40rem) {
+.reading {
+  color: var(--order);
+  font-size: 0.8125rem;
+}
+
+.probing { color: var(--foreground) }
+
+.order-line, .probe-line {
+  position: absolute;
+  inset-block: 0;
+  translate: -50%;
+  pointer-events: none;
+}
+
+.order-line { border-left: 2px dashed var(--order) }
+.probe-line { border-left: 1px solid var(--ink) }
+
+/* A reading that wrapped only now and then would move the chart under the pointer. */
+@container (width < 43rem) {
+  .reading { width: 100% }
+}
+
+@container (width < 26rem) {
+  .reading { font-size: 0.75rem }
   .tick:nth-child(even) span { display: none }
 }

@@ -2,14 +2,47 @@
 // and handles are placed over that by percents, so they keep their size on any screen.
 import ../state/desk
 
-pub view Chart(title: Str, children: view(), ...figure) {
+// The quantity that's being pointed at, in any of the charts.
+var pointed_at: Int? = none
+
+live probe: Int? = if desk.held is none
+    and @pointed_at is some(quantity)
+    and desk.axis.has(quantity) {
+  quantity
+} else {
+  none
+}
+
+fn point_at(pointer: PointerEvent) {
+  @pointed_at = desk.axis.quantity_at(100.0 * pointer.x / pointer.width)
+}
+
+// `reading` says what the chart shows at a quantity, which is the order unless she points at
+// another.
+pub view Chart(title: Str, reading: view(Int), children: view(), ...figure) {
   <figure ...>
-    <figcaption><h3>{title}</h3></figcaption>
-    <div class="plot">
+    <figcaption>
+      <h3>{title}</h3>
+      <p class="reading" class.probing={@probe is not none}>
+        reading(@probe else desk.forecast.best)
+      </p>
+    </figcaption>
+    <div
+      class="plot"
+      on.pointerenter={point_at(event)}
+      on.pointermove={point_at(event)}
+      on.pointerleave={@pointed_at = none}
+    >
       for tick in desk.axis.ticks() {
         <div class="tick" aria-hidden="true" style.left="{desk.axis.center_of(tick)}%">
           <span>{tick.with_commas()}</span>
         </div>
+      }
+      if desk.axis.has(desk.forecast.best) {
+        <div class="order-line" style.left="{desk.axis.center_of(desk.forecast.best)}%"></div>
+      }
+      if @probe is some(quantity) {
+        <div class="probe-line" style.left="{desk.axis.center_of(quantity)}%"></div>
       }
       children()
     </div>

@@ -7,3 +7,13 @@
   stroke: var(--ink);
   stroke-width: 3;
 }
+
+.needed {
+  position: absolute;
+  inset-inline: 0;
+  border-top: 1px dashed var(--order);
+  color: var(--order);
+}
+
+.needed span { position: absolute; top: 0; left: 0.4rem }
+.low span { inset: auto 0.4rem 0 auto }

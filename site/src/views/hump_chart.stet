@@ -1,4 +1,5 @@
 import ./chart { Chart, Shapes }
+import ./words
 import ../drawing/paths
 import ../rules/correction { Choice }
 import ../state/betting
@@ -8,6 +9,9 @@ pub view HumpChart() {
   live outline = paths.hump(desk.forecast.curve, desk.axis)
 
   <Chart id="hump" class="hump-chart" title="How likely each quantity is">
+    view reading(quantity) {
+      "Exactly {quantity.with_commas()}: {words.odds(desk.forecast.curve.exactly(quantity))}"
+    }
     <Shapes label="The hump of likelihood, which is tallest where the curve is steepest">
       if betting.current is some(bet) {
         for choice in Choice.all {

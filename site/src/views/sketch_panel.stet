@@ -1,3 +1,4 @@
+import ./cost_chart { CostChart }
 import ./curve_chart { CurveChart }
 import ./hump_chart { HumpChart }
 import ./point_fields { AddedPoints, GuessFields }
@@ -8,7 +9,8 @@ pub view SketchPanel() {
     <header><h2 data-step="1">"How many will people want?"</h2><ProductName/></header>
     <GuessFields/>
     <CurveChart/>
-    <HumpChart/>
     <AddedPoints/>
+    <HumpChart/>
+    <CostChart/>
   </section>
 }

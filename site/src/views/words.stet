@@ -1,4 +1,5 @@
 // The rules' values, rounded and worded for reading.
+import locale
 import ../rules/bets { Side }
 import ../rules/curve { certain, one_percent }
 
@@ -19,11 +20,26 @@ pub fn percent(chance: Int) -> Text {
   "{tenths(count)}%"
 }
 
+// A small chance is easier to picture as one in so many.
+pub fn odds(chance: Int) -> Text {
+  if 0 < chance < one_percent {
+    "1 in {rounded(certain, chance).with_commas()}"
+  } else {
+    percent(chance)
+  }
+}
+
 pub fn items(millionths: Int) -> Text { tenths(rounded(millionths, million / 10)) }
 
 pub fn money(millionths_of_a_cent: Int) -> Text {
   cents = rounded(millionths_of_a_cent, million)
+  if cents == 0 and millionths_of_a_cent > 0 { return "under a cent" }
   "${(cents / 100).with_commas()}.{(cents % 100).zero_pad(2)}"
+}
+
+// A short label for an axis.
+pub fn round_money(millionths_of_a_cent: Int) -> Text {
+  "${locale.compact(rounded(millionths_of_a_cent, 100 * million))}"
 }
 
 pub fn side(winning: Side) -> Text {
@@ -41,4 +57,5 @@ expect side(:at_most(0)) == "none at all" and side(:within(7, 7)) == "exactly 7"
 expect [0, 499, 500, 666_667, 700_000].map(percent) == ["0%", "under 0.1%", "0.1%", "66.7%", "70%"]
 expect [999_499, 999_500, certain].map(percent) == ["99.9%", "over 99.9%", "100%"]
 expect items(1_234_950_000) == "1,235"
-expect money(123_404_500_000) == "$1,234.05"
+expect money(123_404_500_000) == "$1,234.05" and money(1) == "under a cent"
+expect [0, 4000, 25_000].map(odds) == ["0%", "1 in 250", "2.5%"]

@@ -1,0 +1,53 @@
+import test_tabs { BrowserTab, css }
+import ../reading { enter, enter_costs, open_flat, passes_through }
+
+with test_tabs
+
+// Whether the middle of a mark is at these percents from the left and the bottom of a chart.
+fn is_marked(tab: BrowserTab, chart: Str, mark: Str, x: F64, height: F64) -> Bool {
+  (plot, box) = (tab.bounding_box(css("{chart} .plot")), tab.bounding_box(css("{chart} {mark}")))
+  across = box.x + box.width / 2.0 - (plot.x + plot.width * x / 100.0)
+  down = box.y + box.height / 2.0 - (plot.y + plot.height * (1.0 - height / 100.0))
+  across.abs() < 1.0 and down.abs() < 1.0
+}
+
+test "the costs are drawn as worked out by hand, and the order is marked on each chart" {
+  tab = open_flat()
+  enter_costs(tab, "1", "3")
+
+  // The mean is 50.5. So ordering none costs $151.50, 75 costs $37.50, and 120 costs $69.50.
+  expect tab.texts(css("#cost .level")) == ["$0", "$160"]
+  expect passes_through(tab, "#cost .line", 0.5 / 1.21, 151.5 / 1.6)
+  expect passes_through(tab, "#cost .line", 75.5 / 1.21, 37.5 / 1.6)
+  expect passes_through(tab, "#cost .line", 120.5 / 1.21, 69.5 / 1.6)
+  expect is_marked(tab, "#cost", ".lowest", 75.5 / 1.21, 37.5 / 1.6)
+  expect is_marked(tab, "#hump", ".order-line", 75.5 / 1.21, 50.0)
+  expect is_marked(tab, "#curve", ".needed", 50.0, 75.0)
+  expect tab.texts(css(".needed, .lowest")) == ["Your costs call for 75%", "Order 75"]
+}
+
+test "pointing at a quantity reads all three charts there, and leaving goes back to the order" {
+  tab = open_flat()
+  enter_costs(tab, "1", "3")
+
+  // An order of 41 leaves (1 + … + 40) / 100 = 8.2, and misses (1 + … + 59) / 100 = 17.7.
+  plot = tab.bounding_box(css("#hump .plot"))
+  tab.point_at(css("#hump .plot"), plot.width * 41.5 / 121.0, 10.0)
+  expect tab.texts(css(".reading")) == [
+    "41 or fewer: 41%",
+    "Exactly 41: 1%",
+    "Ordering 41: $61.30 on average, $23.80 above the lowest",
+  ]
+  tab.point_at(css("#hump .plot"), plot.width * 76.5 / 121.0, 10.0)
+  expect tab.has_text(css("#cost"), "Ordering 76: $37.50 on average, tied for the lowest")
+  tab.hover("Low")
+  expect tab.has_text(css("#cost"), "Ordering 75: $37.50 on average, the lowest")
+}
+
+test "an order of none isn't marked on an axis that starts above it" {
+  tab = open_flat()
+  enter(tab, "Fewest", "5000")
+  expect tab.count(css(".order-line, .lowest")) == 4
+  enter_costs(tab, "0", "0")
+  expect tab.count(css(".order-line, .lowest")) == 0
+}

@@ -1,0 +1,45 @@
+import ./chart { Chart, Level, Shapes }
+import ./words
+import ../drawing/paths
+import ../rules/forecast { Forecast }
+import ../state/desk
+
+pub view CostChart() {
+  live ceiling = paths.cost_ceiling(desk.forecast, desk.axis)
+  live shape = paths.costs(desk.forecast, desk.axis)
+  live best = desk.forecast.outcome(desk.forecast.best)
+
+  <Chart id="cost" class="cost-chart" title="What each order would cost you">
+    view reading(order) { {comparison(desk.forecast, order)} }
+    <Level height={0.0} label="$0"/>
+    <Level height={100.0} label={words.round_money(@ceiling)}/>
+    <Shapes label="The expected cost of each order, which is lowest at {@best.order}">
+      <path class="wash" d={@shape.area}/>
+      <path class="line" d={@shape.line}/>
+    </Shapes>
+    if desk.axis.has(@best.order) {
+      <div
+        class="lowest"
+        class.near-edge={desk.axis.center_of(@best.order) > 90.0}
+        style.left="{desk.axis.center_of(@best.order)}%"
+        style.bottom="{100.0 * F64(@best.cost) / F64(@ceiling)}%"
+      >
+        <span>"Order {@best.order.with_commas()}"</span>
+      </div>
+    }
+  </Chart>
+}
+
+fn comparison(forecast: Forecast, order: Int) -> Text {
+  cost = forecast.outcome(order).cost
+  extra = cost - forecast.outcome(forecast.best).cost
+  verdict = if order == forecast.best {
+    "the lowest"
+  } else if extra == 0 {
+    "tied for the lowest"
+  } else {
+    "{words.money(extra)} above the lowest"
+  }
+
+  "Ordering {order.with_commas()}: {words.money(cost)} on average, {verdict}"
+}
