@@ -6,6 +6,7 @@ import widgets/tooltips
 import ./state/desk
 import ./views/bet_panel { BetPanel }
 import ./views/order_panel { OrderPanel }
+import ./views/order_sheet { OrderSheet }
 import ./views/product_bar { ProductBar }
 import ./views/sketch_panel { SketchPanel }
 
@@ -36,6 +37,7 @@ view Page() {
     </header>
     <ProductBar/>
     <tabs.Panel id="products"><Workbench key={desk.product.id}/></tabs.Panel>
+    <OrderSheet/>
     <toasts.ToastList/>
     <tooltips.Tooltips/>
   </main>

@@ -1,0 +1,1 @@
+b { color: var(--order); font-size: 1rem }

@@ -1,0 +1,58 @@
+// Every product's order in one table, to copy into a note to her supplier.
+import fields
+import icons { Icon }
+import extra/data_table
+import widgets/toasts
+import ./words
+import ../rules/forecast { Forecast, Outcome }
+import ../rules/shop { Product }
+import ../state/desk
+
+data Line { id: Int, name: Text, outcome: Outcome }
+Line is fields.Fields
+
+fn line_for(product: Product) -> Line {
+  forecast = Forecast(product.sketch, product.costs)
+  Line { id: product.id, name: product.title(), outcome: forecast.outcome(forecast.best) }
+}
+
+pub view OrderSheet() {
+  live lines = desk.products.map(line_for)
+  live columns = [
+    data_table.column("name", "Product"),
+    data_table.column("outcome.order", "Order"),
+    data_table.column("outcome.runs_short", "Chance of running short"),
+    data_table.column("outcome.leftovers", "Leftovers, on average"),
+    data_table.column("outcome.cost", "Expected cost"),
+  ]
+  live table = data_table.table(@lines, line => "{line.id}", @columns, is_paged: false)
+
+  action copy_orders() {
+    skip if running
+
+    text = @table.matching_rows().map(line => "{line.name}: {line.outcome.order}").join("\n")
+    if await Clipboard.write(text) {
+      toasts.show("Copied your orders.", kind: :success)
+    } else {
+      toasts.show("This browser wouldn't copy them.", kind: :error)
+    }
+  }
+
+  <section class="panel">
+    <header>
+      <h2>"Your order sheet"</h2>
+      <button on.click={copy_orders()}><Icon name={icons.clipboard_list}/>"Copy the orders"</button>
+    </header>
+    <data_table.Table table={@table} label="Order sheet" style.max-height="80vh">
+      view cell(line, field) {
+        match field {
+          "outcome.order" => <b>{line.outcome.order.with_commas()}</b>
+          "outcome.runs_short" => "{words.percent(line.outcome.runs_short)}"
+          "outcome.leftovers" => "{words.items(line.outcome.leftovers)}"
+          "outcome.cost" => "{words.money(line.outcome.cost)}"
+          else => "{line.name}"
+        }
+      }
+    </data_table.Table>
+  </section>
+}
