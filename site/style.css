@@ -22,6 +22,7 @@ html, body {
 }
 
 .panel {
+  --background: var(--sheet);
   display: grid;
   grid-template-columns: minmax(0, 1fr);
   align-content: start;

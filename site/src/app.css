@@ -34,6 +34,6 @@ header p {
 .beside { grid-template-columns: repeat(auto-fit, minmax(min(20rem, 100%), 1fr)) }
 
 @media (min-width: 62rem) {
-  .workbench { grid-template-columns: minmax(0, 1fr) clamp(24rem, 35%, 29rem) }
+  .workbench { grid-template-columns: minmax(0, 1fr) 28rem }
   .beside { grid-template-rows: auto 1fr }
 }

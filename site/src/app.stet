@@ -33,7 +33,7 @@ view Page() {
   <main class="page" on.keydown={press(event)}>
     <header>
       <h1>"Sketch Your Uncertainty"</h1>
-      <p>"No sales history? Draw what you think is likely, and see how many to order."</p>
+      <p>"No sales history? Drag the dots to draw what feels likely, and see how many to order."</p>
     </header>
     <ProductBar/>
     <tabs.Panel id="products"><Workbench key={desk.product.id}/></tabs.Panel>

@@ -52,7 +52,7 @@ view Progress() {
 view Question(bet: Bet) {
   <div>
     <p class="question"><b>"{title(bet.kind)}. "</b>{question(bet.kind)}</p>
-    <p class="muted">"Your curve calls this even. Which would you rather hold?"</p>
+    <p class="muted">"Your curve calls this about even. Which ticket do you want?"</p>
   </div>
   <div class="tickets"><Ticket bet={bet} choice={:first}/><Ticket bet={bet} choice={:second}/></div>
 

@@ -56,7 +56,7 @@ svg :global(path) {
 }
 
 .level span {
-  right: calc(100% + 0.6rem);
+  right: calc(100% + 0.8rem);
   translate: 0 -50%;
 }
 

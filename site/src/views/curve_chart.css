@@ -1,4 +1,4 @@
-.curve-chart { --plot-height: clamp(14rem, 30vh, 22rem) }
+.curve-chart { --plot-height: clamp(14rem, 33vh, 22rem) }
 
 .wash { fill: color-mix(in srgb, var(--ink) 5%, transparent) }
 
@@ -16,4 +16,5 @@
 }
 
 .needed span { position: absolute; top: 0; left: 0.4rem }
-.low span { inset: auto 0.4rem 0 auto }
+.low span { top: auto; bottom: 0 }
+.room-on-right span { left: auto; right: 0.4rem }

@@ -39,8 +39,7 @@
 /* A rising curve leaves room above it on the left, and below it on the right. */
 .tag {
   position: absolute;
-  right: 62%;
-  bottom: 72%;
+  inset: auto 72% 62% auto;
   padding: 0 0.4rem;
   border-radius: 1rem;
   background: var(--ink);
@@ -49,8 +48,7 @@
   white-space: nowrap;
 }
 
-.tag-below .tag { top: 72%; bottom: auto }
-.tag-after .tag { left: 62%; right: auto }
+.tag-after .tag { inset: 62% auto auto 72% }
 
 @media (max-width: 40rem) {
   .tag-name { display: none }
@@ -75,7 +73,7 @@
   border-width: 2.5px;
 }
 
-.added:not(:hover, :focus-visible, .held) .tag {
+.quiet:not(:hover, :focus-visible, .held) .tag {
   opacity: 0;
   pointer-events: none;
 }

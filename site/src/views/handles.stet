@@ -50,8 +50,8 @@ view Handle(index: Size, point: Point) {
     class="handle"
     class.added={point.guess() is none}
     class.held={desk.held?.index == index}
-    class.tag-below={point.percent > 50}
-    class.tag-after={point.percent > 50 and @x < 90.0}
+    class.quiet={point.guess() is none | some(:fewest) | some(:most)}
+    class.tag-after={@x < 14.0 or (point.percent > 50 and @x < 86.0)}
     style.left="{@x}%"
     style.bottom="{point.percent}%"
     role="slider"

@@ -11,13 +11,13 @@ pub view OrderPanel() {
     <div class="costs">
       <CostField
         label="Each leftover"
-        hint="What you paid, less any you get back"
+        hint="Its cost, less any salvage"
         cost={desk.product.costs.leftover}
         on.change={desk.change(it => it.costs.leftover = value)}
       />
       <CostField
         label="Each missed sale"
-        hint="The profit that you would have made"
+        hint="The profit you'd have made"
         cost={desk.product.costs.missed}
         on.change={desk.change(it => it.costs.missed = value)}
       />
@@ -39,7 +39,8 @@ view CostField(label: Str, hint: Str, cost: Cost, on.change: Cost) {
   <label>
     {label}
     <span class="input">
-      "$"<input inputmode="decimal" aria-label={label} value={cost} on.change={on.change(value)}/>
+      <span>"$"</span>
+      <input inputmode="decimal" aria-label={label} value={cost} on.change={on.change(value)}/>
     </span>
     <small>{hint}</small>
   </label>

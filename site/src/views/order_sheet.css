@@ -1,1 +1,1 @@
-b { color: var(--order); font-size: 1rem }
+b { color: var(--order) }

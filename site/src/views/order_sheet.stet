@@ -21,11 +21,11 @@ pub view OrderSheet() {
   live columns = [
     data_table.column("name", "Product"),
     data_table.column("outcome.order", "Order"),
-    data_table.column("outcome.runs_short", "Chance of running short"),
-    data_table.column("outcome.leftovers", "Leftovers, on average"),
+    data_table.column("outcome.runs_short", "Risk of shortage"),
+    data_table.column("outcome.leftovers", "Average leftovers"),
     data_table.column("outcome.cost", "Expected cost"),
   ]
-  live table = data_table.table(@lines, line => "{line.id}", @columns, is_paged: false)
+  live table = data_table.table(@lines, line => "{line.id}", @columns)
 
   action copy_orders() {
     skip if running
@@ -43,7 +43,7 @@ pub view OrderSheet() {
       <h2>"Your order sheet"</h2>
       <button on.click={copy_orders()}><Icon name={icons.clipboard_list}/>"Copy the orders"</button>
     </header>
-    <data_table.Table table={@table} label="Order sheet" style.max-height="80vh">
+    <data_table.Table table={@table} label="Order sheet">
       view cell(line, field) {
         match field {
           "outcome.order" => <b>{line.outcome.order.with_commas()}</b>
@@ -54,5 +54,6 @@ pub view OrderSheet() {
         }
       }
     </data_table.Table>
+    if @table.page_count > 1 { <data_table.Footer table={@table}/> }
   </section>
 }

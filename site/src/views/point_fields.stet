@@ -42,7 +42,7 @@ pub view AddedPoints() {
       <Icon name={icons.plus}/>"Add a point"
     </button>
     if @added.is_empty() {
-      <span class="muted">"Or press anywhere on the curve, and pull it into shape."</span>
+      <span class="muted">"Or press the curve anywhere, and pull it into shape."</span>
     }
     for i, point in @added key i { <AddedPoint number={i + 1} point={point}/> }
   </div>

@@ -9,8 +9,8 @@ pub view SketchPanel() {
     <header><h2 data-step="1">"How many will people want?"</h2><ProductName/></header>
     <GuessFields/>
     <CurveChart/>
-    <AddedPoints/>
     <HumpChart/>
+    <AddedPoints/>
     <CostChart/>
   </section>
 }
