@@ -75,9 +75,18 @@ pub fn Curve.exactly(self, quantity: Int) -> Chance {
   if 0 <= quantity <= @most() { @below[quantity + 1] - @below[quantity] } else { 0 }
 }
 
+fn Curve.first_to_reach(self, chance: Chance) -> Int {
+  @below.partition_point(height => height < chance) - 1
+}
+
+// Cuts the chances into equal shares, and returns the quantity in the middle of each.
+pub fn Curve.typical_seasons(self, count: Size) -> List<Int> {
+  List.filled_by(count, i => @first_to_reach((2 * i + 1) * certain / (2 * count)))
+}
+
 // The quantity at which the curve comes nearest to this chance.
 pub fn Curve.nearest_to(self, chance: Chance) -> Int {
-  reaching = @below.partition_point(height => height < chance) - 1
+  reaching = @first_to_reach(chance)
   is_closer_before = chance - @at_most(reaching - 1) < @at_most(reaching) - chance
   if is_closer_before { reaching - 1 } else { reaching }
 }

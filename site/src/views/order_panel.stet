@@ -1,3 +1,4 @@
+import ./seasons { Seasons }
 import ./words
 import ../rules/forecast { Forecast }
 import ../rules/order { Cost, cost_of_one_more }
@@ -32,6 +33,7 @@ pub view OrderPanel() {
       <div><dt>"Missed sales, on average"</dt><dd>{words.items(@best.missed)}</dd></div>
       <div><dt>"Expected cost of both"</dt><dd>{words.money(@best.cost)}</dd></div>
     </dl>
+    <Seasons/>
   </section>
 }
 

@@ -1,0 +1,19 @@
+import test_tabs { css }
+import ../reading { enter_costs, open_flat }
+
+with test_tabs
+
+test "the seasons of a flat curve want 3, 8, 13 and so on, and each bar is as tall as its miss" {
+  tab = open_flat()
+  enter_costs(tab, "27", "73")
+  expect tab.texts(css(".key span")) == ["Leftovers in 14", "Missed sales in 5"]
+  expect [1, 15, 20].map(n => tab.name_of(css(".season:nth-child({n})"))) == [
+    "People want 3, so you have 70 left over",
+    "People want 73, just what you ordered",
+    "People want 98, so you miss 25 sales",
+  ]
+
+  bars = tab.bounding_boxes(css(".season .bar"))
+  expect (bars[0].height / bars[19].height - 70.0 / 25.0).abs() < 0.01
+  expect (bars[0].y + bars[0].height - bars[19].y).abs() < 0.1
+}
