@@ -1,5 +1,6 @@
 import ./bets { even_bet }
 import ./samples { Edit, edited, flat, wreaths }
+import ./shop { Shop }
 
 fn bet_on(sketch: Sketch, kind: Kind) -> Bet {
   even_bet(Curve(sketch), kind) else panic("there's no such bet")
@@ -67,4 +68,14 @@ test "a gentle correction of a cramped curve doesn't leave the same bet" {
   sketch = edited([:add(20, 0), :add(26, 0)])
   expect even_bet(Curve(picking(sketch, :slow, :second, strength: 8)), :slow)
     != bet_on(sketch, :slow)
+}
+
+test "every bet on the example products can be corrected both ways" {
+  for product in Shop.example().products {
+    for bet in Kind.all.filter_map(kind => even_bet(Curve(product.sketch), kind)) {
+      for choice in Choice.all {
+        expect corrected(product.sketch, bet, choice, full_strength) is not none
+      }
+    }
+  }
 }

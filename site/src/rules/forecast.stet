@@ -14,6 +14,7 @@ pub type Forecast {
   pub readonly best: Int,
   leftovers: List<Int>,
 }
+  claim @best == best_order(@curve, @costs)
 
 pub fn Forecast.new(sketch: Sketch, costs: Costs) -> Forecast {
   curve = Curve(sketch)

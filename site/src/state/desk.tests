@@ -79,3 +79,9 @@ test "she can go on working when the browser has no room to save" {
   enter(tab, "High", "20")
   expect guesses(tab) == "0 6 9 20 25"
 }
+
+test "a double click removes just one product" {
+  tab = open_tab("/")
+  tab.double_click("Remove this product")
+  expect tab.texts(role(:tab)) == ["Sleds", "Gift hampers"]
+}

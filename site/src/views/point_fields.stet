@@ -1,4 +1,5 @@
 // The sketch's points as numbers, for reading them exactly or typing them in.
+import browser
 import icons { Icon }
 import ../rules/sketch { Guess, Point, Quantity }
 import ../state/desk
@@ -22,12 +23,23 @@ pub view GuessFields() {
           inputmode="numeric"
           aria-label={guess.label}
           value={quantity}
+          on.focus={select_guess()}
           on.change={desk.set_quantity(point, value)}
         />
         <small>{hint(guess)}</small>
       </label>
     }
   </div>
+}
+
+// The guess that she has just left may have pushed this one. Redrawing it loses the selection that
+// Tab made, and what she typed next would go on its end.
+action select_guess() {
+  restart if running
+
+  await next_draw()
+  field = document.query_selector(".guesses input:focus")?.as<HTMLInputElement>() else return
+  field.select()
 }
 
 pub view AddedPoints() {

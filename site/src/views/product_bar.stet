@@ -54,7 +54,8 @@ pub view ProductName() {
       aria-label="Remove this product"
       data-tip="Remove this product"
       disabled={desk.products.size == 1}
-      on.click={remove_product()}
+      // The second half of a double click would remove the next product too.
+      on.click={if event.click_count < 2 { remove_product() }}
     >
       <Icon name={icons.trash_2}/>
     </button>

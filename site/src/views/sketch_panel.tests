@@ -43,3 +43,10 @@ test "a guess that isn't a quantity changes nothing" {
   tab.focus("Low")
   expect guesses(tab) == "20 70 120 200 300"
 }
+
+test "after Tab, typing replaces a guess that has just been pushed" {
+  tab = open_tab("/")
+  tab.type("Low", "250")
+  for key in ["tab", "2", "7", "0", "enter"] { tab.press(key) }
+  expect guesses(tab) == "20 250 270 271 300"
+}
