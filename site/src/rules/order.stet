@@ -48,12 +48,7 @@ pub fn best_order(curve: Curve, costs: Costs) -> Int {
   claim 0 <= result <= curve.most() and curve.at_most(result - 1) < certain
 
   var order = 0
-  while cost_of_one_more(curve, costs, order) < 0 {
-    invariant 0 <= order <= curve.most()
-    invariant order == 0 or cost_of_one_more(curve, costs, order - 1) < 0
-
-    order += 1
-  }
+  while cost_of_one_more(curve, costs, order) < 0 { order += 1 }
 
   prove every smaller in 0..order {
     expected_cost(curve, costs, order) < expected_cost(curve, costs, smaller)
@@ -88,7 +83,6 @@ proof fn cost_falls_up_to(curve: Curve, costs: Costs, smaller: Size, order: Size
   claim expected_cost(curve, costs, order) < expected_cost(curve, costs, smaller)
 
   one_more_adds(curve, costs, smaller, curve.most() + 1)
-  prove cost_of_one_more(curve, costs, smaller) <= cost_of_one_more(curve, costs, order - 1)
   if smaller + 1 < order { cost_falls_up_to(curve, costs, smaller + 1, order) }
 }
 
@@ -98,6 +92,5 @@ proof fn cost_never_falls_after(curve: Curve, costs: Costs, order: Size, larger:
 
   if larger == order { return }
   one_more_adds(curve, costs, larger - 1, curve.most() + 1)
-  prove cost_of_one_more(curve, costs, order) <= cost_of_one_more(curve, costs, larger - 1)
   cost_never_falls_after(curve, costs, order, larger - 1)
 }
