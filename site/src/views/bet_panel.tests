@@ -90,3 +90,11 @@ test "a cramped curve says which bets it can't offer or correct" {
   expect tab.count(css(".progress button")) == 2
     and tab.has_text(css(".bets"), "Some bets are left out")
 }
+
+test "a bet that can't be split exactly shows each ticket's own chance" {
+  tab = open_tab("/")
+  enter_guesses(tab, [1, 5, 25, 45, 50])
+  tab.click("A slow season")
+  expect tickets(tab) == ["13 or fewer", "14 to 25"]
+  expect tab.texts(css(".odds")) == ["26% chance", "24% chance"]
+}

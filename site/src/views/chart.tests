@@ -51,3 +51,16 @@ test "an order of none isn't marked on an axis that starts above it" {
   enter_costs(tab, "0", "0")
   expect tab.count(css(".order-line, .lowest")) == 0
 }
+
+test "the hump's reading for the last possible quantity isn't zero" {
+  tab = open_flat()
+  enter_costs(tab, "0", "1")
+  expect tab.texts(css("#hump .reading")) == ["Exactly 100: 1%"]
+}
+
+test "each handle sits on the curve" {
+  tab = open_flat()
+  for i, percent in [0.0, 10.0, 50.0, 90.0, 100.0] {
+    expect is_marked(tab, "#curve", "#point-{i}", (percent + 1.0) / 1.21, percent)
+  }
+}

@@ -46,6 +46,13 @@ test "Escape takes a drag back" {
   expect guesses(tab) == "1 10 50 90 100"
 }
 
+test "Undo in the middle of a drag ends it" {
+  tab = dragging_middle_to(70)
+  tab.press("ctrl+z")
+  tab.pointer_up()
+  expect guesses(tab) == "1 10 50 90 300"
+}
+
 test "a change in another tab ends a drag, and is kept" {
   tab = dragging_middle_to(70)
   enter(open_tab("/"), "Low", "20")

@@ -50,3 +50,11 @@ test "after Tab, typing replaces a guess that has just been pushed" {
   for key in ["tab", "2", "7", "0", "enter"] { tab.press(key) }
   expect guesses(tab) == "20 250 270 271 300"
 }
+
+test "the widest flat hump is level right to its end" {
+  tab = open_tab("/")
+  enter_guesses(tab, [1, 10_000, 50_000, 90_000, 100_000])
+
+  // The first column takes in the quantity 0, which has no chance.
+  expect corners(tab, "#hump .outline")[1..].all(corner => is_near(corner.1, 92.0))
+}
