@@ -23,7 +23,11 @@ pub table Guess | percent: Percent | label: Str {
 }
 
 // Returns none for a point that she added.
-pub fn Point.guess(self) -> Guess? { Guess.all.first_where(guess => guess.percent == @percent) }
+pub fn Point.guess(self) -> Guess? {
+  claim (result is not none) == (@percent is 0 | 10 | 50 | 90 | 100)
+
+  Guess.all.first_where(guess => guess.percent == @percent)
+}
 
 // The number that she knows the point by. For the first point, that's the fewest that's possible.
 pub fn Point.quantity(self) -> Int {
@@ -77,17 +81,25 @@ pub fn Sketch.slide(edit self, index: Size, at_most: Int) {
   require index < @points.size
   claim @points.size == old @points.size
   claim every i, point in @points { point.percent == (old @points)[i].percent }
-  claim if index - 1 <= at_most <= max_quantity - (@points.size - 1 - index) {
-    @points[index].at_most == at_most
-  }
+  claim @points[index].at_most
+    == min(max(at_most, index - 1), max_quantity - (@points.size - 1 - index))
 
-  // Any other point that has moved was pushed by its neighbor.
+  // Any other point stays where it was, unless its neighbor has reached it. Then it's just beyond.
   claim every i in 0..index {
-    @points[i] == (old @points)[i] or @points[i].at_most == @points[i + 1].at_most - 1
+    @points[i].at_most == min((old @points)[i].at_most, @points[i + 1].at_most - 1)
   }
 
   claim every i in index + 1..@points.size {
-    @points[i] == (old @points)[i] or @points[i].at_most == @points[i - 1].at_most + 1
+    @points[i].at_most == max((old @points)[i].at_most, @points[i - 1].at_most + 1)
+  }
+
+  // Touching a point without moving it never disturbs her sketch.
+  claim if at_most == (old @points)[index].at_most { @points == old @points }
+
+  prove every i in 0..@points.size {
+    (@points[i].at_most - @points[index].at_most).abs() >= (i - index).abs()
+  } by {
+    points_are_spaced(self, min(i, index), max(i, index))
   }
 
   target = at_most.clamp(index - 1, max_quantity - (@points.size - 1 - index))
@@ -106,10 +118,25 @@ pub fn Sketch.lift(edit self, index: Size, percent: Int) {
   require index < @points.size
   claim @points.size == old @points.size
   claim every i, point in @points { i == index or point == (old @points)[i] }
+  claim @points[index].at_most == (old @points)[index].at_most
+  claim if (old @points)[index].guess() is none {
+    @points[index].percent
+      == min(max(percent, @points[index - 1].percent + 1), @points[index + 1].percent - 1)
+  } else {
+    identical(self, old self)
+  }
 
   if @points[index].guess() is not none { return }
   @points[index].percent =
     percent.clamp(@points[index - 1].percent + 1, @points[index + 1].percent - 1)
+}
+
+// Whether this percent is between two neighbors that have a free quantity between them too.
+spec fn Sketch.has_room_at(self, percent: Int) -> Bool {
+  any i in 1..@points.size {
+    @points[i - 1].percent < percent < @points[i].percent
+      and @points[i - 1].at_most + 1 < @points[i].at_most
+  }
 }
 
 // Adds a point as near to the wanted one as there's room for, without moving any other. Returns its
@@ -118,6 +145,13 @@ pub fn Sketch.add(edit self, wanted: Point) -> Size? {
   claim match result {
     some(index) => index < @points.size and @points.without(index) == old @points
     none => identical(self, old self)
+  }
+
+  claim (result is not none) == (old self).has_room_at(wanted.percent)
+  claim if result is some(index) {
+    (left, right) = (@points[index - 1].at_most + 1, @points[index + 1].at_most - 1)
+    @points[index].percent == wanted.percent
+      and @points[index].at_most == min(max(wanted.at_most, left), right)
   }
 
   index = try @points.find_where(point => point.percent >= wanted.percent)
@@ -130,6 +164,11 @@ pub fn Sketch.add(edit self, wanted: Point) -> Size? {
 
 // The percent that's halfway up the tallest gap in which there's room for another point.
 pub fn Sketch.roomiest_percent(self) -> Percent? {
+  claim match result {
+    some(percent) => @has_room_at(percent)
+    none => every percent in 0..=100 { not @has_room_at(percent) }
+  }
+
   gaps = List.filled_by(@points.size - 1, i => (@points[i], @points[i + 1]))
   roomy =
     gaps.filter(((from, to)) => to.percent - from.percent > 1 and to.at_most - from.at_most > 1)
@@ -147,4 +186,12 @@ pub fn Sketch.remove(edit self, index: Size) {
   }
 
   if @points[index].guess() is none { _ = @points.remove(index) }
+}
+
+// No two points share a quantity, so each one takes up an item.
+proof fn points_are_spaced(sketch: Sketch, earlier: Size, later: Size) {
+  require earlier <= later < sketch.points.size
+  claim sketch.points[later].at_most - sketch.points[earlier].at_most >= later - earlier
+
+  if earlier < later { points_are_spaced(sketch, earlier, later - 1) }
 }

@@ -52,3 +52,9 @@ test "a saved sketch is refused if it falls or lacks a guess" {
   expect json.try_decode<Sketch>(saved.replace("50", "51")) is none
   expect json.try_decode<Sketch>(`{"points":[]}`) is none
 }
+
+test "a new point is offered in the tallest gap that has a free quantity" {
+  expect Sketch(0, 10, 11, 40, 50).roomiest_percent() == 70
+  expect Sketch(0, 0, 1, 2, 50).roomiest_percent() == 95
+  expect Sketch(0, 0, 1, 2, 3).roomiest_percent() is none
+}
