@@ -28,6 +28,11 @@ pub fn Curve.new(sketch: Sketch) -> Curve {
 
   claim result.most() == sketch.most()
 
+  // What she has ruled out has no chance.
+  claim every quantity: Int {
+    if quantity < sketch.fewest() or quantity > sketch.most() { result.exactly(quantity) == 0 }
+  }
+
   points = sketch.points
   stretches = spline.through(points)
   var below: List<Chance> = List.filled(sketch.fewest() + 1, 0)
@@ -109,8 +114,15 @@ pub proof fn the_chances_add_up_to_the_curve(curve: Curve, quantity: Size) {
     == curve.at_most(quantity)
 }
 
-pub proof fn the_chances_add_up_to_one(curve: Curve) {
-  claim range_list(0, curve.most() + 1).sum(wanted => curve.chance_of(wanted)) == 1_000_000
+// The proofs weigh each season by the very chance that the page shows.
+pub proof fn the_shown_chances_are_the_proved_ones(curve: Curve, quantity: Int) {
+  claim curve.exactly(quantity) == curve.chance_of(quantity)
+}
 
-  the_chances_add_up_to_the_curve(curve, curve.most())
+// It makes no difference how far past the most the adding goes.
+pub proof fn the_chances_add_up_to_one(curve: Curve, last: Size) {
+  require last >= curve.most()
+  claim range_list(0, last + 1).sum(wanted => curve.chance_of(wanted)) == 1_000_000
+
+  the_chances_add_up_to_the_curve(curve, last)
 }
