@@ -1,6 +1,6 @@
 // What she can expect from any order, worked out once so that a chart can ask about hundreds.
 import ./curve { Chance, Curve, certain }
-import ./order { Costs, best_order }
+import ./order { Costs, best_order, expected_cost, weighted_cost }
 import ./sketch { Sketch }
 
 // An order's results, averaged over every way the season could go. `leftovers` and `missed` are in
@@ -15,17 +15,61 @@ pub type Forecast {
   leftovers: List<Int>,
 }
   claim @best == best_order(@curve, @costs)
+  claim @leftovers.size == @curve.most() + 1
+  claim every order, items in @leftovers { items == expected_leftovers(@curve, order) }
+
+// These two define the averages, by weighing every season by its chance.
+spec fn expected_leftovers(curve: Curve, order: Int) -> Int {
+  weighted_leftovers(curve, order, curve.most() + 1)
+}
+
+spec fn expected_missed(curve: Curve, order: Int) -> Int {
+  weighted_missed(curve, order, curve.most() + 1)
+}
+
+spec fn weighted_leftovers(curve: Curve, order: Int, count: Int) -> Int {
+  range_list(0, count).sum(wanted => curve.chance_of(wanted) * max(order - wanted, 0))
+}
+
+spec fn weighted_missed(curve: Curve, order: Int, count: Int) -> Int {
+  range_list(0, count).sum(wanted => curve.chance_of(wanted) * max(wanted - order, 0))
+}
 
 pub fn Forecast.new(sketch: Sketch, costs: Costs) -> Forecast {
+  // The order comes from her own sketch and her own costs.
+  claim identical(result.curve, Curve(sketch)) and result.costs == costs
+  claim result.best == best_order(Curve(sketch), costs)
+
+  // She's never told to buy what she's sure she can't sell, or to pass up a sure profit.
+  claim result.best <= sketch.most()
+  claim if costs.missed.units > 0 { result.best >= sketch.fewest() }
+
   curve = Curve(sketch)
   var leftovers: List<Int> = [0]
-  for order in 0..curve.most() { leftovers.push(leftovers[order] + curve.at_most(order)) }
+  proof nothing_leaves_nothing(curve, curve.most() + 1)
+  for order in 0..curve.most() {
+    invariant leftovers.size == order + 1
+    invariant every smaller, items in leftovers { items == expected_leftovers(curve, smaller) }
+
+    proof one_more_leaves(curve, order, curve.most() + 1)
+    leftovers.push(leftovers[order] + curve.at_most(order))
+  }
 
   Forecast { best: best_order(curve, costs), curve, costs, leftovers }
 }
 
 pub fn Forecast.outcome(self, order: Int) -> Outcome {
   require order >= 0
+  claim result.order == order
+  claim result.leftovers == expected_leftovers(@curve, order)
+  claim result.missed == expected_missed(@curve, order)
+  claim result.cost == expected_cost(@curve, @costs, order)
+  claim result.runs_short + @curve.at_most(order) == 1_000_000
+
+  spec count = @curve.most() + 1
+  proof each_item_is_left_or_sold(@curve, order, count)
+  proof enough_misses_nothing(@curve, max(order, @curve.most()), count)
+  proof the_cost_is_of_both(@curve, @costs, order, count)
 
   // No order sells more than one of `most` does, and that one misses nothing.
   most = @curve.most()
@@ -40,7 +84,61 @@ fn Forecast.sales(self, order: Int) -> Int { order * certain - @leftovers[order]
 // The chance of having enough at which one more item stops paying for itself. The best order is
 // where the curve first reaches it. There's none if both mistakes are free.
 pub fn Forecast.break_even(self) -> Chance? {
+  claim (result is none) == (@costs.leftover.units == 0 and @costs.missed.units == 0)
+  claim if result is some(needed) {
+    @curve.at_most(@best) >= needed and (@best == 0 or @curve.at_most(@best - 1) < needed)
+  }
+
   both = @costs.leftover.units + @costs.missed.units
   if both == 0 { return none }
   (@costs.missed.units * certain).ceil_div(both)
+}
+
+// Each of these holds season by season, so it's proved for the first `count` of them.
+proof fn nothing_leaves_nothing(curve: Curve, count: Size) {
+  claim weighted_leftovers(curve, 0, count) == 0
+}
+
+proof fn enough_misses_nothing(curve: Curve, order: Int, count: Size) {
+  require count <= order + 1
+  claim weighted_missed(curve, order, count) == 0
+}
+
+proof fn one_more_leaves(curve: Curve, order: Size, count: Size) {
+  claim weighted_leftovers(curve, order + 1, count) - weighted_leftovers(curve, order, count)
+    == curve.at_most(min(order, count - 1))
+
+  if count > 0 { one_more_leaves(curve, order, count - 1) }
+}
+
+// Beside an order of the most, each item fewer is one leftover fewer or one missed sale more.
+proof fn each_item_is_left_or_sold(curve: Curve, order: Int, count: Size) {
+  require count <= curve.most() + 1
+
+  spec saved =
+    weighted_leftovers(curve, curve.most(), count) - weighted_leftovers(curve, order, count)
+  claim saved + weighted_missed(curve, order, count)
+    == (curve.most() - order) * curve.at_most(count - 1)
+
+  if count > 0 { each_item_is_left_or_sold(curve, order, count - 1) }
+}
+
+proof fn the_cost_is_of_both(curve: Curve, costs: Costs, order: Int, count: Size) {
+  claim weighted_cost(curve, costs, order, count)
+    == costs.leftover.units * weighted_leftovers(curve, order, count)
+      + costs.missed.units * weighted_missed(curve, order, count)
+
+  if count == 0 { return }
+  spec wanted = count - 1
+  spec (left, short) = (max(order - wanted, 0), max(wanted - order, 0))
+  spec chance = curve.chance_of(wanted)
+  the_cost_is_of_both(curve, costs, order, wanted)
+  prove weighted_leftovers(curve, order, count)
+    == weighted_leftovers(curve, order, wanted) + chance * left
+  prove weighted_missed(curve, order, count)
+    == weighted_missed(curve, order, wanted) + chance * short
+  prove weighted_cost(curve, costs, order, count)
+    == weighted_cost(curve, costs, order, wanted)
+      + costs.leftover.units * (chance * left)
+      + costs.missed.units * (chance * short)
 }

@@ -1,4 +1,5 @@
-import ./samples { Edit, edited, flat, slow_cost }
+import ./samples { Edit, WideEdit, edited, flat, slow_cost, wide }
+import ./sketch { Quantity }
 
 test "an order's outcome on a flat curve is as worked out by hand" {
   forecast = Forecast(flat(), Costs { leftover: 1.00, missed: 3.00 })
@@ -27,6 +28,19 @@ test "any order's cost is the sum over all its seasons" (
 ) {
   forecast = Forecast(edited(edits), costs)
   expect forecast.outcome(order).cost == slow_cost(forecast.curve, costs, order)
+}
+
+test "an order's cost is the sum over all its seasons, on a sketch of any size" (
+  scale: u8,
+  edits: List<WideEdit>,
+  costs: Costs,
+  order: Quantity,
+) {
+  sketch = wide(scale, edits)
+  (forecast, curve) = (Forecast(sketch, costs), Curve(sketch))
+  for tried in [order, forecast.best] {
+    expect forecast.outcome(tried).cost == slow_cost(curve, costs, tried)
+  }
 }
 
 test "the best order is where the curve first reaches the break-even chance" (

@@ -18,12 +18,12 @@ spec fn season_cost(costs: Costs, order: Int, wanted: Int) -> Int {
 }
 
 // Each of the first `count` quantities' costs, weighted by its chance.
-spec fn weighted_cost(curve: Curve, costs: Costs, order: Int, count: Int) -> Int {
+pub spec fn weighted_cost(curve: Curve, costs: Costs, order: Int, count: Int) -> Int {
   range_list(0, count).sum(wanted => curve.chance_of(wanted) * season_cost(costs, order, wanted))
 }
 
 // This defines an order's expected cost, in millionths of a cent.
-spec fn expected_cost(curve: Curve, costs: Costs, order: Int) -> Int {
+pub spec fn expected_cost(curve: Curve, costs: Costs, order: Int) -> Int {
   weighted_cost(curve, costs, order, curve.most() + 1)
 }
 
@@ -47,6 +47,10 @@ pub fn best_order(curve: Curve, costs: Costs) -> Int {
   // She's never told to buy an item that she's sure she couldn't sell.
   claim 0 <= result <= curve.most() and curve.at_most(result - 1) < certain
 
+  // It's the first order at which one more item wouldn't pay for itself.
+  claim cost_of_one_more(curve, costs, result) >= 0
+  claim result == 0 or cost_of_one_more(curve, costs, result - 1) < 0
+
   var order = 0
   while cost_of_one_more(curve, costs, order) < 0 { order += 1 }
 
@@ -65,6 +69,14 @@ pub fn best_order(curve: Curve, costs: Costs) -> Int {
   }
 
   order
+}
+
+// The page goes by this when it tells her that one more would cost just the same.
+pub proof fn one_more_costs_the_difference(curve: Curve, costs: Costs, order: Size) {
+  claim cost_of_one_more(curve, costs, order)
+    == expected_cost(curve, costs, order + 1) - expected_cost(curve, costs, order)
+
+  one_more_adds(curve, costs, order, curve.most() + 1)
 }
 
 // The proof has two parts. Neighboring orders' costs differ by `cost_of_one_more`, and that only

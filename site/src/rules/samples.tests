@@ -1,7 +1,7 @@
 // Sketches for the tests of the rules, and a slow model of the cost.
 import ./curve { Curve }
 import ./order { Costs }
-import ./sketch { Point, Sketch }
+import ./sketch { Percent, Point, Quantity, Sketch }
 
 pub fn wreaths() -> Sketch { Sketch(20, 70, 120, 200, 300) }
 
@@ -17,6 +17,22 @@ pub fn edited(edits: [Edit]) -> Sketch {
     match change {
       :slide(index, at_most) => sketch.slide(Int(index) % sketch.points.size, at_most)
       :add(percent, at_most) => _ = sketch.add(Point { percent: percent % 100, at_most })
+    }
+  }
+
+  sketch
+}
+
+pub type WideEdit = slide(index: u8, at_most: Quantity) | add(percent: Percent, at_most: Quantity)
+
+// The same over the whole range of quantities, starting from a sketch of any size.
+pub fn wide(scale: u8, edits: [WideEdit]) -> Sketch {
+  times = Int(scale) + 1
+  var sketch = Sketch(20 * times, 70 * times, 120 * times, 200 * times, 390 * times)
+  for change in edits {
+    match change {
+      :slide(index, at_most) => sketch.slide(Int(index) % sketch.points.size, at_most)
+      :add(percent, at_most) => _ = sketch.add(Point { percent, at_most })
     }
   }
 

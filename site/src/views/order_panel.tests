@@ -1,5 +1,5 @@
-import test_tabs { css }
-import ../reading { enter, enter_costs, open_flat }
+import test_tabs { css, open_tab }
+import ../reading { enter, enter_costs, enter_guesses, open_flat }
 
 with test_tabs
 
@@ -11,6 +11,19 @@ test "the order and its outcome are as worked out by hand" {
 
   // The leftovers are (1 + … + 66) / 100 = 22.11, and the missed sales (1 + … + 33) / 100 = 5.61.
   expect tab.texts(css(".outcome dd")) == ["33%", "22.1", "5.6", "$50.00"]
+}
+
+// In millionths of a cent, this cost is past what JavaScript's own numbers hold exactly.
+test "the largest quantities and costs are as worked out by hand" {
+  tab = open_tab("/")
+  enter_costs(tab, "99999.99", "33333.33")
+  enter_guesses(tab, [1, 10_000, 50_000, 90_000, 100_000])
+  expect tab.texts(css(".order")) == ["Order 25,000"]
+  expect tab.has_text(css(".reason"), "a tie goes to the smaller order")
+
+  // The leftovers are (1 + … + 24,999) / 100,000 = 3,124.875, and the missed sales
+  // (1 + … + 75,000) / 100,000 = 28,125.375. Together they cost as much as 37,500 missed sales.
+  expect tab.texts(css(".outcome dd")) == ["75%", "3,124.9", "28,125.4", "$1,249,999,875.00"]
 }
 
 test "equal costs tie, so the order follows the middle guess, and the page says why" {
