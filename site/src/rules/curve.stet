@@ -1,6 +1,6 @@
 // The cumulative curve that a sketch stands for, with a chance for every whole quantity. Chances
 // are whole millionths, so sums and ties are exact.
-import ./sketch { Percent, Point, Sketch, max_quantity }
+import ./sketch { Guess, Percent, Point, Sketch, max_quantity }
 import ./spline
 
 pub const one_percent = 10_000
@@ -13,6 +13,9 @@ pub type Curve { below: List<Chance> }
   claim 2 <= @below.size <= max_quantity + 2
   claim @below[0] == 0 and @below[@below.size - 1] == certain
   claim never_falls(@below)
+  claim every guess in Guess.all {
+    any height in @below { height == guess.percent * one_percent }
+  }
 
 spec fn never_falls(chances: [Chance]) -> Bool {
   every later in 0..chances.size {
@@ -24,6 +27,13 @@ pub fn Curve.new(sketch: Sketch) -> Curve {
   // It goes exactly through each of her points.
   claim every point in sketch.points {
     result.at_most(point.at_most) == point.percent * one_percent
+  }
+
+  // Between her fewest and her most, it's at a point's height only at that point.
+  claim every i in 1..sketch.points.size {
+    (from, to) = (sketch.points[i - 1], sketch.points[i])
+    result.at_most(from.at_most + 1) > from.percent * one_percent
+      and result.at_most(to.at_most - 1) < to.percent * one_percent
   }
 
   claim result.most() == sketch.most()
@@ -42,6 +52,11 @@ pub fn Curve.new(sketch: Sketch) -> Curve {
       below.get(points[j].at_most + 1) == points[j].percent * one_percent
     }
 
+    invariant every j in 1..i {
+      below[points[j - 1].at_most + 2] > points[j - 1].percent * one_percent
+        and below[points[j].at_most] < points[j].percent * one_percent
+    }
+
     items = points[i].at_most - points[i - 1].at_most
     climb(edit below, items, points[i].percent * one_percent, stretches[i - 1])
   }
@@ -57,6 +72,7 @@ fn climb(edit below: List<Chance>, items: Int, top: Chance, stretch: spline.Stre
   claim never_falls(below)
   claim below.size == old below.size + items and below[below.size - 1] == top
   claim every i in 0..old below.size { below[i] == (old below)[i] }
+  claim below[old below.size] > below[old below.size - 1] and below[below.size - 2] < top
 
   bottom = below[below.size - 1]
   var height = bottom + 1
@@ -81,6 +97,9 @@ pub fn Curve.exactly(self, quantity: Int) -> Chance {
 }
 
 fn Curve.first_to_reach(self, chance: Chance) -> Int {
+  claim -1 <= result <= @most() and @at_most(result) >= chance
+  claim chance == 0 or @at_most(result - 1) < chance
+
   @below.partition_point(height => height < chance) - 1
 }
 
@@ -91,6 +110,11 @@ pub fn Curve.typical_seasons(self, count: Size) -> List<Int> {
 
 // The quantity at which the curve comes nearest to this chance.
 pub fn Curve.nearest_to(self, chance: Chance) -> Int {
+  claim -1 <= result <= @most()
+  claim every other: Int {
+    (@at_most(result) - chance).abs() <= (@at_most(other) - chance).abs()
+  }
+
   reaching = @first_to_reach(chance)
   is_closer_before = chance - @at_most(reaching - 1) < @at_most(reaching) - chance
   if is_closer_before { reaching - 1 } else { reaching }
@@ -112,6 +136,13 @@ pub proof fn the_curve_never_falls(curve: Curve, smaller: Int, larger: Int) {
 pub proof fn the_chances_add_up_to_the_curve(curve: Curve, quantity: Size) {
   claim range_list(0, quantity + 1).sum(wanted => curve.chance_of(wanted))
     == curve.at_most(quantity)
+}
+
+// So the bets, which look up the curve's 10%, 50% and 90%, find her own guesses there.
+pub proof fn a_point_is_found_by_its_percent(sketch: Sketch, index: Size) {
+  require 0 < index < sketch.points.size - 1
+  claim Curve(sketch).nearest_to(sketch.points[index].percent * one_percent)
+    == sketch.points[index].at_most
 }
 
 // The proofs weigh each season by the very chance that the page shows.
