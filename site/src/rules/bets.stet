@@ -38,11 +38,35 @@ pub fn Side.chance(self, curve: Curve) -> Int {
   }
 }
 
+spec fn is_within_55_to_45(bet: Bet, curve: Curve) -> Bool {
+  (first, second) = (bet.first.chance(curve), bet.second.chance(curve))
+  first > 0 and 45 * (first + second) <= 100 * first <= 55 * (first + second)
+}
+
+// Whether the sides fit the question that the page asks about this kind of bet.
+pub spec fn fits_its_kind(bet: Bet, curve: Curve) -> Bool {
+  match (bet.kind, bet.first, bet.second) {
+    (:halfway, :at_most(middle), :over(same)) => same == middle and curve.at_most(middle) == 500_000
+    (:slow, :at_most(line), :within(from, middle)) =>
+      line >= -1 and from == line + 1 and curve.at_most(middle) == 500_000
+    (:busy, :within(from, line), :over(same)) =>
+      same == line and from >= 0 and curve.at_most(from - 1) == 500_000
+
+    // Any range will do that's between her low and high guesses.
+    (:spread, :within(from, to), rest) => rest == :outside(from, to)
+      and from >= 0
+      and curve.at_most(from - 1) >= 100_000
+      and curve.at_most(to) <= 900_000
+    (:surprise, :at_most(low), :over(high)) =>
+      curve.at_most(low) == 100_000 and curve.at_most(high) == 900_000
+    else => false
+  }
+}
+
 // Returns none if the curve covers so few quantities that the bet can't be made even.
 pub fn even_bet(curve: Curve, kind: Kind) -> Bet? {
   claim if result is some(bet) {
-    (first, second) = (bet.first.chance(curve), bet.second.chance(curve))
-    first > 0 and 45 * (first + second) <= 100 * first <= 55 * (first + second)
+    bet.kind == kind and fits_its_kind(bet, curve) and is_within_55_to_45(bet, curve)
   }
 
   // No season wins both sides.
@@ -50,14 +74,99 @@ pub fn even_bet(curve: Curve, kind: Kind) -> Bet? {
     every quantity: Size { not (bet.first.has(quantity) and bet.second.has(quantity)) }
   }
 
-  bet = nearest_bet(curve, kind)
-  (first, second) = (bet.first.chance(curve), bet.second.chance(curve))
+  // The page tells her that whole numbers can't make it even, so that has to be true.
+  claim if result is none {
+    every bet: Bet {
+      if bet.kind == kind and fits_its_kind(bet, curve) { not is_within_55_to_45(bet, curve) }
+    }
+  }
 
-  // Items are whole, so a bet can seldom be split exactly. Up to 55 against 45 counts as even.
-  if first > 0 and 10 * (first - second).abs() <= first + second { bet } else { none }
+  claim if kind is :halfway | :surprise {
+    result is some(bet) and bet.first.chance(curve) == bet.second.chance(curve)
+  }
+
+  bet = nearest_bet(curve, kind)
+  if are_even(bet.first.chance(curve), bet.second.chance(curve)) { return bet }
+  if kind != :spread { return none }
+  prove every other: Bet {
+    if other.kind == :spread and fits_its_kind(other, curve) and is_within_55_to_45(other, curve) {
+      other.first is :within(start, end) and is_even_range(curve, start - 1, end)
+    }
+  }
+
+  (from, to) = try even_range(curve)
+  Bet { kind, first: :within(from, to), second: :outside(from, to) }
+}
+
+// Items are whole, so a bet can seldom be split exactly. Up to 55 against 45 counts as even.
+fn are_even(first: Int, second: Int) -> Bool {
+  first > 0 and 10 * (first - second).abs() <= first + second
+}
+
+// Both quarters may round outward, or both inward, though a range beside theirs has half the
+// chance. Of the ranges that do, this prefers one that's close to even, and starts close to the
+// quarter.
+fn even_range(curve: Curve) -> (Int, Int)? {
+  claim match result {
+    some((start, end)) => start >= 0 and is_even_range(curve, start - 1, end)
+    none => every line: Int {
+      every end: Int { not is_even_range(curve, line, end) }
+    }
+  }
+
+  var best: (Int, Int)? = none
+  var least_error = 0, to = 0
+  for line in 0..curve.most() {
+    invariant match best {
+      some((start, end)) => start >= 0 and is_even_range(curve, start - 1, end)
+      none => every tried in 0..line {
+        every end: Int { not is_even_range(curve, tried, end) }
+      }
+    }
+
+    invariant to >= 0
+      and curve.at_most(to - 1) + curve.at_most(to)
+        <= 2 * min(curve.at_most(line) + 500_000, 900_000)
+
+    below = curve.at_most(line)
+    if not (10 * one_percent <= below < 50 * one_percent) { continue }
+
+    // The best end only ever moves right, so one pass is enough.
+    aim = min(below + 50 * one_percent, 90 * one_percent)
+    while curve.at_most(to) + curve.at_most(to + 1) <= 2 * aim { to += 1 }
+
+    inside = curve.at_most(to) - below
+    error = (2 * inside - certain).abs() + (below - 25 * one_percent).abs()
+    if are_even(inside, certain - inside) and (best is none or error < least_error) {
+      best = (line + 1, to)
+      least_error = error
+    }
+  }
+
+  best
+}
+
+// The range has the quantities that are over `line`, up to `to`.
+spec fn is_even_range(curve: Curve, line: Int, to: Int) -> Bool {
+  (below, through) = (curve.at_most(line), curve.at_most(to))
+  below >= 100_000 and through <= 900_000 and 450_000 <= through - below <= 550_000
 }
 
 fn nearest_bet(curve: Curve, kind: Kind) -> Bet {
+  claim result.kind == kind and fits_its_kind(result, curve)
+
+  // These have just one line to choose, so if the nearest won't do, none will.
+  claim every bet: Bet {
+    if kind != :spread
+        and bet.kind == kind
+        and fits_its_kind(bet, curve)
+        and is_within_55_to_45(bet, curve) {
+      is_within_55_to_45(result, curve)
+    }
+  } by {
+    cases kind
+  }
+
   low = curve.nearest_to(10 * one_percent)
   lower_quarter = curve.nearest_to(25 * one_percent)
   middle = curve.nearest_to(50 * one_percent)

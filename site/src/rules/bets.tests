@@ -16,6 +16,13 @@ test "a bet that whole numbers can't make even isn't offered" {
   expect even_bet(Curve(Sketch(0, 0, 1, 2, 3)), each(Kind.slow, Kind.busy, Kind.spread)) is none
 }
 
+test "a range is offered beside the quarters, if theirs isn't even" {
+  // Between the quarters, 118 to 125 has a chance of 55.7%. But 120 to 125 has 51.7%.
+  curve = Curve(Sketch(21, 37, 123, 126, 286))
+  expect nearest_bet(curve, :spread).first.chance(curve) > 550_000
+  expect even_bet(curve, :spread)?.first == :within(120, 125)
+}
+
 test "the bets on her own three guesses are always offered, and exactly even" (edits: List<Edit>) {
   curve = Curve(edited(edits))
   for kind in [Kind.halfway, Kind.surprise] {
