@@ -184,3 +184,37 @@ fn nearest_bet(curve: Curve, kind: Kind) -> Bet {
 
   Bet { kind, first: sides.0, second: sides.1 }
 }
+
+// The chances of the quantities that win a side, out of the first `count`.
+spec fn winning_chance(side: Side, curve: Curve, count: Int) -> Int {
+  range_list(0, count).sum(wanted => {
+    if 0 <= wanted <= curve.most() and side.has(wanted) { curve.exactly(wanted) } else { 0 }
+  })
+}
+
+pub proof fn a_ticket_has_the_chance_of_its_seasons(curve: Curve, kind: Kind) {
+  spec count = curve.most() + 1
+  claim if even_bet(curve, kind) is some(bet) {
+    bet.first.chance(curve) == winning_chance(bet.first, curve, count)
+      and bet.second.chance(curve) == winning_chance(bet.second, curve, count)
+  }
+
+  if even_bet(curve, kind) is some(bet) {
+    adds_up_so_far(bet.first, curve, count)
+    adds_up_so_far(bet.second, curve, count)
+  }
+}
+
+proof fn adds_up_so_far(side: Side, curve: Curve, count: Size) {
+  require if side is :within(from, to) | :outside(from, to) { 0 <= from <= to }
+
+  spec all = curve.at_most(count - 1)
+  claim winning_chance(side, curve, count) == match side {
+    :at_most(limit) => min(curve.at_most(limit), all)
+    :over(limit) => all - min(curve.at_most(limit), all)
+    :within(from, to) => min(curve.at_most(to), all) - min(curve.at_most(from - 1), all)
+    :outside(from, to) => all - min(curve.at_most(to), all) + min(curve.at_most(from - 1), all)
+  }
+
+  if count > 0 { adds_up_so_far(side, curve, count - 1) }
+}
