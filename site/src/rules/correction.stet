@@ -58,7 +58,6 @@ fn attempt(sketch: Sketch, bet: Bet, choice: Choice, strength: Strength) -> Sket
     lean(edit leaned, before, Zone { ..zone, direction }, strength)
   }
 
-  if leaned.fewest() != sketch.fewest() or leaned.most() != sketch.most() { return none }
   after = Curve(leaned)
   if lead(after, bet, choice) <= max(lead(before, bet, choice), 0) { return none }
   if even_bet(after, bet.kind) == bet { return none }
@@ -72,10 +71,14 @@ fn lead(curve: Curve, bet: Bet, choice: Choice) -> Int {
 }
 
 fn lean(edit sketch: Sketch, before: Curve, zone: Zone, strength: Strength) {
+  claim sketch.fewest() == old sketch.fewest() and sketch.most() == old sketch.most()
+
   center = (zone.from + zone.to) / 2
   _ = sketch.add(before.point_at(center))
 
   for index in 0..sketch.points.size {
+    invariant sketch.fewest() == old sketch.fewest() and sketch.most() == old sketch.most()
+
     percent = sketch.points[index].percent
     if not (zone.from < percent < zone.to) { continue }
 
@@ -87,6 +90,11 @@ fn lean(edit sketch: Sketch, before: Curve, zone: Zone, strength: Strength) {
 
     // Where quantities are few, the shift may be less than one item.
     is_stuck = percent == center and target == was
-    sketch.slide(index, if is_stuck { was + zone.direction } else { target })
+    wanted = if is_stuck { was + zone.direction } else { target }
+
+    // An earlier point may have pushed it further already, and sliding back would undo that one.
+    if (wanted - sketch.points[index].at_most) * zone.direction > 0 {
+      sketch.slide_within_ends(index, wanted)
+    }
   }
 }

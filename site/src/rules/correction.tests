@@ -52,6 +52,37 @@ test "a curve with no room is left alone" {
   ) is none
 }
 
+test "a point that's up against her most doesn't stop the others from leaning" {
+  leaned = picking(Sketch(1, 10, 50, 99, 100), :surprise, :second)
+  expect listed(leaned) == "0%:1 10%:12 50%:50 90%:99 100%:100"
+}
+
+test "a point that has been pushed along doesn't push back" {
+  leaned = picking(Sketch(9, 21, 25, 26, 29), :halfway, :second)
+  expect listed(leaned) == "0%:9 10%:22 50%:26 90%:27 100%:29"
+}
+
+// Whether some quantity from `from` to `to` has no point on it.
+fn has_free_quantity(sketch: Sketch, from: Int, to: Int) -> Bool {
+  sketch.points.count(point => from <= point.at_most <= to) < to - from + 1
+}
+
+test "a bet on her own guesses is corrected just when there's a free quantity to move toward" (
+  edits: List<Edit>,
+  strength: Strength,
+) {
+  sketch = edited(edits)
+  for kind in [Kind.halfway, Kind.surprise] {
+    bet = bet_on(sketch, kind)
+    (:at_most(lower), :over(upper)) =
+      (bet.first, bet.second) else panic("these bets are on the ends")
+    expect (corrected(sketch, bet, :first, strength) is not none)
+      == has_free_quantity(sketch, sketch.fewest(), upper)
+    expect (corrected(sketch, bet, :second, strength) is not none)
+      == has_free_quantity(sketch, lower, sketch.most())
+  }
+}
+
 test "a corrected bet isn't offered again" (
   edits: List<Edit>,
   kind: Kind,

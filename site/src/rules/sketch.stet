@@ -93,6 +93,11 @@ pub fn Sketch.slide(edit self, index: Size, at_most: Int) {
     @points[i].at_most == max((old @points)[i].at_most, @points[i - 1].at_most + 1)
   }
 
+  claim if 0 < index < @points.size - 1 {
+    @fewest() == min(old @fewest(), @points[index].at_most + 1 - index)
+      and @most() == max(old @most(), @points[index].at_most + (@points.size - 1 - index))
+  }
+
   // Touching a point without moving it never disturbs her sketch.
   claim if at_most == (old @points)[index].at_most { @points == old @points }
 
@@ -104,6 +109,15 @@ pub fn Sketch.slide(edit self, index: Size, at_most: Int) {
 
   target = at_most.clamp(index - 1, max_quantity - (@points.size - 1 - index))
   @points = List.filled_by(@points.size, i => pushed(@points[i], i - index, target))
+}
+
+// The same for an inner point, but it stops short of pushing the fewest or the most.
+pub fn Sketch.slide_within_ends(edit self, index: Size, at_most: Int) {
+  require 0 < index < @points.size - 1
+  claim @fewest() == old @fewest() and @most() == old @most()
+
+  proof points_are_spaced(self, 0, @points.size - 1)
+  @slide(index, at_most.clamp(@fewest() - 1 + index, @most() - (@points.size - 1 - index)))
 }
 
 // Where a point ends up, if it comes `places` after the one that slides to `target`.
