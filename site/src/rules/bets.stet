@@ -33,8 +33,8 @@ pub fn Side.chance(self, curve: Curve) -> Int {
   match self {
     :at_most(limit) => curve.at_most(limit)
     :over(limit) => certain - curve.at_most(limit)
-    :within(from, to) => curve.at_most(to) - curve.at_most(from - 1)
-    :outside(from, to) => curve.at_most(from - 1) + certain - curve.at_most(to)
+    :within(from, to) => curve.at_most(to) - curve.fewer_than(from)
+    :outside(from, to) => curve.fewer_than(from) + certain - curve.at_most(to)
   }
 }
 
@@ -44,7 +44,7 @@ spec fn is_within_55_to_45(bet: Bet, curve: Curve) -> Bool {
 }
 
 // Whether the sides fit the question that the page asks about this kind of bet.
-pub spec fn fits_its_kind(bet: Bet, curve: Curve) -> Bool {
+spec fn fits_its_kind(bet: Bet, curve: Curve) -> Bool {
   match (bet.kind, bet.first, bet.second) {
     (:halfway, :at_most(middle), :over(same)) => same == middle and curve.at_most(middle) == 500_000
     (:slow, :at_most(line), :within(from, middle)) =>
@@ -65,6 +65,8 @@ pub spec fn fits_its_kind(bet: Bet, curve: Curve) -> Bool {
 
 // Returns none if the curve covers so few quantities that the bet can't be made even.
 pub fn even_bet(curve: Curve, kind: Kind) -> Bet? {
+  claim never panics
+  claim terminates
   claim if result is some(bet) {
     bet.kind == kind and fits_its_kind(bet, curve) and is_within_55_to_45(bet, curve)
   }

@@ -2,7 +2,7 @@
 // correction leans the curve that way.
 import ./bets { Bet, Kind, Side, even_bet }
 import ./curve { Curve, one_percent }
-import ./sketch { Percent, Sketch }
+import ./sketch { Percent, Point, Sketch, Threshold }
 
 pub type Choice = first | second
 
@@ -39,18 +39,35 @@ pub fn corrected(sketch: Sketch, bet: Bet, choice: Choice, strength: Strength) -
     lead(Curve(leaned), bet, choice) > max(lead(Curve(sketch), bet, choice), 0)
   }
 
+  // It never leans toward the ticket that she passed over.
+  claim if result is some(leaned) {
+    (bet.first.chance(Curve(leaned)) > bet.second.chance(Curve(leaned))) == (choice == :first)
+  }
+
   // What she has ruled out stays ruled out.
   claim if result is some(leaned) {
     leaned.fewest() == sketch.fewest() and leaned.most() == sketch.most()
   }
 
-  // A cramped curve may not answer to a gentle push.
+  // The page tells her that the bet has moved, or else that there's no room.
+  claim if result is some(leaned) { even_bet(Curve(leaned), bet.kind) != bet }
+  claim if result is none and even_bet(Curve(sketch), bet.kind) == bet {
+    sixty_forty(bet, choice) is some((from, to)) and not sketch.fits_around(from, to)
+  }
+
+  // A cramped curve may not answer to a gentle push, or to any.
   if attempt(sketch, bet, choice, strength) is some(leaned) { return leaned }
-  attempt(sketch, bet, choice, full_strength)
+  if attempt(sketch, bet, choice, full_strength) is some(leaned) { return leaned }
+
+  // Another tab may have leaned the curve past 60 to 40 already.
+  if even_bet(Curve(sketch), bet.kind) != bet { return none }
+  forced(sketch, bet, choice)
 }
 
 // Leans the sketch, and keeps the result only if it does what she asked for.
 fn attempt(sketch: Sketch, bet: Bet, choice: Choice, strength: Strength) -> Sketch? {
+  claim if result is some(kept) { is_as_asked(sketch, kept, bet, choice) }
+
   before = Curve(sketch)
   var leaned = copy sketch
   for zone in zones_for_first(bet.kind) {
@@ -96,5 +113,84 @@ fn lean(edit sketch: Sketch, before: Curve, zone: Zone, strength: Strength) {
     if (wanted - sketch.points[index].at_most) * zone.direction > 0 {
       sketch.slide_within_ends(index, wanted)
     }
+  }
+}
+
+// The last resort is to put points right where the bet divides its sides.
+fn forced(sketch: Sketch, bet: Bet, choice: Choice) -> Sketch? {
+  proved require even_bet(Curve(sketch), bet.kind) == bet
+  claim match result {
+    some(leaned) => is_as_asked(sketch, leaned, bet, choice)
+    none => sixty_forty(bet, choice) is some((from, to)) and not sketch.fits_around(from, to)
+  }
+
+  proof an_offered_bet_can_be_settled(Curve(sketch), bet, choice)
+  (lower, upper) = try sixty_forty(bet, choice)
+  if not sketch.fits_around(lower, upper) { return none }
+  pinned = sketch.pinned(lower, upper)
+  prove Curve(pinned).at_most(lower.at_most) == lower.percent * one_percent
+  prove Curve(pinned).at_most(upper.at_most) == upper.percent * one_percent
+  proof the_points_settle_it(Curve(pinned), bet, choice)
+  pinned
+}
+
+// The points that make a bet exactly 60 against 40. Returns none if its sides don't fit its kind.
+fn sixty_forty(bet: Bet, choice: Choice) -> (Point, Point)? {
+  claim if result is some((from, to)) {
+    0 < from.percent and to.percent < 100 and (from == to or from.percent < to.percent)
+  }
+
+  sign = if choice == :first { 1 } else { -1 }
+  (lower, upper) = match (bet.kind, bet.first, bet.second) {
+    (:halfway, :at_most(middle), :over(same)) if same == middle =>
+      (point(50 + 10 * sign, middle), point(50 + 10 * sign, middle))
+    (:slow, :at_most(line), :within(from, middle)) if from == line + 1 =>
+      (point(25 + 5 * sign, line), point(50, middle))
+    (:busy, :within(from, line), :over(same)) if same == line =>
+      (point(50, from - 1), point(75 + 5 * sign, line))
+    (:spread, :within(from, to), rest) if rest == :outside(from, to) =>
+      (point(25 - 5 * sign, from - 1), point(75 + 5 * sign, to))
+    (:surprise, :at_most(low), :over(high)) =>
+      (point(10 + 2 * sign, low), point(90 + 2 * sign, high))
+    else => return none
+  }
+
+  (try lower, try upper)
+}
+
+fn point(percent: Percent, at_most: Int) -> Point? {
+  Point { percent, at_most: try Threshold.of(at_most) }
+}
+
+spec fn is_as_asked(sketch: Sketch, leaned: Sketch, bet: Bet, choice: Choice) -> Bool {
+  lead(Curve(leaned), bet, choice) > max(lead(Curve(sketch), bet, choice), 0)
+    and leaned.fewest() == sketch.fewest()
+    and leaned.most() == sketch.most()
+    and even_bet(Curve(leaned), bet.kind) != bet
+}
+
+// The chance that one side or the other wins.
+spec fn stake(kind: Kind) -> Int {
+  match kind {
+    :halfway | :spread => 100 * one_percent
+    :slow | :busy => 50 * one_percent
+    :surprise => 20 * one_percent
+  }
+}
+
+proof fn an_offered_bet_can_be_settled(curve: Curve, bet: Bet, choice: Choice) {
+  require even_bet(curve, bet.kind) == bet
+  claim sixty_forty(bet, choice) is not none
+  claim 10 * lead(curve, bet, choice) <= stake(bet.kind)
+}
+
+// Any curve through those points makes the bet 60 against 40, whatever its shape between them.
+proof fn the_points_settle_it(curve: Curve, bet: Bet, choice: Choice) {
+  claim if sixty_forty(bet, choice) is some((from, to))
+      and curve.at_most(from.at_most) == from.percent * one_percent
+      and curve.at_most(to.at_most) == to.percent * one_percent {
+    bet.first.chance(curve) + bet.second.chance(curve) == stake(bet.kind)
+      and 100 * lead(curve, bet, choice) == (60 - 40) * stake(bet.kind)
+      and even_bet(curve, bet.kind) != bet
   }
 }

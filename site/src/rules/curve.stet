@@ -24,6 +24,9 @@ spec fn never_falls(chances: [Chance]) -> Bool {
 }
 
 pub fn Curve.new(sketch: Sketch) -> Curve {
+  claim never panics
+  claim terminates
+
   // It goes exactly through each of her points.
   claim every point in sketch.points {
     result.at_most(point.at_most) == point.percent * one_percent
@@ -68,7 +71,7 @@ pub fn Curve.new(sketch: Sketch) -> Curve {
 // height, so none of its rounding can make the curve fall, or reach the top early.
 fn climb(edit below: List<Chance>, items: Int, top: Chance, stretch: spline.Stretch) {
   proved require items >= 1 and below.size >= 1 and below[below.size - 1] + 1 < top
-  proved require never_falls(below)
+  proved require never_falls(below) and below.size + items <= max_quantity + 2
   claim never_falls(below)
   claim below.size == old below.size + items and below[below.size - 1] == top
   claim every i in 0..old below.size { below[i] == (old below)[i] }
@@ -77,6 +80,8 @@ fn climb(edit below: List<Chance>, items: Int, top: Chance, stretch: spline.Stre
   bottom = below[below.size - 1]
   var height = bottom + 1
   for item in 1..items {
+    invariant below.size == old below.size + item - 1
+
     proposed = F64(bottom) + F64(top - bottom) * stretch.share_risen(item)
     height = proposed.round().to_int_clamped(height, top - 1)
     below.push(height)
@@ -90,6 +95,8 @@ pub fn Curve.most(self) -> Int { @below.size - 2 }
 
 // The chance that people want this quantity or fewer.
 pub fn Curve.at_most(self, quantity: Int) -> Chance { @below[quantity.clamp(-1, @most()) + 1] }
+
+pub fn Curve.fewer_than(self, quantity: Int) -> Chance { @below[quantity.clamp(0, @most() + 1)] }
 
 // The chance that people want exactly this quantity.
 pub fn Curve.exactly(self, quantity: Int) -> Chance {

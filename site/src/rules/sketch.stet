@@ -202,6 +202,73 @@ pub fn Sketch.remove(edit self, index: Size) {
   if @points[index].guess() is none { _ = @points.remove(index) }
 }
 
+// Whether her points at the percents between these two could each have a quantity between them.
+fn Sketch.fits_between(self, from: Point, to: Point) -> Bool {
+  @points.count(point => from.percent < point.percent < to.percent) < to.at_most - from.at_most
+}
+
+// Whether all her points would fit around these, which may be one and the same.
+pub fn Sketch.fits_around(self, lower: Point, upper: Point) -> Bool {
+  @fits_between(@points[0], lower)
+    and (lower == upper or @fits_between(lower, upper))
+    and @fits_between(upper, @points[@points.size - 1])
+}
+
+// Her sketch, with these points in it exactly. The others make way, but the ends stay put.
+pub fn Sketch.pinned(self, lower: Point, upper: Point) -> Sketch {
+  proved require 0 < lower.percent and upper.percent < 100
+  proved require lower == upper or lower.percent < upper.percent
+  proved require @fits_around(lower, upper)
+  claim result.points.has(lower) and result.points.has(upper)
+  claim result.fewest() == @fewest() and result.most() == @most()
+  claim every point in @points {
+    any kept in result.points { kept.percent == point.percent }
+  }
+
+  var points: List<Point> = [@points[0]]
+  @carry_on(edit points, lower)
+  if upper != lower { @carry_on(edit points, upper) }
+  @carry_on(edit points, @points[@points.size - 1])
+  Sketch { points }
+}
+
+// Adds her points that come before `stop`, each as near to where it was as it can be, and then
+// `stop`.
+fn Sketch.carry_on(self, edit placed: List<Point>, stop: Point) {
+  proved require placed.size >= 1 and are_rising(placed)
+  spec last = (old placed)[old placed.size - 1]
+  proved require placed[placed.size - 1].percent < stop.percent
+    and @fits_between(placed[placed.size - 1], stop)
+  claim are_rising(placed) and placed.size > old placed.size and placed[placed.size - 1] == stop
+  claim every i in 0..old placed.size { placed[i] == (old placed)[i] }
+  claim every point in @points {
+    if last.percent < point.percent <= stop.percent {
+      any it in placed { it.percent == point.percent }
+    }
+  }
+
+  start = copy placed[placed.size - 1]
+  between = @points.filter(point => start.percent < point.percent < stop.percent)
+  prove are_rising(between)
+  for i, point in between {
+    invariant are_rising(placed) and placed.size == old placed.size + i
+    invariant every j in 0..old placed.size { placed[j] == (old placed)[j] }
+    invariant every j in 0..i { placed[old placed.size + j].percent == between[j].percent }
+    invariant placed[placed.size - 1].at_most < stop.at_most - (between.size - i)
+
+    (left, right) = (placed[placed.size - 1].at_most + 1, stop.at_most - (between.size - i))
+    placed.push(Point { ..point, at_most: point.at_most.clamp(left, right) })
+  }
+
+  placed.push(stop)
+}
+
+spec fn are_rising(points: [Point]) -> Bool {
+  every later in 0..points.size {
+    every earlier in 0..later { points[earlier].is_before(points[later]) }
+  }
+}
+
 // No two points share a quantity, so each one takes up an item.
 proof fn points_are_spaced(sketch: Sketch, earlier: Size, later: Size) {
   require earlier <= later < sketch.points.size

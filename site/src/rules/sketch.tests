@@ -58,3 +58,9 @@ test "a new point is offered in the tallest gap that has a free quantity" {
   expect Sketch(0, 0, 1, 2, 50).roomiest_percent() == 95
   expect Sketch(0, 0, 1, 2, 3).roomiest_percent() is none
 }
+
+test "pinned points move the others only as far as they must" {
+  expect quantities(
+    wreaths().pinned(Point { percent: 30, at_most: 60 }, Point { percent: 70, at_most: 210 })
+  ) == [20, 59, 60, 120, 210, 211, 300]
+}
