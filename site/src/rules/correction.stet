@@ -14,6 +14,16 @@ pub fn Choice.side_of(self, bet: Bet) -> Side {
 // strength turns an even bet into one of about 60 against 40.
 pub type Strength = Int where 1 <= it <= full_strength
 pub const full_strength = 20
+const gentlest_strength = 5
+
+// If she turns back, the last step went too far. Halving it lets the bet settle in between.
+pub fn turned_back(strength: Strength) -> Strength { max(strength / 2, gentlest_strength) }
+
+pub proof fn turning_back_halves_the_step_up_to_twice() {
+  spec once = turned_back(full_strength)
+  spec twice = turned_back(once)
+  claim 2 * once == full_strength and 2 * twice == once and turned_back(twice) == twice
+}
 
 // A range of percents whose points slide toward `direction`, which is -1 for fewer and 1 for more.
 // The bet divides its sides at the center, which slides furthest. The ends stay put.

@@ -1,10 +1,8 @@
 // Which bet she's looking at, and what she has said about it.
 import ./desk
 import ../rules/bets { Bet, Kind, even_bet }
-import ../rules/correction { Choice, Strength, corrected, full_strength }
+import ../rules/correction { Choice, Strength, corrected, full_strength, turned_back }
 import ../rules/sketch { Sketch }
-
-const gentlest_strength = 5
 
 // A side that she picked, and the sketch that came of it.
 pub data Pick { bet: Bet, choice: Choice, strength: Strength, had_room: Bool, sketch: Sketch }
@@ -41,11 +39,10 @@ pub fn accept(bet: Bet) {
 }
 
 pub fn prefer(bet: Bet, choice: Choice) {
-  // If she turns back, the last step went too far. Halving it lets the bet settle in between.
   strength: Strength = match @fresh_pick {
     none => full_strength
     some(last) if last.choice == choice => last.strength
-    some(last) => max(last.strength / 2, gentlest_strength)
+    some(last) => turned_back(last.strength)
   }
 
   var had_room = false

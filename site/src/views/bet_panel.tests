@@ -56,6 +56,26 @@ test "picking a ticket moves the curve, the bet and the order, and turning back 
   expect guesses(tab) == "1 10 50 90 100" and not tab.has_text(css(".news"), "is now")
 }
 
+// Picks a ticket, and returns how far that moves the middle guess.
+fn step_by(tab: BrowserTab, ticket: Str) -> Int? {
+  before = try tab.value("Middle").to_int()
+  tab.click(css(".ticket.{ticket}"))
+  (try tab.value("Middle").to_int()) - before
+}
+
+test "turning back halves the step up to twice, going on keeps it, and accepting resets it" {
+  tab = open_tab("/")
+  enter_guesses(tab, [1, 20, 100, 180, 200])
+
+  // A full step is a tenth of the chance, which is 20 items while the curve is flat. By the third
+  // pick it has tilted, and half a step is the 11 items from 50% at 110 down to 44.9% at 99.
+  tickets_picked: List<Text> = ["second", "first", "first", "second", "first", "second", "second"]
+  expect tickets_picked.filter_map(ticket => step_by(tab, ticket)) == [20, -10, -11, 5, -5, 5, 5]
+  tab.click(fair)
+  tab.click("Over or under, accepted")
+  expect step_by(tab, "first") == -21
+}
+
 test "an accepted bet is asked again only if its numbers change" {
   tab = open_flat()
   tab.click(fair)
