@@ -45,6 +45,8 @@ fn zones_for_first(kind: Kind) -> List<Zone> {
 
 // Returns none if the curve has no room to lean any further that way.
 pub fn corrected(sketch: Sketch, bet: Bet, choice: Choice, strength: Strength) -> Sketch? {
+  claim never panics
+  claim terminates
   claim if result is some(leaned) {
     lead(Curve(leaned), bet, choice) > max(lead(Curve(sketch), bet, choice), 0)
   }
@@ -103,7 +105,9 @@ fn lean(edit sketch: Sketch, before: Curve, zone: Zone, strength: Strength) {
   center = (zone.from + zone.to) / 2
   _ = sketch.add(before.point_at(center))
 
-  for index in 0..sketch.points.size {
+  count = sketch.points.size
+  for index in 0..count {
+    invariant sketch.points.size == count
     invariant sketch.fewest() == old sketch.fewest() and sketch.most() == old sketch.most()
 
     percent = sketch.points[index].percent

@@ -112,6 +112,12 @@ fn Curve.first_to_reach(self, chance: Chance) -> Int {
 
 // Cuts the chances into equal shares, and returns the quantity in the middle of each.
 pub fn Curve.typical_seasons(self, count: Size) -> List<Int> {
+  claim result.size == count
+  claim every i, wanted in result {
+    middle = (2 * i + 1) * 1_000_000 / (2 * count)
+    @fewer_than(wanted) <= middle <= @at_most(wanted)
+  }
+
   List.filled_by(count, i => @first_to_reach((2 * i + 1) * certain / (2 * count)))
 }
 

@@ -36,6 +36,9 @@ spec fn weighted_missed(curve: Curve, order: Int, count: Int) -> Int {
 }
 
 pub fn Forecast.new(sketch: Sketch, costs: Costs) -> Forecast {
+  claim never panics
+  claim terminates
+
   // The order comes from her own sketch and her own costs.
   claim identical(result.curve, Curve(sketch)) and result.costs == costs
   claim result.best == best_order(Curve(sketch), costs)

@@ -79,6 +79,7 @@ pub fn Sketch.most(self) -> Int { @points[@points.size - 1].at_most }
 // they'd be pushed out of the range of quantities.
 pub fn Sketch.slide(edit self, index: Size, at_most: Int) {
   require index < @points.size
+  claim never panics
   claim @points.size == old @points.size
   claim every i, point in @points { point.percent == (old @points)[i].percent }
   claim @points[index].at_most
@@ -130,6 +131,7 @@ fn pushed(point: Point, places: Int, target: Int) -> Point {
 // Moves an added point up or down, as far as its neighbors allow. The five guesses don't move.
 pub fn Sketch.lift(edit self, index: Size, percent: Int) {
   require index < @points.size
+  claim never panics
   claim @points.size == old @points.size
   claim every i, point in @points { i == index or point == (old @points)[i] }
   claim @points[index].at_most == (old @points)[index].at_most
@@ -156,6 +158,7 @@ spec fn Sketch.has_room_at(self, percent: Int) -> Bool {
 // Adds a point as near to the wanted one as there's room for, without moving any other. Returns its
 // index, or none if there's no room.
 pub fn Sketch.add(edit self, wanted: Point) -> Size? {
+  claim never panics
   claim match result {
     some(index) => index < @points.size and @points.without(index) == old @points
     none => identical(self, old self)
@@ -193,6 +196,7 @@ pub fn Sketch.roomiest_percent(self) -> Percent? {
 // Removes an added point. The five guesses stay.
 pub fn Sketch.remove(edit self, index: Size) {
   require index < @points.size
+  claim never panics
   claim if (old @points)[index].guess() is none {
     @points == (old @points).without(index)
   } else {
