@@ -49,6 +49,13 @@ pub fn Shop.example() -> Shop {
 }
 
 pub fn Shop.add_product(edit self) {
+  claim @products.size == old @products.size + 1
+
+  // The others stay as they were. If one shared the new id, each edit would go to both.
+  claim every i, other in old @products {
+    @products[i] == other and other.id != @products[@products.size - 1].id
+  }
+
   id = (@products.map(product => product.id).max() else 0) + 1
   @products.push(Product {
     id,
@@ -60,6 +67,9 @@ pub fn Shop.add_product(edit self) {
 
 // The last product stays, so that there's always one to show.
 pub fn Shop.remove_product(edit self, id: Int) {
+  claim every other in old @products { other.id == id or @products.has(other) }
+  claim @products.all(it => it.id != id) or (old @products).all(it => it.id == id)
+
   others = @products.filter(product => product.id != id)
   if not others.is_empty() { @products = others }
 }
