@@ -1,4 +1,4 @@
-import ../rules/samples { Edit, edited, wreaths }
+import ../rules/samples { Edit, WideEdit, edited, wide, wreaths }
 
 test "an axis has round labels, and starts at zero only if the sketch is near it" {
   expect Axis.around(wreaths()).ticks() == [0, 50, 100, 150, 200, 250, 300, 350]
@@ -15,5 +15,17 @@ test "every quantity of a sketch is on its axis, and is found where it's drawn" 
   axis = Axis.around(sketch)
   for quantity in sketch.fewest()..=sketch.most() + 1 {
     expect axis.quantity_at(axis.center_of(quantity)) == quantity
+  }
+}
+
+test "a sketch of any size has its points on its axis, where they're drawn" (
+  scale: u8,
+  edits: List<WideEdit>,
+) {
+  sketch = wide(scale, edits)
+  axis = Axis.around(sketch)
+  for point in sketch.points {
+    expect axis.quantity_at(axis.center_of(point.quantity())) == point.quantity()
+    expect axis.nearest_right_edge(axis.right_of(point.quantity())) == point.quantity()
   }
 }

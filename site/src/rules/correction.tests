@@ -1,5 +1,5 @@
 import ./bets { even_bet }
-import ./samples { Edit, edited, flat, wreaths }
+import ./samples { Edit, edited, flat, wide, wreaths }
 import ./shop { Shop }
 
 fn bet_on(sketch: Sketch, kind: Kind) -> Bet {
@@ -32,7 +32,8 @@ test "each correction of a flat curve is as worked out by hand" {
 
 test "the side that she picks becomes about 60 against 40" {
   (kind, choice) = (Kind.all[each(0..5)], each(Choice.first, Choice.second))
-  (bet, curve) = (bet_on(wreaths(), kind), Curve(picking(wreaths(), kind, choice)))
+  sketch = each(wreaths(), wide(255, []))
+  (bet, curve) = (bet_on(sketch, kind), Curve(picking(sketch, kind, choice)))
   (first, second) = (bet.first.chance(curve), bet.second.chance(curve))
   picked = if choice == :first { first } else { second }
   expect 57 <= 100 * picked / (first + second) <= 63

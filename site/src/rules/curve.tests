@@ -1,4 +1,4 @@
-import ./samples { Edit, edited, flat, wreaths }
+import ./samples { Edit, WideEdit, edited, flat, wide, wreaths }
 
 test "points in a straight line make every quantity between them equally likely" {
   curve = Curve(flat())
@@ -29,13 +29,23 @@ test "the widest and most lopsided sketch still adds up" {
 }
 
 test "the curve follows the spline, which never needs more than rounding" (edits: List<Edit>) {
-  sketch = edited(edits)
+  expect follows_spline(edited(edits))
+}
+
+test "the curve follows the spline on a sketch of any size" (scale: u8, edits: List<WideEdit>) {
+  expect follows_spline(wide(scale, edits))
+}
+
+fn follows_spline(sketch: Sketch) -> Bool {
   curve = Curve(sketch)
   for i, stretch in spline.through(sketch.points) {
     (from, to) = (sketch.points[i], sketch.points[i + 1])
     for quantity in from.at_most..=to.at_most {
       risen = F64(to.percent - from.percent) * stretch.share_risen(quantity - from.at_most)
-      expect (F64(curve.at_most(quantity)) - (F64(from.percent) + risen) * 10_000.0).abs() <= 1.0
+      gap = F64(curve.at_most(quantity)) - (F64(from.percent) + risen) * 10_000.0
+      if not (-1.0 <= gap <= 1.0) { return false }
     }
   }
+
+  true
 }
