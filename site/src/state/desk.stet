@@ -129,6 +129,7 @@ pub fn drag_to(pointer: Int, spot: Spot) {
 }
 
 pub fn release(pointer: Int) {
+  @saved.read_again()  // If another tab has saved a change, this ends the drag.
   if @held?.pointer != pointer { return }
   dropped = copy @sketch
   cancel_drag()

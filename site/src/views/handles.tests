@@ -60,6 +60,15 @@ test "a change in another tab ends a drag, and is kept" {
   expect guesses(tab) == "1 20 50 90 100"
 }
 
+test "a drag doesn't overwrite a change that this tab never heard of" {
+  tab = dragging_middle_to(70)
+  changed =
+    tab.stored(:local, "shop")?.replace(`"percent":10,"at_most":10`, `"percent":10,"at_most":20`)
+  tab.store(:local, "shop", changed, is_heard: false)
+  tab.pointer_up()
+  expect guesses(tab) == "1 20 50 90 100"
+}
+
 test "a second finger is ignored, and an interrupted touch changes nothing" {
   tab = open_flat()
   (middle, high, target) = (place(tab, 50, 50), place(tab, 90, 90), place(tab, 70, 50))
@@ -96,6 +105,8 @@ test "a press near the curve adds a point on it, which drags both ways, and Dele
   expect added(tab) == ["40% 20"] and passes_through(tab, "#curve .line", 21.0 / 1.21, 40.0)
   tab.press("up")
   expect added(tab) == ["41% 20"]
+  tab.press("shift+down")
+  expect added(tab) == ["31% 20"]
   tab.press("delete")
   tab.press("delete")
   expect added(tab) == [] and guesses(tab) == "1 10 50 90 100"
@@ -123,6 +134,15 @@ test "points can be added, changed and removed without a pointer" {
   enter(tab, "Quantity of added point 2", "60")
   tab.click("Remove added point 1")
   expect added(tab) == ["89% 60"]
+}
+
+test "removing a point that another tab has moved doesn't take a different one" {
+  tab = open_flat()
+  tab.click("Add a point")
+  changed = tab.stored(:local, "shop")?.replace(`"percent":30`, `"percent":25`)
+  tab.store(:local, "shop", changed, is_heard: false)
+  tab.click("Remove added point 1")
+  expect added(tab) == ["25% 30"]
 }
 
 test "no point can be added when every quantity has one" {
