@@ -33,7 +33,7 @@ test "Undo and Redo go to the product that they change" {
   tab.press("ctrl+z")
   expect guesses(tab) == "20 70 120 200 300"
   tab.click(role(:tab, "Sleds"))
-  tab.click("Redo")
+  if each(true, false) { tab.click("Redo") } else { tab.press("ctrl+shift+z") }
   expect guesses(tab) == "20 70 120 250 300"
 }
 

@@ -111,6 +111,26 @@ test "a cramped curve says which bets it can't offer or correct" {
     and tab.has_text(css(".bets"), "Some bets are left out")
 }
 
+test "a curve that's only cramped in one place still has an even range, and room to lean" {
+  tab = open_tab("/")
+  enter_guesses(tab, [21, 37, 123, 126, 286])
+  tab.click("Near or far")
+  expect tickets(tab) == ["120 to 125", "under 120 or over 125"]
+  enter_guesses(tab, [1, 10, 50, 99, 100])
+  tab.click("A surprise")
+  tab.click(css(".ticket.second"))
+  expect guesses(tab) == "1 12 50 99 100" and not tab.has_text(css(".news"), "no room")
+}
+
+test "picking a ticket takes back her acceptance, even if the curve has no room" {
+  tab = open_tab("/")
+  enter_guesses(tab, [0, 0, 1, 2, 3])
+  tab.click(fair)
+  tab.click("Over or under, accepted")
+  tab.click(css(".ticket.first"))
+  expect tab.count(css(".accepted")) == 0
+}
+
 test "a bet that can't be split exactly shows each ticket's own chance" {
   tab = open_tab("/")
   enter_guesses(tab, [1, 5, 25, 45, 50])
