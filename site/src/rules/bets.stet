@@ -165,8 +165,6 @@ fn nearest_bet(curve: Curve, kind: Kind) -> Bet {
         and is_within_55_to_45(bet, curve) {
       is_within_55_to_45(result, curve)
     }
-  } by {
-    cases kind
   }
 
   low = curve.nearest_to(10 * one_percent)
@@ -201,6 +199,7 @@ pub proof fn a_ticket_has_the_chance_of_its_seasons(curve: Curve, kind: Kind) {
       and bet.second.chance(curve) == winning_chance(bet.second, curve, count)
   }
 
+  // A bet on offer has no range that runs backward, so the lemma applies to both its sides.
   if even_bet(curve, kind) is some(bet) {
     adds_up_so_far(bet.first, curve, count)
     adds_up_so_far(bet.second, curve, count)

@@ -108,7 +108,6 @@ fn lean(edit sketch: Sketch, before: Curve, zone: Zone, strength: Strength) {
   count = sketch.points.size
   for index in 0..count {
     invariant sketch.points.size == count
-    invariant sketch.fewest() == old sketch.fewest() and sketch.most() == old sketch.most()
 
     percent = sketch.points[index].percent
     if not (zone.from < percent < zone.to) { continue }

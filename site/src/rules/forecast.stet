@@ -49,11 +49,7 @@ pub fn Forecast.new(sketch: Sketch, costs: Costs) -> Forecast {
 
   curve = Curve(sketch)
   var leftovers: List<Int> = [0]
-  proof nothing_leaves_nothing(curve, curve.most() + 1)
   for order in 0..curve.most() {
-    invariant leftovers.size == order + 1
-    invariant every smaller, items in leftovers { items == expected_leftovers(curve, smaller) }
-
     proof one_more_leaves(curve, order, curve.most() + 1)
     leftovers.push(leftovers[order] + curve.at_most(order))
   }
@@ -98,10 +94,6 @@ pub fn Forecast.break_even(self) -> Chance? {
 }
 
 // Each of these holds season by season, so it's proved for the first `count` of them.
-proof fn nothing_leaves_nothing(curve: Curve, count: Size) {
-  claim weighted_leftovers(curve, 0, count) == 0
-}
-
 proof fn enough_misses_nothing(curve: Curve, order: Int, count: Size) {
   require count <= order + 1
   claim weighted_missed(curve, order, count) == 0
@@ -123,7 +115,13 @@ proof fn each_item_is_left_or_sold(curve: Curve, order: Int, count: Size) {
   claim saved + weighted_missed(curve, order, count)
     == (curve.most() - order) * curve.at_most(count - 1)
 
-  if count > 0 { each_item_is_left_or_sold(curve, order, count - 1) }
+  if count == 0 { return }
+  spec (wanted, most) = (count - 1, curve.most())
+  spec chance = curve.chance_of(wanted)
+  each_item_is_left_or_sold(curve, order, wanted)
+  prove curve.at_most(wanted) == curve.at_most(wanted - 1) + chance
+  prove chance * (most - wanted) - chance * max(order - wanted, 0) + chance * max(wanted - order, 0)
+    == (most - order) * chance
 }
 
 proof fn the_cost_is_of_both(curve: Curve, costs: Costs, order: Int, count: Size) {
@@ -136,10 +134,6 @@ proof fn the_cost_is_of_both(curve: Curve, costs: Costs, order: Int, count: Size
   spec (left, short) = (max(order - wanted, 0), max(wanted - order, 0))
   spec chance = curve.chance_of(wanted)
   the_cost_is_of_both(curve, costs, order, wanted)
-  prove weighted_leftovers(curve, order, count)
-    == weighted_leftovers(curve, order, wanted) + chance * left
-  prove weighted_missed(curve, order, count)
-    == weighted_missed(curve, order, wanted) + chance * short
   prove weighted_cost(curve, costs, order, count)
     == weighted_cost(curve, costs, order, wanted)
       + costs.leftover.units * (chance * left)

@@ -112,7 +112,7 @@ pub fn Sketch.slide(edit self, index: Size, at_most: Int) {
   @points = List.filled_by(@points.size, i => pushed(@points[i], i - index, target))
 }
 
-// The same for an inner point, but it stops short of pushing the fewest or the most.
+// Slides an inner point, but stops short of pushing the fewest or the most.
 pub fn Sketch.slide_within_ends(edit self, index: Size, at_most: Int) {
   require 0 < index < @points.size - 1
   claim @fewest() == old @fewest() and @most() == old @most()
@@ -256,8 +256,9 @@ fn Sketch.carry_on(self, edit placed: List<Point>, stop: Point) {
   prove are_rising(between)
   for i, point in between {
     invariant are_rising(placed) and placed.size == old placed.size + i
-    invariant every j in 0..old placed.size { placed[j] == (old placed)[j] }
     invariant every j in 0..i { placed[old placed.size + j].percent == between[j].percent }
+
+    // There's always a quantity left for each point that's still to come.
     invariant placed[placed.size - 1].at_most < stop.at_most - (between.size - i)
 
     (left, right) = (placed[placed.size - 1].at_most + 1, stop.at_most - (between.size - i))
