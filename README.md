@@ -15,27 +15,48 @@ Each product has a tab and a line on the order sheet, and the first visit has th
 
 ## The rules that it keeps
 
-These are **proved**, for every sketch and every pair of costs:
+These are **proved**, for every sketch and every pair of costs.
+
+The sketch:
+
+- However the points are moved, they stay in order and the five guesses are all there.
+- A point slides to where you put it, unless the others wouldn't fit between 0 and 100,000. It moves another only if that's in the way, and no further than it must.
+- A point that's added or lifted ends up as near to where you asked as its neighbors allow, and moves no other. Adding is refused only if its percent is taken, or there's no free quantity between its neighbors.
+
+The curve and the order:
 
 - The cumulative curve never falls, and goes exactly through each of your points.
-- The chances of all quantities add up to exactly one.
-- No whole number has a lower expected cost under the curve than the recommended order, and every smaller one has a higher cost. So ties go to the smaller order.
-- The order is never more than the most that you said people could want.
-- However the points are moved, they stay in order and the five guesses are all there. Sliding a point moves another only if it's in the way.
+- The chances of all quantities add up to exactly one, and nothing below your fewest or above your most has any.
+- The order comes from your own sketch and costs. No whole number has a lower expected cost, and every smaller one has a higher cost. So ties go to the smaller order.
+- The order is never more than your most, and never less than your fewest unless a missed sale is free. It's where the curve first reaches the chance that your costs call for.
+- Any order's leftovers, missed sales and cost are the exact averages over all seasons, and that cost is the one by which the order is chosen.
 
-These are **checked each time**, and it's proved that nothing gets past the check:
+The bets:
 
-- A bet is offered only if its sides are within 55 to 45 of even. It's also proved that no season wins both.
-- A correction is made only if the side that you picked ends up ahead, by more than it was, and your fewest and most stay where they were. Otherwise the page says that there's no room.
+- A bet that's offered is within 55 to 45 of even, and no season wins both sides. Each ticket's chance is the sum over the seasons that win it.
+- A bet is left out only if no whole numbers make it that even. "Over or under" and "A surprise" are always offered, and exactly even.
+- A correction keeps your fewest and your most. One for a bet on offer is refused only if there's no room between those two for your points and the ones that would make it 60 to 40.
 
-These are **only tested**: how a ticket's chance is added up; that bets and corrections are found at all; the curve's shape between your points; the leftovers, missed sales and costs that are shown; that nothing panics; and all of the drawing, dragging, saving and undoing.
+It's also proved that adding or removing a product leaves the others alone, and that sliding, lifting, adding or removing one of your points, finding the order, and offering or correcting a bet never panic.
+
+This is **checked each time** that the curve leans, and it's proved that no correction breaks it: the side that you picked ends up ahead, by more than it was, and the new curve doesn't offer the same bet.
+
+The proofs stop at the edge of rules/. These are **only tested**:
+
+- That the page gives the rules the right product, point and ticket, and how it rounds and words their answers.
+- The curve's shape between your points, and which gap "Add a point" chooses.
+- How far a correction leans, and where it leaves your other points. The step's halving is proved, but when the page halves it is only tested.
+- That "Over or under" and "A surprise" lean whenever there's even one free quantity to move toward.
+- That nothing else panics, including an order's figures at the largest quantities and costs.
+- All of the drawing, dragging, saving and undoing.
 
 ## What the brief left open
 
 - A point says "this chance that people want this many or fewer". Low, middle and high stay at 10%, 50% and 90%, and fewest and most are hard limits. An added point can also move up and down, between its neighbors.
 - A point that's dragged or typed past others pushes them along. No two share a quantity, except that the fewest may equal the next.
 - A smooth spline joins the points, and its heights are rounded to millionths. The rules above are about that rounded curve, so sums and ties are exact.
-- Picking a ticket makes its bet about 60 to 40, and may add points. Turning back halves the step, up to twice. An accepted bet is asked again if its numbers change.
+- "Near or far" is about the range between the curve's quarters. If that isn't even, it's about another range between your low and high guesses.
+- Picking a ticket makes its bet about 60 to 40, and may add points. Turning back halves the step, up to twice. If the curve is too cramped to lean, points are put where they make the bet exactly 60 to 40. The bet may then be left out, if it can't be made even again. An accepted bet is asked again if its numbers change.
 - Quantities go up to 100,000, and costs up to $100,000.00. The sign is always $, though any currency works. Either cost may be zero, and if both are, every order ties and the answer is 0.
 
 ## The code
