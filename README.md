@@ -21,7 +21,7 @@ The sketch:
 
 - However the points are moved, they stay in order and the five guesses are all there.
 - A point slides to where you put it, unless the others wouldn't fit between 0 and 100,000. It moves another only if that's in the way, and no further than it must.
-- A point that's added or lifted ends up as near to where you asked as its neighbors allow, and moves no other. Adding is refused only if its percent is taken, or there's no free quantity between its neighbors.
+- When you add a point, or move an added one up or down, it ends up as near to where you asked as its neighbors allow, and moves no other. Adding is refused only if its percent is taken, or there's no free quantity between its neighbors.
 
 The curve and the order:
 
@@ -44,7 +44,7 @@ This is **checked each time** that the curve leans, and it's proved that no corr
 The proofs stop at the edge of rules/. These are **only tested**:
 
 - That the page gives the rules the right product, point and ticket, and how it rounds and words their answers.
-- The curve's shape between your points, and which gap "Add a point" chooses.
+- The curve's shape between your points, which gap "Add a point" chooses, and which bet is offered when several are even.
 - How far a correction leans, and where it leaves your other points. The step's halving is proved, but when the page halves it is only tested.
 - That "Over or under" and "A surprise" lean whenever there's even one free quantity to move toward.
 - That nothing else panics, including an order's figures at the largest quantities and costs.

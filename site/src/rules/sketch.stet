@@ -213,9 +213,20 @@ fn Sketch.fits_between(self, from: Point, to: Point) -> Bool {
 
 // Whether all her points would fit around these, which may be one and the same.
 pub fn Sketch.fits_around(self, lower: Point, upper: Point) -> Bool {
+  // The claim about a refused correction relies on this, so it mustn't ask for spare room.
+  claim result
+    == (@count_between(0, lower.percent) <= lower.at_most - @fewest()
+      and (lower == upper
+        or @count_between(lower.percent, upper.percent) <= upper.at_most - lower.at_most - 1)
+      and @count_between(upper.percent, 100) <= @most() - upper.at_most - 1)
+
   @fits_between(@points[0], lower)
     and (lower == upper or @fits_between(lower, upper))
     and @fits_between(upper, @points[@points.size - 1])
+}
+
+spec fn Sketch.count_between(self, above: Int, below: Int) -> Int {
+  @points.count(point => above < point.percent < below)
 }
 
 // Her sketch, with these points in it exactly. The others make way, but the ends stay put.
