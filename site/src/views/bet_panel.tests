@@ -138,3 +138,20 @@ test "a bet that can't be split exactly shows each ticket's own chance" {
   expect tickets(tab) == ["13 or fewer", "14 to 25"]
   expect tab.texts(css(".odds")) == ["26% chance", "24% chance"]
 }
+
+test "a pick on a bet that another tab has outdated doesn't say that there's no room" {
+  tab = open_tab("/")
+  enter_guesses(tab, [0, 0, 1, 4, 5])
+  changed = tab.stored(:local, "shop")?.replace(`"at_most":1}`, `"at_most":3}`)
+  tab.store(:local, "shop", changed, is_heard: false)
+  tab.click(css(".ticket.second"))
+  expect guesses(tab) == "0 0 3 4 5" and not tab.has_text(css(".news"), "no room")
+}
+
+test "a click that ends her typing doesn't pick the ticket that takes the place of hers" {
+  tab = open_tab("/")
+  tab.type("Middle", "150")
+  expect tickets(tab) == ["120 or fewer", "121 or more"]
+  tab.click(css(".ticket.second"))
+  expect guesses(tab) == "20 70 150 200 300"
+}
