@@ -45,6 +45,8 @@ fn zones_for_first(kind: Kind) -> List<Zone> {
 
 // Returns none if the curve has no room to lean any further that way.
 pub fn corrected(sketch: Sketch, bet: Bet, choice: Choice, strength: Strength) -> Sketch? {
+  // Her pick only says something about the curve that called the bet even.
+  proved require even_bet(Curve(sketch), bet.kind) == bet
   claim never panics
   claim terminates
   claim if result is some(leaned) {
@@ -63,7 +65,7 @@ pub fn corrected(sketch: Sketch, bet: Bet, choice: Choice, strength: Strength) -
 
   // The page tells her that the bet has moved, or else that there's no room.
   claim if result is some(leaned) { even_bet(Curve(leaned), bet.kind) != bet }
-  claim if result is none and even_bet(Curve(sketch), bet.kind) == bet {
+  claim if result is none {
     sixty_forty(bet, choice) is some((from, to)) and not sketch.fits_around(from, to)
   }
 

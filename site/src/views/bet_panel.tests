@@ -155,3 +155,20 @@ test "a click that ends her typing doesn't pick the ticket that takes the place 
   tab.click(css(".ticket.second"))
   expect guesses(tab) == "20 70 150 200 300"
 }
+
+test "no answer changes anything, if its bet has changed since she saw it" {
+  tab = open_tab("/")
+  tab.click(css(".progress button:nth-child({each(1..6)})"))
+  elsewhere = open_tab("/", browser: "elsewhere")
+  enter(elsewhere, "Low", "150")
+  if each(true, false) {
+    tab.type("Low", "150")
+  } else {
+    elsewhere.click(fair)
+    tab.store(:local, "shop", elsewhere.stored(:local, "shop"), is_heard: false)
+  }
+
+  tab.click(css(each(".ticket.first", ".ticket.second", ".bets .primary")))
+  expect tab.stored(:local, "shop") == elsewhere.stored(:local, "shop")
+  expect tab.has_text(css(".toasts"), "your answer wasn't counted")
+}
