@@ -72,9 +72,6 @@ pub fn corrected(sketch: Sketch, bet: Bet, choice: Choice, strength: Strength) -
   // A cramped curve may not answer to a gentle push, or to any.
   if attempt(sketch, bet, choice, strength) is some(leaned) { return leaned }
   if attempt(sketch, bet, choice, full_strength) is some(leaned) { return leaned }
-
-  // Another tab may have leaned the curve past 60 to 40 already.
-  if even_bet(Curve(sketch), bet.kind) != bet { return none }
   forced(sketch, bet, choice)
 }
 

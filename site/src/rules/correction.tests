@@ -69,12 +69,6 @@ test "a bet on a single quantity is corrected by a point at its edge" {
   expect listed(picking(sketch, :busy, :first)) == "0%:8 10%:55 50%:70 80%:71 90%:72 100%:146"
 }
 
-test "a pick on an outdated bet never leans the curve back" {
-  // Another tab has moved the middle from 1 to 3, so that 2 or more has a chance of over 80%.
-  bet = Bet { kind: :halfway, first: :at_most(1), second: :over(1) }
-  expect corrected(Sketch(0, 0, 3, 4, 5), bet, :second, full_strength) is none
-}
-
 // Whether some quantity from `from` to `to` has no point on it.
 fn has_free_quantity(sketch: Sketch, from: Int, to: Int) -> Bool {
   sketch.points.count(point => from <= point.at_most <= to) < to - from + 1

@@ -2,6 +2,7 @@
 import ./desk
 import ../rules/bets { Bet, Kind, even_bet }
 import ../rules/correction { Choice, Strength, corrected, full_strength, turned_back }
+import ../rules/curve { Curve }
 import ../rules/sketch { Sketch }
 
 // A side that she picked, and the sketch that came of it.
@@ -28,31 +29,43 @@ pub fn is_accepted(bet: Bet) -> Bool { desk.product.accepted.has(bet) }
 
 pub fn turn_to(kind: Kind) { @turned_to = (desk.product.id, kind) }
 
-pub fn accept(bet: Bet) {
-  @turned_to = none
-  @latest_pick = none
-  if is_accepted(bet) { return }
+fn offers(sketch: Sketch, bet: Bet) -> Bool { even_bet(Curve(sketch), bet.kind) == bet }
+
+// These two return false, and do nothing, if the saved sketch no longer offers the bet.
+pub fn accept(bet: Bet) -> Bool {
+  var is_counted = false
   desk.change(it => {
+    is_counted = offers(it.sketch, bet)
+    if not is_counted or it.accepted.has(bet) { return }
     it.accepted.retain(other => other.kind != bet.kind)
     it.accepted.push(bet)
   })
+
+  if not is_counted { return false }
+  @turned_to = none
+  @latest_pick = none
+  true
 }
 
-pub fn prefer(bet: Bet, choice: Choice) {
+pub fn prefer(bet: Bet, choice: Choice) -> Bool {
   strength: Strength = match @fresh_pick {
     none => full_strength
     some(last) if last.choice == choice => last.strength
     some(last) => turned_back(last.strength)
   }
 
-  var had_room = false
+  var is_counted = false, had_room = false
   desk.change(it => {
+    is_counted = offers(it.sketch, bet)
+    if not is_counted { return }
     leaned = corrected(it.sketch, bet, choice, strength)
     had_room = leaned is not none
     if leaned is some(sketch) { it.sketch = sketch }
     it.accepted.retain(other => other.kind != bet.kind)
   })
 
+  if not is_counted { return false }
   turn_to(bet.kind)
   @latest_pick = Pick { bet, choice, strength, had_room, sketch: desk.sketch }
+  true
 }

@@ -1,4 +1,5 @@
 import icons { Icon }
+import widgets/toasts
 import ./words
 import ../rules/bets { Bet, Kind }
 import ../rules/correction { Choice }
@@ -55,11 +56,7 @@ view Question(bet: Bet) {
     <p class="muted">"Your curve calls this about even. Which ticket do you want?"</p>
   </div>
   <div class="tickets"><Ticket bet={bet} choice={:first}/><Ticket bet={bet} choice={:second}/></div>
-
-  // The second half of a double click would accept a bet that she hasn't seen.
-  <button class="primary" on.click={if event.click_count < 2 { betting.accept(bet) }}>
-    "Either one. It's a fair bet"
-  </button>
+  <Answer class="primary" bet={bet} choice={none}>"Either one. It's a fair bet"</Answer>
   <p class="aside news" role="status">
     if betting.fresh_pick is some(pick) {
       {news(pick)}
@@ -72,11 +69,34 @@ view Question(bet: Bet) {
 view Ticket(bet: Bet, choice: Choice) {
   live side = choice.side_of(bet)
 
-  <button class="plain ticket {choice.name}" on.click={betting.prefer(bet, choice)}>
+  <Answer class="plain ticket {choice.name}" bet={bet} choice={choice}>
     <small>"Wins if people want"</small>
     <strong>{words.side(@side)}</strong>
     <small class="odds">"{words.percent(@side.chance(desk.forecast.curve))} chance"</small>
-  </button>
+  </Answer>
+}
+
+// A button that picks a ticket, or accepts the bet if there's no `choice`.
+view Answer(bet: Bet, choice: Choice?, children: view(), ...button) {
+  // The press itself may save a guess that she has typed, and so change the bet before the click.
+  var pressed: Bet? = none
+
+  fn answer(click: PointerEvent) {
+    // The second half of a double click would accept a bet that she hasn't seen.
+    if choice is none and click.click_count > 1 { return }
+    seen = if @pressed.take() is some(earlier) and click.click_count > 0 { earlier } else { bet }
+    is_counted = if choice is some(side) {
+      betting.prefer(seen, side)
+    } else {
+      betting.accept(seen)
+    }
+
+    if not is_counted {
+      toasts.show("That bet had just changed, so your answer wasn't counted.")
+    }
+  }
+
+  <button ... on.pointerdown={@pressed = bet} on.click={answer(event)}>children()</button>
 }
 
 fn news(pick: Pick) -> Text {

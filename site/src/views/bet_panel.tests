@@ -157,18 +157,25 @@ test "a click that ends her typing doesn't pick the ticket that takes the place 
 }
 
 test "no answer changes anything, if its bet has changed since she saw it" {
-  tab = open_tab("/")
-  tab.click(css(".progress button:nth-child({each(1..6)})"))
-  elsewhere = open_tab("/", browser: "elsewhere")
-  enter(elsewhere, "Low", "150")
-  if each(true, false) {
-    tab.type("Low", "150")
-  } else {
-    elsewhere.click(fair)
-    tab.store(:local, "shop", elsewhere.stored(:local, "shop"), is_heard: false)
-  }
+  set_time_limit(120s)
+  (tab, is_typed) = (open_tab("/"), each(true, false))
+  enter(tab, "Low", "150")
+  if not is_typed { tab.click(fair) }
+  changed = tab.stored(:local, "shop")
+  for number in 1..=5 {
+    for answer in [".ticket.first", ".ticket.second", ".bets .primary"] {
+      tab.store(:local, "shop", none)
+      tab.reload()
+      tab.click(css(".progress button:nth-child({number})"))
+      if is_typed {
+        tab.type("Low", "150")
+      } else {
+        tab.store(:local, "shop", changed, is_heard: false)
+      }
 
-  tab.click(css(each(".ticket.first", ".ticket.second", ".bets .primary")))
-  expect tab.stored(:local, "shop") == elsewhere.stored(:local, "shop")
-  expect tab.has_text(css(".toasts"), "your answer wasn't counted")
+      tab.click(css(answer))
+      expect tab.stored(:local, "shop") == changed
+      expect tab.has_text(css(".toasts"), "your answer wasn't counted")
+    }
+  }
 }
