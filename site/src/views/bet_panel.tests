@@ -179,3 +179,9 @@ test "no answer changes anything, if its bet has changed since she saw it" {
     }
   }
 }
+
+test "a double click on a ticket leans the curve once" {
+  tab = open_flat()
+  tab.double_click(css(".ticket.second"))
+  expect guesses(tab) == "1 14 60 94 100"
+}

@@ -150,3 +150,19 @@ test "no point can be added when every quantity has one" {
   enter(tab, "Most", "3")
   expect tab.is_disabled("Add a point")
 }
+
+test "a double click removes just one added point" {
+  tab = open_flat()
+  for _ in 0..2 { tab.click("Add a point") }
+  tab.double_click("Remove added point 1")
+  expect added(tab) == ["70% 70"]
+}
+
+test "holding Delete removes just one added point" {
+  tab = open_flat()
+  for _ in 0..3 { tab.click("Add a point") }
+  tab.focus("20% point")
+  tab.key_down("delete")
+  tab.key_repeat("delete")
+  expect added(tab) == ["30% 30", "70% 70"]
+}
