@@ -1,4 +1,4 @@
-import test_tabs { css, open_tab, role }
+import test_tabs { BrowserTab, css, open_tab, role, wait }
 import ./reading { enter }
 
 with test_tabs
@@ -16,4 +16,49 @@ test "the page fits a phone, even with long names and large numbers" {
 test "nothing that's done at random makes the page panic" {
   set_time_limit(120s)
   open_tab("/").run_random_steps(80)
+}
+
+// Puts the examples back, and opens the one that has added points.
+fn start_over(tab: BrowserTab) {
+  tab.store(:local, "shop", none)
+  tab.click(role(:tab, "Sleds"))
+  wait(10s)  // A toast could cover a button.
+}
+
+test "a double click on any of a product's buttons saves what one click does, unless it only adds" {
+  set_time_limit(120s)
+  tab = open_tab("/")
+  tab.resize(1280, 1500)
+  start_over(tab)
+  for box in tab.bounding_boxes(css(".workbench button:not(.added-points > button)")) {
+    saved = [false, true].map(is_double => {
+      start_over(tab)
+      tab.point_at(css("html"), box.x + box.width / 2.0, box.y + box.height / 2.0)
+      if is_double {
+        tab.double_click(css("html"))
+      } else {
+        tab.pointer_down()
+        tab.pointer_up()
+      }
+
+      tab.stored(:local, "shop")
+    })
+
+    expect saved[0] == saved[1]
+  }
+}
+
+test "a key that's held on any point removes no more than its first press did" {
+  tab = open_tab("/")
+  key = each("delete", "backspace")
+  for index in 0..7 {
+    start_over(tab)
+    tab.click("Add a point")
+    tab.focus(css("#point-{index}"))
+    tab.key_down(key)
+    left = tab.count(css(".handle"))
+    tab.key_repeat(key)
+    tab.key_up(key)
+    expect tab.count(css(".handle")) == left
+  }
 }
