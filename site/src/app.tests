@@ -1,4 +1,4 @@
-import test_tabs { BrowserTab, css, open_tab, role, wait }
+import test_tabs { BrowserTab, css, open_tab, role }
 import ./reading { enter }
 
 with test_tabs
@@ -21,8 +21,8 @@ test "nothing that's done at random makes the page panic" {
 // Puts the examples back, and opens the one that has added points.
 fn start_over(tab: BrowserTab) {
   tab.store(:local, "shop", none)
+  tab.reload()
   tab.click(role(:tab, "Sleds"))
-  wait(10s)  // A toast could cover a button.
 }
 
 test "a double click on any of a product's buttons saves what one click does, unless it only adds" {

@@ -82,8 +82,8 @@ view Answer(bet: Bet, choice: Choice?, children: view(), ...button) {
   var pressed: Bet? = none
 
   fn answer(click: PointerEvent) {
-    // The second half of a double click would accept a bet that she hasn't seen.
-    if choice is none and click.click_count > 1 { return }
+    // The second half of a double click would answer a bet that she hasn't seen.
+    if click.click_count > 1 { return }
     seen = if @pressed.take() is some(earlier) and click.click_count > 0 { earlier } else { bet }
     is_counted = if choice is some(side) {
       betting.prefer(seen, side)

@@ -77,7 +77,9 @@ fn nudge(point: Point, key: KeyEvent) {
     "ArrowRight" => desk.set_quantity(point, point.quantity() + step)
     "ArrowUp" => desk.set_percent(point, point.percent + step)
     "ArrowDown" => desk.set_percent(point, point.percent - step)
-    "Delete" | "Backspace" => desk.remove_point(point)
+
+    // The next point takes over the focus, so a key that's held would remove that one too.
+    "Delete" | "Backspace" => if not key.repeat { desk.remove_point(point) }
     else => return
   }
 

@@ -82,7 +82,8 @@ view AddedPoint(number: Int, point: Point) {
     <button
       class="ghost icon small"
       aria-label="Remove added point {number}"
-      on.click={desk.remove_point(point)}
+      // The second half of a double click would remove the next point too.
+      on.click={if event.click_count < 2 { desk.remove_point(point) }}
     >
       <Icon name={icons.x}/>
     </button>
