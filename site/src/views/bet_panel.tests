@@ -185,3 +185,12 @@ test "a double click on a ticket leans the curve once" {
   tab.double_click(css(".ticket.second"))
   expect guesses(tab) == "1 14 60 94 100"
 }
+
+test "a pick that leaves its bet with no even version says what it did" {
+  tab = open_tab("/")
+  enter_guesses(tab, [21, 58, 60, 63, 72])
+  tab.click("A slow season")
+  tab.click(css(".ticket.second"))
+  expect tab.texts(css(".news"))
+    == ["The chance of “exactly 60” is now 30%. “A slow season” can't be made even any more."]
+}
