@@ -18,9 +18,9 @@ pub live offered = Kind.all.filter_map(kind => even_bet(desk.forecast.curve, kin
 pub live current: Bet? = @offered.first_where(bet => @turned_to == (desk.product.id, bet.kind))
   else @offered.first_where(bet => not is_accepted(bet))
 
-// A pick is only news until the sketch or the bet changes.
+// A pick is only news until the sketch changes, or she turns to another bet.
 pub live fresh_pick: Pick? = match @latest_pick {
-  some(pick) if pick.sketch == desk.sketch and pick.bet.kind == @current?.kind => pick
+  some(pick) if pick.sketch == desk.sketch and @turned_to == (desk.product.id, pick.bet.kind) => pick
   else => none
 }
 
@@ -50,6 +50,7 @@ pub fn accept(bet: Bet) -> Bool {
 pub fn prefer(bet: Bet, choice: Choice) -> Bool {
   strength: Strength = match @fresh_pick {
     none => full_strength
+    some(last) if last.bet.kind != bet.kind => full_strength
     some(last) if last.choice == choice => last.strength
     some(last) => turned_back(last.strength)
   }

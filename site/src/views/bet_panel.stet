@@ -26,6 +26,15 @@ pub view BetPanel() {
   <section class="panel bets" tabindex="-1">
     <header><h2 data-step="2">"Would you bet on it?"</h2><Progress/></header>
     if betting.current is some(bet) { <Question bet={bet}/> } else { <AllAccepted/> }
+    <p class="aside news" role="status">
+      if betting.fresh_pick is some(pick) {
+        {news(pick)}
+      } else if betting.current is none {
+        "If you move the curve, any bet that changes is asked again."
+      } else {
+        "If one ticket feels like the better deal, pick it, and your curve will lean that way."
+      }
+    </p>
     if betting.offered.size < Kind.all.size {
       <p class="aside">"Some bets are left out, since whole numbers can't make them even."</p>
     }
@@ -57,13 +66,6 @@ view Question(bet: Bet) {
   </div>
   <div class="tickets"><Ticket bet={bet} choice={:first}/><Ticket bet={bet} choice={:second}/></div>
   <Answer class="primary" bet={bet} choice={none}>"Either one. It's a fair bet"</Answer>
-  <p class="aside news" role="status">
-    if betting.fresh_pick is some(pick) {
-      {news(pick)}
-    } else {
-      "If one ticket feels like the better deal, pick it, and your curve will lean that way."
-    }
-  </p>
 }
 
 view Ticket(bet: Bet, choice: Choice) {
@@ -106,7 +108,12 @@ fn news(pick: Pick) -> Text {
 
   side = pick.choice.side_of(pick.bet)
   chance = words.percent(side.chance(desk.forecast.curve))
-  "The chance of “{words.side(side)}” is now {chance}, so the bet has moved. Is it fair now?"
+  opening = "The chance of “{words.side(side)}” is now {chance}"
+  if betting.current?.kind == pick.bet.kind {
+    "{opening}, so the bet has moved. Is it fair now?"
+  } else {
+    "{opening}. “{title(pick.bet.kind)}” can't be made even any more."
+  }
 }
 
 view AllAccepted() {
@@ -120,5 +127,4 @@ view AllAccepted() {
       </li>
     }
   </ul>
-  <p class="aside">"If you move the curve, any bet that changes is asked again."</p>
 }

@@ -196,24 +196,25 @@ test "a pick that leaves its bet with no even version says what it did" {
 }
 
 // Guesses this close are where picks are refused, and bets are left out.
-type Gap = Int where 1 <= it <= 3
-
-test "every pick is answered with what became of it" (gaps: (Gap, Gap, Gap), is_first: Bool) {
+test "every pick is answered with what became of it" {
   set_time_limit(120s)
+  middle = 1 + each(1..4)
+  high = middle + each(1..4)
   tab = open_tab("/")
-  high = 1 + gaps.0 + gaps.1
-  enter_guesses(tab, [0, 1, 1 + gaps.0, high, high + gaps.2])
-  (bets, ticket) = (tab.count(css(".progress button")), if is_first { "first" } else { "second" })
+  enter_guesses(tab, [0, 1, middle, high, high + each(1..4)])
 
   // With the others accepted, there may be no bet to put in place of one that's left out.
+  bets = tab.count(css(".progress button"))
   for _ in 0..bets { tab.click(fair) }
   for number in 1..=bets {
-    tab.click(css(".progress button:nth-child({number})"))
-    side = tab.texts(css(".ticket.{ticket} strong"))[0]
-    curve = tab.attribute(css("#curve .line"), "d")
-    tab.click(css(".ticket.{ticket}"))
-    has_moved = tab.attribute(css("#curve .line"), "d") != curve
-    expect tab.has_text(css(".bets"), if has_moved { "“{side}” is now" } else { "no room" })
-    tab.click("Undo")
+    for ticket in [".ticket.first", ".ticket.second"] {
+      tab.click(css(".progress button:nth-child({number})"))
+      side = tab.texts(css("{ticket} strong"))[0]
+      curve = tab.attribute(css("#curve .line"), "d")
+      tab.click(css(ticket))
+      has_moved = tab.attribute(css("#curve .line"), "d") != curve
+      expect tab.has_text(css(".bets"), if has_moved { "“{side}” is now" } else { "no room" })
+      tab.click("Undo")
+    }
   }
 }
