@@ -218,3 +218,12 @@ test "every pick is answered with what became of it" {
     }
   }
 }
+
+test "a pick that was refused doesn't halve the step of the next" {
+  tab = open_tab("/")
+  enter_guesses(tab, [0, 0, 1, 500, 1000])
+  tab.click(css(".ticket.first"))
+  expect tab.has_text(css(".news"), "no room")
+  tab.click(css(".ticket.second"))
+  expect guesses(tab) == "0 0 2 713 1000"
+}
