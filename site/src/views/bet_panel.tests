@@ -227,3 +227,46 @@ test "a pick that was refused doesn't halve the step of the next" {
   tab.click(css(".ticket.second"))
   expect guesses(tab) == "0 0 2 713 1000"
 }
+
+type Distraction = refused_pick | undone_pick | pick_on_another_bet | pick_on_a_twin
+
+fn distract(tab: BrowserTab, distraction: Distraction) {
+  match distraction {
+    :refused_pick => {
+      enter_guesses(tab, [0, 500, 998, 999, 1000])
+      tab.click(css(".ticket.second"))
+    }
+    :undone_pick => {
+      tab.click(css(".ticket.second"))
+      tab.click("Undo")
+    }
+    :pick_on_another_bet => {
+      enter_guesses(tab, [21, 58, 60, 63, 72])
+      tab.click("A slow season")
+      tab.click(css(".ticket.second"))
+    }
+    :pick_on_a_twin => {
+      for name in ["Hats", "Gloves"] {
+        tab.click("New product")
+        enter(tab, "Product name", name)
+        tab.click(css(".ticket.second"))
+      }
+
+      tab.click(role(:tab, "Hats"))
+      tab.click("Over or under")
+    }
+  }
+}
+
+test "a step is a full one, as after a reload, unless this very bet has just leaned the curve" {
+  distraction = Distraction.all[each(0..4)]
+  results = [false, true].map(is_reloaded => {
+    tab = open_tab("/", browser: "{is_reloaded}")
+    distract(tab, distraction)
+    if is_reloaded { tab.reload() }
+    tab.click(css(".ticket.first"))
+    guesses(tab)
+  })
+
+  expect results[0] == results[1]
+}
