@@ -5,8 +5,18 @@ import ../rules/correction { Choice, Strength, corrected, full_strength, turned_
 import ../rules/curve { Curve }
 import ../rules/sketch { Sketch }
 
-// A side that she picked, and the sketch that came of it.
-pub data Pick { bet: Bet, choice: Choice, strength: Strength, had_room: Bool, sketch: Sketch }
+pub data Step { choice: Choice, strength: Strength }
+
+// A side that she picked, and the sketch that came of it. If there was no room, `latest_step` is
+// an earlier pick's.
+pub data Pick {
+  product_id: Int,
+  bet: Bet,
+  choice: Choice,
+  had_room: Bool,
+  sketch: Sketch,
+  latest_step: Step?,
+}
 
 // A product's id, and the bet that she has turned to for it.
 var turned_to: (Int, Kind)? = none
@@ -20,7 +30,9 @@ pub live current: Bet? = @offered.first_where(bet => @turned_to == (desk.product
 
 // A pick is only news until the sketch changes, or she turns to another bet.
 pub live fresh_pick: Pick? = match @latest_pick {
-  some(pick) if pick.sketch == desk.sketch and @turned_to == (desk.product.id, pick.bet.kind) => pick
+  some(pick) if pick.product_id == desk.product.id
+    and pick.sketch == desk.sketch
+    and @turned_to == (pick.product_id, pick.bet.kind) => pick
   else => none
 }
 
@@ -48,9 +60,9 @@ pub fn accept(bet: Bet) -> Bool {
 }
 
 pub fn prefer(bet: Bet, choice: Choice) -> Bool {
-  strength: Strength = match @fresh_pick {
+  earlier = if @fresh_pick?.bet.kind == bet.kind { @fresh_pick?.latest_step } else { none }
+  strength: Strength = match earlier {
     none => full_strength
-    some(last) if last.bet.kind != bet.kind => full_strength
     some(last) if last.choice == choice => last.strength
     some(last) => turned_back(last.strength)
   }
@@ -67,6 +79,8 @@ pub fn prefer(bet: Bet, choice: Choice) -> Bool {
 
   if not is_counted { return false }
   turn_to(bet.kind)
-  @latest_pick = Pick { bet, choice, strength, had_room, sketch: desk.sketch }
+  latest_step: Step? = if had_room { Step { choice, strength } } else { earlier }
+  @latest_pick =
+    Pick { product_id: desk.product.id, bet, choice, had_room, sketch: desk.sketch, latest_step }
   true
 }
