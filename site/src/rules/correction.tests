@@ -39,6 +39,13 @@ test "the side that she picks becomes about 60 against 40" {
   expect 57 <= 100 * picked / (first + second) <= 63
 }
 
+test "a pick on a lopsided curve doesn't make its ticket all but certain" {
+  // The curve is so flat after Low that Low slides to 492, and leaves almost no chance behind.
+  sketch = Sketch(264, 287, 550, 553, 751)
+  (bet, curve) = (bet_on(sketch, :surprise), Curve(picking(sketch, :surprise, :second)))
+  expect (bet.first.chance(curve), bet.second.chance(curve)) == (80_000, 120_000)
+}
+
 test "the gentlest correction still moves the bet by an item" {
   expect bet_on(picking(flat(), :halfway, :second, strength: 1), :halfway).first == :at_most(51)
 }
