@@ -78,9 +78,25 @@ pub fn corrected(sketch: Sketch, bet: Bet, choice: Choice, strength: Strength) -
   }
 
   // A cramped curve may not answer to a gentle push, or to any.
-  if attempt(sketch, bet, choice, strength) is some(leaned) { return leaned }
-  if attempt(sketch, bet, choice, full_strength) is some(leaned) { return leaned }
-  forced(sketch, bet, choice)
+  var slid = attempt(sketch, bet, choice, strength)
+  if slid is none { slid = attempt(sketch, bet, choice, full_strength) }
+
+  proof an_offered_bet_can_be_settled(Curve(sketch), bet, choice)
+  if slid is some(leaned) {
+    if not is_lopsided(Curve(leaned), bet) { return leaned }
+
+    // Her points have slid out of the way already, so the new ones make no spike in the hump.
+    if forced(leaned, bet, choice) is some(reined_in) { return reined_in }
+  }
+
+  if forced(sketch, bet, choice) is some(pinned) { return pinned }
+  slid
+}
+
+// Whether one side leads by more than 70 to 30.
+fn is_lopsided(curve: Curve, bet: Bet) -> Bool {
+  (first, second) = (bet.first.chance(curve), bet.second.chance(curve))
+  10 * (first - second).abs() > 4 * (first + second)
 }
 
 // Leans the sketch, and keeps the result only if it does what she asked for.
@@ -138,13 +154,13 @@ fn lean(edit sketch: Sketch, before: Curve, zone: Zone, strength: Strength) {
 
 // The last resort is to put points right where the bet divides its sides.
 fn forced(sketch: Sketch, bet: Bet, choice: Choice) -> Sketch? {
-  proved require even_bet(Curve(sketch), bet.kind) == bet
   claim match result {
-    some(leaned) => is_as_asked(sketch, leaned, bet, choice)
-    none => sixty_forty(bet, choice) is some((from, to)) and not sketch.fits_around(from, to)
+    some(leaned) => is_settled(Curve(leaned), bet, choice)
+      and leaned.fewest() == sketch.fewest()
+      and leaned.most() == sketch.most()
+    none => if sixty_forty(bet, choice) is some((from, to)) { not sketch.fits_around(from, to) }
   }
 
-  proof an_offered_bet_can_be_settled(Curve(sketch), bet, choice)
   (lower, upper) = try sixty_forty(bet, choice)
   if not sketch.fits_around(lower, upper) { return none }
   pinned = sketch.pinned(lower, upper)
@@ -189,6 +205,12 @@ spec fn is_as_asked(sketch: Sketch, leaned: Sketch, bet: Bet, choice: Choice) ->
     and even_bet(Curve(leaned), bet.kind) != bet
 }
 
+spec fn is_settled(curve: Curve, bet: Bet, choice: Choice) -> Bool {
+  bet.first.chance(curve) + bet.second.chance(curve) == stake(bet.kind)
+    and 100 * lead(curve, bet, choice) == (60 - 40) * stake(bet.kind)
+    and even_bet(curve, bet.kind) != bet
+}
+
 // The chance that one side or the other wins.
 spec fn stake(kind: Kind) -> Int {
   match kind {
@@ -209,8 +231,6 @@ proof fn the_points_settle_it(curve: Curve, bet: Bet, choice: Choice) {
   claim if sixty_forty(bet, choice) is some((from, to))
       and curve.at_most(from.at_most) == from.percent * one_percent
       and curve.at_most(to.at_most) == to.percent * one_percent {
-    bet.first.chance(curve) + bet.second.chance(curve) == stake(bet.kind)
-      and 100 * lead(curve, bet, choice) == (60 - 40) * stake(bet.kind)
-      and even_bet(curve, bet.kind) != bet
+    is_settled(curve, bet, choice)
   }
 }

@@ -67,7 +67,7 @@ test "a point that's up against her most doesn't stop the others from leaning" {
 
 test "a point that has been pushed along doesn't push back" {
   leaned = picking(Sketch(9, 21, 25, 26, 29), :halfway, :second)
-  expect listed(leaned) == "0%:9 10%:22 50%:26 90%:27 100%:29"
+  expect listed(leaned) == "0%:9 10%:22 40%:25 50%:26 90%:27 100%:29"
 }
 
 test "a bet on a single quantity is corrected by a point at its edge" {
