@@ -85,3 +85,15 @@ test "a double click removes just one product" {
   tab.double_click("Remove this product")
   expect tab.texts(role(:tab)) == ["Sleds", "Gift hampers"]
 }
+
+test "an edit to a product that another tab has removed doesn't go to a new one" {
+  (tab, other) = (open_tab("/"), open_tab("/", browser: "other"))
+  for it in [tab, other] { it.click(role(:tab, "Gift hampers")) }
+  other.click("Remove this product")
+  other.click("New product")
+  enter(other, "Product name", "Candles")
+  tab.store(:local, "shop", other.stored(:local, "shop"), is_heard: false)
+  enter(tab, "Most", "30")
+  tab.click(role(:tab, "Candles"))
+  expect guesses(tab) == "0 25 50 75 100"
+}
