@@ -1,4 +1,4 @@
-import test_tabs { css, open_blank_tab, open_tab, role }
+import test_tabs { css, open_blank_tab, open_tab, role, wait }
 import ../reading { enter, guesses }
 
 with test_tabs
@@ -96,4 +96,20 @@ test "an edit to a product that another tab has removed doesn't go to a new one"
   enter(tab, "Most", "30")
   tab.click(role(:tab, "Candles"))
   expect guesses(tab) == "0 25 50 75 100"
+}
+
+test "whatever is removed or undone, a new product is never taken for one that another tab had open" {
+  (tab, other) = (open_tab("/"), open_tab("/"))
+  tab.click("New product")
+  enter(tab, "Product name", "Hats")
+  other.click(role(:tab, each("Gift hampers", "Hats")))
+  for _ in 0..2 {
+    wait(1s)
+    tab.click(css("[role=tab]:last-child"))
+    tab.click(each("Remove this product", "Undo"))
+  }
+
+  tab.click("New product")
+  enter(tab, "Product name", "Candles")
+  expect other.is_visible(role(:tab, "Candles")) and other.value("Product name") != "Candles"
 }
