@@ -48,7 +48,7 @@ pub fn Shop.example() -> Shop {
   }
 }
 
-pub fn Shop.add_product(edit self) {
+pub fn Shop.add_product(edit self, now: Moment) {
   claim @products.size == old @products.size + 1
 
   // The others stay as they were. If one shared the new id, each edit would go to both.
@@ -56,7 +56,8 @@ pub fn Shop.add_product(edit self) {
     @products[i] == other and other.id != @products[@products.size - 1].id
   }
 
-  id = (@products.map(product => product.id).max() else 0) + 1
+  // Another tab may still show a product that has gone, so the time keeps its id from coming back.
+  id = max((@products.map(product => product.id).max() else 0) + 1, now.ms())
   @products.push(Product {
     id,
     name: "",

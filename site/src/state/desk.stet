@@ -76,7 +76,7 @@ pub fn go_forward() {
   if @history.redo(edit shop) { show(shop) }
 }
 
-pub fn add_product() { change_shop(shop => shop.add_product()) }
+pub fn add_product() { change_shop(shop => shop.add_product(Clock.now())) }
 
 pub fn remove_product() {
   id = @product.id
