@@ -113,3 +113,14 @@ test "whatever is removed or undone, a new product is never taken for one that a
   enter(tab, "Product name", "Candles")
   expect other.is_visible(role(:tab, "Candles")) and other.value("Product name") != "Candles"
 }
+
+test "a tab that wakes shows, and copies, the orders that another saved while it slept" {
+  (tab, other) = (open_tab("/"), open_tab("/", browser: "other"))
+  tab.hide()
+  enter(other, "Each leftover", "0")
+  tab.store(:local, "shop", other.stored(:local, "shop"), is_heard: false)
+  tab.show()
+  expect tab.texts(css(".order")) == ["Order 300"]
+  tab.click("Copy the orders")
+  expect tab.copied() == "Wreaths: 300\nSleds: 39\nGift hampers: 8"
+}
