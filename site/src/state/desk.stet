@@ -34,7 +34,15 @@ fn yield_to_other_tab() {
   cancel_drag()
 }
 
-// A tab that was asleep may not have heard what another one saved.
+// A tab that was asleep may not have heard what another one saved. So it looks as it wakes, and
+// before each change.
+task catch_up {
+  loop {
+    await Window.wait_for(["visibilitychange", "pageshow", "focus"])
+    @saved.read_again()
+  }
+}
+
 fn newest() -> Shop {
   @saved.read_again()
   @saved.value
