@@ -124,3 +124,17 @@ test "a tab that wakes shows, and copies, the orders that another saved while it
   tab.click("Copy the orders")
   expect tab.copied() == "Wreaths: 300\nSleds: 39\nGift hampers: 8"
 }
+
+test "Undo still reaches a removed product after a thousand presses of the arrow keys" {
+  set_time_limit(180s)
+  tab = open_tab("/")
+  for _ in 0..2 { tab.click("Remove this product") }
+  tab.focus("Middle point")
+  for _ in 0..500 {
+    tab.press("right")
+    tab.press("left")
+  }
+
+  for _ in 0..1002 { tab.press("ctrl+z") }
+  expect tab.texts(role(:tab)) == ["Wreaths", "Sleds", "Gift hampers"]
+}
