@@ -6,7 +6,7 @@ A page for a shopkeeper who has to order seasonal stock with no sales history. Y
 2. **Bet.** The page offers pairs of tickets that your curve calls even. If you'd rather hold one, pick it, and the curve leans that way. If you can't choose, accept the bet.
 3. **Order.** Enter what a leftover and a missed sale cost you. Point at any chart to see what another order would cost.
 
-Each product has a tab and a line on the order sheet, and the first visit has three examples. There's no server, so your work is saved in the browser. Undo goes back as far as the last reload, or the last change in another browser tab.
+Each product has a tab and a line on the order sheet, and the first visit has three examples. There's no server, so your work is saved in the browser. Undo goes back up to 100,000 steps, as far as the last reload or the last change in another browser tab.
 
     stet run --watch    # serves it at http://127.0.0.1:8080
     stet prove          # proves the claims

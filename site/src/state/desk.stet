@@ -10,7 +10,8 @@ import ../rules/sketch { Point, Sketch }
 live saved = storage.slot("shop", Shop.example(), on.outside_change: yield_to_other_tab())
 live chosen_id = storage.slot("open product", 0, area: :tab)
 
-var history = undo.History<Shop>.new()
+// Each repeat of an arrow key is a step. This many lasts for about an hour of those.
+var history = undo.History<Shop>.new(max_steps: 100_000)
 
 // A drag shows as it goes, but isn't saved until it's let go.
 pub var held: Drag? = none
