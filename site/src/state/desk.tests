@@ -138,3 +138,17 @@ test "Undo still reaches a removed product after a thousand presses of the arrow
   for _ in 0..1002 { tab.press("ctrl+z") }
   expect tab.texts(role(:tab)) == ["Wreaths", "Sleds", "Gift hampers"]
 }
+
+test "a reload doesn't drop a name that she has typed without asking" {
+  tab = open_tab("/")
+  tab.type("Product name", "Candles")
+  tab.reload()
+  expect tab.browser_messages() == ["Leave site?"]
+}
+
+test "she's told when what she saved can't be read" {
+  tab = open_blank_tab()
+  tab.store(:local, "shop", "nonsense")
+  tab.visit("/")
+  expect tab.has_text(css("main"), "Your saved products couldn't be read")
+}
