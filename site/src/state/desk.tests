@@ -152,3 +152,29 @@ test "she's told when what she saved can't be read" {
   tab.visit("/")
   expect tab.has_text(css("main"), "Your saved products couldn't be read")
 }
+
+test "the browser asks before she leaves just when a field shows what a reload would lose" {
+  set_time_limit(120s)
+  tab = open_tab("/")
+  (key, is_full) = (each("home", "enter", "tab"), each(false, true))
+  tab.click(role(:tab, "Sleds"))
+  enter(tab, "Most", "180")
+  for field in [
+    "Product name",
+    "Middle",
+    "Percent of added point 1",
+    "Quantity of added point 2",
+    "Each leftover",
+  ] {
+    asked = tab.browser_messages().size
+    text = if field == "Quantity of added point 2" { "99" } else { "40" }
+    tab.set_storage_full(is_full)
+    tab.type(field, text)
+    tab.press(key)
+    tab.hide()
+    tab.show()
+    expect tab.value(field).starts_with(text)
+    tab.reload()
+    expect (tab.browser_messages().size > asked) != tab.value(field).starts_with(text)
+  }
+}
