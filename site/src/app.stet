@@ -1,3 +1,4 @@
+import router
 import site
 import widgets/shortcuts
 import widgets/tabs
@@ -21,6 +22,14 @@ const commands = [
 
 view Page() {
   var listener = shortcuts.Listener()
+  var is_typing = false
+
+  // Saving a field as she leaves could do harm, since half of a number may push her other guesses.
+  task guard_unsaved_work {
+    run while @is_typing or desk.has_failed_to_save
+
+    await router.ask_before_leaving("Leave without saving?")
+  }
 
   fn press(key: KeyEvent) {
     if key.key == "Escape" { desk.cancel_drag() }
@@ -30,11 +39,16 @@ view Page() {
     }
   }
 
-  <main class="page" on.keydown={press(event)}>
+  <main class="page" on.keydown={press(event)} on.input={@is_typing = true} on.change={@is_typing = false} on.focusout={@is_typing = false}>
     <header>
       <h1>"Sketch Your Uncertainty"</h1>
       <p>"No sales history? Drag the dots to draw what feels likely, and see how many to order."</p>
     </header>
+    if desk.is_unreadable {
+      <p class="alert warning" role="alert">
+        "Your saved products couldn't be read, so these are the examples. A change here will take their place."
+      </p>
+    }
     <ProductBar/>
     <tabs.Panel id="products"><Workbench key={desk.product.id}/></tabs.Panel>
     <OrderSheet/>

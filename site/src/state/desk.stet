@@ -23,6 +23,8 @@ pub live sketch = @held?.sketch(@axis) else @product.sketch
 pub live forecast = Forecast(@sketch, @product.costs)
 pub live can_undo = @history.can_undo()
 pub live can_redo = @history.can_redo()
+pub live has_failed_to_save = @saved.has_failed
+pub live is_unreadable = @saved.is_unreadable
 
 pub fn open(id: Int) {
   cancel_drag()
