@@ -39,7 +39,13 @@ view Page() {
     }
   }
 
-  <main class="page" on.keydown={press(event)} on.input={@is_typing = true} on.change={@is_typing = false} on.focusout={@is_typing = false}>
+  <main
+    class="page"
+    on.keydown={press(event)}
+    on.input={@is_typing = true}
+    on.change={@is_typing = false}
+    on.focusout={@is_typing = false}
+  >
     <header>
       <h1>"Sketch Your Uncertainty"</h1>
       <p>"No sales history? Drag the dots to draw what feels likely, and see how many to order."</p>

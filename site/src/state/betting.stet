@@ -30,9 +30,10 @@ pub live current: Bet? = @offered.first_where(bet => @turned_to == (desk.product
 
 // A pick is only news until the sketch changes, or she turns to another bet.
 pub live fresh_pick: Pick? = match @latest_pick {
-  some(pick) if pick.product_id == desk.product.id
-    and pick.sketch == desk.sketch
-    and @turned_to == (pick.product_id, pick.bet.kind) => pick
+  some(pick)
+    if pick.product_id == desk.product.id
+      and pick.sketch == desk.sketch
+      and @turned_to == (pick.product_id, pick.bet.kind) => pick
   else => none
 }
 
@@ -80,7 +81,14 @@ pub fn prefer(bet: Bet, choice: Choice) -> Bool {
   if not is_counted { return false }
   turn_to(bet.kind)
   latest_step: Step? = if had_room { Step { choice, strength } } else { earlier }
-  @latest_pick =
-    Pick { product_id: desk.product.id, bet, choice, had_room, sketch: desk.sketch, latest_step }
+  @latest_pick = Pick {
+    product_id: desk.product.id,
+    bet,
+    choice,
+    had_room,
+    sketch: desk.sketch,
+    latest_step,
+  }
+
   true
 }

@@ -64,3 +64,11 @@ test "each handle sits on the curve" {
     expect is_marked(tab, "#curve", "#point-{i}", (percent + 1.0) / 1.21, percent)
   }
 }
+
+test "the keyboard can find out what another order would cost" {
+  tab = open_flat()
+  enter_costs(tab, "1", "3")
+  tab.press_in("Add a point", "tab")
+  tab.press("right")
+  expect tab.has_text(css("#cost"), "Ordering 76: $37.50 on average, tied for the lowest")
+}

@@ -1,4 +1,4 @@
-import test_tabs { css }
+import test_tabs { css, role, wait }
 import ../reading { enter_costs, open_flat }
 
 with test_tabs
@@ -16,4 +16,12 @@ test "the seasons of a flat curve want 3, 8, 13 and so on, and each bar is as ta
   bars = tab.bounding_boxes(css(".season .bar"))
   expect (bars[0].height / bars[19].height - 70.0 / 25.0).abs() < 0.01
   expect (bars[0].y + bars[0].height - bars[19].y).abs() < 0.1
+}
+
+test "the keyboard can find out what happens in a season" {
+  tab = open_flat()
+  enter_costs(tab, "27", "73")
+  tab.press("tab")
+  wait(1s)
+  expect tab.texts(role(:tooltip)) == ["People want 3, so you have 70 left over"]
 }
