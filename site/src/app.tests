@@ -62,3 +62,25 @@ test "a key that's held on any point removes no more than its first press did" {
     expect tab.count(css(".handle")) == left
   }
 }
+
+test "Tab and the arrow keys reach everything that has a tooltip" {
+  tab = open_tab("/")
+  tab.focus("Product name")
+  var tips = Set<Text>()
+  while not tab.is_focused("Copy the orders") {
+    tip = if tab.count(css("[data-tip]:focus")) == 1 {
+      tab.attribute(css(":focus"), "data-tip")
+    } else {
+      none
+    }
+
+    if tip is some(text) and not tips.has(text) {
+      tips.add(text)
+      tab.press("right")
+    } else {
+      tab.press("tab")
+    }
+  }
+
+  expect tips.size == tab.count(css("[data-tip]"))
+}

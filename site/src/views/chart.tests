@@ -72,3 +72,26 @@ test "the keyboard can find out what another order would cost" {
   tab.press("right")
   expect tab.has_text(css("#cost"), "Ordering 76: $37.50 on average, tied for the lowest")
 }
+
+test "the keys read each chart wherever the pointer can, and leaving goes back to the order" {
+  tab = open_flat()
+  plot = css("#{each("curve", "hump", "cost")} .plot")
+  at_order = tab.texts(css(".reading"))
+  moves: List<(Text, Int)> = [
+    ("left", 69), ("shift+right", 79), ("end", 120), ("right", 120), ("pagedown", 100), ("home", 0),
+    ("shift+left", 0), ("pageup", 20),
+  ]
+  pointed = moves.map(((_, quantity)) => {
+    tab.point_at(plot, tab.bounding_box(plot).width * (F64(quantity) + 0.5) / 121.0, 40.0)
+    tab.texts(css(".reading"))
+  })
+
+  tab.hover("Low")
+  for i, move in moves {
+    tab.press_in(plot, move.0)
+    expect tab.texts(css(".reading")) == pointed[i]
+  }
+
+  tab.press("tab")
+  expect tab.texts(css(".reading")) == at_order
+}
