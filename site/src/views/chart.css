@@ -20,6 +20,12 @@ h3 { font: 600 0.875rem/1.5 var(--font-sans) }
   touch-action: pan-y pinch-zoom;
 }
 
+.plot:focus-visible::after {
+  content: "← → for other quantities";
+  position: absolute;
+  inset: auto 0.4rem 0.2rem auto;
+}
+
 svg {
   position: absolute;
   inset: 0;

@@ -1,8 +1,9 @@
 // The parts that every chart has. A chart's shapes are an SVG that stretches to fit, and its words
 // and handles are placed over that by percents, so they keep their size on any screen.
+import ../drawing/axis { round_step }
 import ../state/desk
 
-// The quantity that's being pointed at, in any of the charts.
+// The quantity that's being pointed at, or that the keys have reached, in any of the charts.
 var pointed_at: Int? = none
 
 live probe: Int? = if desk.held is none
@@ -17,6 +18,26 @@ fn point_at(pointer: PointerEvent) {
   @pointed_at = desk.axis.quantity_at(100.0 * pointer.x / pointer.width)
 }
 
+fn step_along(key: KeyEvent) {
+  // A point on the curve has its own use for the arrows.
+  if not key.target_is_self or key.ctrl or key.meta or key.alt { return }
+  (from, to) = (desk.axis.from, desk.axis.to)
+  quantity = @probe else desk.forecast.best
+  step = if key.shift { round_step(max((to - from) / 1000, 10)) } else { 1 }
+  wanted = match key.key {
+    "ArrowLeft" => quantity - step
+    "ArrowRight" => quantity + step
+    "PageDown" => quantity - desk.axis.step
+    "PageUp" => quantity + desk.axis.step
+    "Home" => from
+    "End" => to
+    else => return
+  }
+
+  @pointed_at = wanted.clamp(from, to)
+  key.prevent_default()
+}
+
 // `reading` says what the chart shows at a quantity, which is the order unless she points at
 // another.
 pub view Chart(title: Str, reading: view(Int), children: view(), ...figure) {
@@ -29,6 +50,11 @@ pub view Chart(title: Str, reading: view(Int), children: view(), ...figure) {
     </figcaption>
     <div
       class="plot"
+      role="group"
+      tabindex="0"
+      aria-label={title}
+      on.keydown={step_along(event)}
+      on.blur={@pointed_at = none}
       on.pointerenter={point_at(event)}
       on.pointermove={point_at(event)}
       on.pointerleave={@pointed_at = none}

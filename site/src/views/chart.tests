@@ -75,6 +75,7 @@ test "the keyboard can find out what another order would cost" {
 
 test "the keys read each chart wherever the pointer can, and leaving goes back to the order" {
   tab = open_flat()
+  tab.resize(1280, 1500)  // Scrolling would bring a chart under the resting pointer.
   plot = css("#{each("curve", "hump", "cost")} .plot")
   at_order = tab.texts(css(".reading"))
   moves: List<(Text, Int)> = [

@@ -7,6 +7,7 @@ h3 { font: 600 0.875rem/1.5 var(--font-sans) }
 .seasons { display: flex; height: 7rem }
 .season { position: relative; flex: 1; border-radius: 4px }
 .season:hover { background: var(--paper) }
+.season:focus-visible { outline: 2px solid var(--ink) }
 
 .bar {
   position: absolute;
