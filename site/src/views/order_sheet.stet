@@ -17,7 +17,11 @@ fn line_for(product: Product) -> Line {
 }
 
 pub view OrderSheet() {
-  live lines = desk.products.map(line_for)
+  // A wide sketch is slow to work out, so an edit to one product mustn't redo the others' lines.
+  live others = desk.products.filter(it => it.id != desk.product.id)
+  live other_lines = @others.map(line_for)
+  live lines =
+    desk.products.map(it => @other_lines.first_where(line => line.id == it.id) else line_for(it))
   live columns = [
     data_table.column("name", "Product"),
     data_table.column("outcome.order", "Order"),
