@@ -71,6 +71,9 @@ pub fn corrected(sketch: Sketch, bet: Bet, choice: Choice, strength: Strength) -
     leaned.fewest() == sketch.fewest() and leaned.most() == sketch.most()
   }
 
+  // None of her points is lost, though they may slide.
+  claim if result is some(leaned) { leaned.has_percents_of(sketch) }
+
   // The page tells her that the bet has moved, or else that there's no room.
   claim if result is some(leaned) { even_bet(Curve(leaned), bet.kind) != bet }
   claim if result is none {
@@ -124,6 +127,7 @@ fn lead(curve: Curve, bet: Bet, choice: Choice) -> Int {
 
 fn lean(edit sketch: Sketch, before: Curve, zone: Zone, strength: Strength) {
   claim sketch.fewest() == old sketch.fewest() and sketch.most() == old sketch.most()
+  claim sketch.has_percents_of(old sketch)
 
   center = (zone.from + zone.to) / 2
   _ = sketch.add(before.point_at(center))
@@ -158,6 +162,7 @@ fn forced(sketch: Sketch, bet: Bet, choice: Choice) -> Sketch? {
     some(leaned) => is_settled(Curve(leaned), bet, choice)
       and leaned.fewest() == sketch.fewest()
       and leaned.most() == sketch.most()
+      and leaned.has_percents_of(sketch)
     none => if sixty_forty(bet, choice) is some((from, to)) { not sketch.fits_around(from, to) }
   }
 
@@ -172,6 +177,8 @@ fn forced(sketch: Sketch, bet: Bet, choice: Choice) -> Sketch? {
 
 // The points that make a bet exactly 60 against 40. Returns none if its sides don't fit its kind.
 fn sixty_forty(bet: Bet, choice: Choice) -> (Point, Point)? {
+  claim never panics
+  claim terminates
   claim if result is some((from, to)) {
     0 < from.percent and to.percent < 100 and (from == to or from.percent < to.percent)
   }
@@ -180,11 +187,11 @@ fn sixty_forty(bet: Bet, choice: Choice) -> (Point, Point)? {
   (lower, upper) = match (bet.kind, bet.first, bet.second) {
     (:halfway, :at_most(middle), :over(same)) if same == middle =>
       (point(50 + 10 * sign, middle), point(50 + 10 * sign, middle))
-    (:slow, :at_most(line), :within(from, middle)) if from == line + 1 =>
+    (:slow, :at_most(line), :within(from, middle)) if from >= 0 and line == from - 1 =>
       (point(25 + 5 * sign, line), point(50, middle))
-    (:busy, :within(from, line), :over(same)) if same == line =>
+    (:busy, :within(from, line), :over(same)) if from >= 0 and same == line =>
       (point(50, from - 1), point(75 + 5 * sign, line))
-    (:spread, :within(from, to), rest) if rest == :outside(from, to) =>
+    (:spread, :within(from, to), rest) if from >= 0 and rest == :outside(from, to) =>
       (point(25 - 5 * sign, from - 1), point(75 + 5 * sign, to))
     (:surprise, :at_most(low), :over(high)) =>
       (point(10 + 2 * sign, low), point(90 + 2 * sign, high))
@@ -202,6 +209,7 @@ spec fn is_as_asked(sketch: Sketch, leaned: Sketch, bet: Bet, choice: Choice) ->
   lead(Curve(leaned), bet, choice) > max(lead(Curve(sketch), bet, choice), 0)
     and leaned.fewest() == sketch.fewest()
     and leaned.most() == sketch.most()
+    and leaned.has_percents_of(sketch)
     and even_bet(Curve(leaned), bet.kind) != bet
 }
 

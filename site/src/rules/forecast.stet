@@ -1,7 +1,7 @@
 // What she can expect from any order, worked out once so that a chart can ask about hundreds.
 import ./curve { Chance, Curve, certain }
 import ./order { Costs, best_order, expected_cost, weighted_cost }
-import ./sketch { Sketch }
+import ./sketch { Sketch, max_quantity }
 
 // An order's results, averaged over every way the season could go. `leftovers` and `missed` are in
 // millionths of an item, and `cost` is in millionths of a cent.
@@ -17,6 +17,7 @@ pub type Forecast {
   claim @best == best_order(@curve, @costs)
   claim @leftovers.size == @curve.most() + 1
   claim every order, items in @leftovers { items == expected_leftovers(@curve, order) }
+  claim every order, items in @leftovers { 0 <= items <= order * certain }
 
 // These two define the averages, by weighing every season by its chance.
 spec fn expected_leftovers(curve: Curve, order: Int) -> Int {
@@ -58,7 +59,8 @@ pub fn Forecast.new(sketch: Sketch, costs: Costs) -> Forecast {
 }
 
 pub fn Forecast.outcome(self, order: Int) -> Outcome {
-  require order >= 0
+  require 0 <= order <= max_quantity
+  claim never panics
   claim result.order == order
   claim result.leftovers == expected_leftovers(@curve, order)
   claim result.missed == expected_missed(@curve, order)

@@ -69,6 +69,7 @@ pub fn Shop.add_product(edit self, now: Moment) {
 // The last product stays, so that there's always one to show.
 pub fn Shop.remove_product(edit self, id: Int) {
   claim every other in old @products { other.id == id or @products.has(other) }
+  claim @products == old @products or @products == (old @products).filter(it => it.id != id)
   claim @products.all(it => it.id != id) or (old @products).all(it => it.id == id)
 
   others = @products.filter(product => product.id != id)

@@ -75,6 +75,12 @@ pub fn Sketch.new(
 pub fn Sketch.fewest(self) -> Int { @points[0].at_most + 1 }
 pub fn Sketch.most(self) -> Int { @points[@points.size - 1].at_most }
 
+pub spec fn Sketch.has_percents_of(self, earlier: Sketch) -> Bool {
+  every point in earlier.points {
+    any kept in @points { kept.percent == point.percent }
+  }
+}
+
 // Slides a point sideways, and pushes along any others that are in its way. It stops short only if
 // they'd be pushed out of the range of quantities.
 pub fn Sketch.slide(edit self, index: Size, at_most: Int) {
@@ -116,6 +122,7 @@ pub fn Sketch.slide(edit self, index: Size, at_most: Int) {
 pub fn Sketch.slide_within_ends(edit self, index: Size, at_most: Int) {
   require 0 < index < @points.size - 1
   claim @fewest() == old @fewest() and @most() == old @most()
+  claim @has_percents_of(old self)
 
   proof points_are_spaced(self, 0, @points.size - 1)
   @slide(index, at_most.clamp(@fewest() - 1 + index, @most() - (@points.size - 1 - index)))
@@ -236,9 +243,7 @@ pub fn Sketch.pinned(self, lower: Point, upper: Point) -> Sketch {
   proved require @fits_around(lower, upper)
   claim result.points.has(lower) and result.points.has(upper)
   claim result.fewest() == @fewest() and result.most() == @most()
-  claim every point in @points {
-    any kept in result.points { kept.percent == point.percent }
-  }
+  claim result.has_percents_of(self)
 
   var points: List<Point> = [@points[0]]
   @carry_on(edit points, lower)
