@@ -4,9 +4,9 @@ A page for a shopkeeper who has to order seasonal stock with no sales history. Y
 
 1. **Sketch.** Drag the low, middle and high guesses along the cumulative curve, or type them, and watch the hump follow. Press the curve to add a point. The arrow keys move a point, Delete removes an added one, and Escape takes back a drag.
 2. **Bet.** The page offers pairs of tickets that your curve calls even. If you'd rather hold one, pick it, and the curve leans that way. If you can't choose, accept the bet.
-3. **Order.** Enter what a leftover and a missed sale cost you. Point at any chart to see what another order would cost.
+3. **Order.** Enter what a leftover and a missed sale cost you. Point at any chart to see what another order would cost, or Tab to it and use the arrow keys. Shift, Page Up and Page Down take larger steps.
 
-Each product has a tab and a line on the order sheet, and the first visit has three examples. There's no server, so your work is saved in the browser. Undo goes back up to 100,000 steps, as far as the last reload or the last change in another browser tab.
+Each product has a tab and a line on the order sheet, and the first visit has three examples. There's no server, so your work is saved in the browser, which asks before you leave if a field is unfinished or a save has failed. Undo goes back up to 100,000 steps, as far as the last reload or the last change in another browser tab.
 
     stet run --watch    # serves it at http://127.0.0.1:8080
     stet prove          # proves the claims
@@ -34,20 +34,22 @@ The curve and the order:
 The bets:
 
 - A bet that's offered is within 55 to 45 of even, and no season wins both sides. Each ticket's chance is the sum over the seasons that win it.
-- A bet is left out only if no whole numbers make it that even. "Over or under" and "A surprise" are always offered, and exactly even.
-- A correction keeps your fewest and your most. One for a bet on offer is refused only if there's no room between those two for your points and the ones that would make it 60 to 40.
+- A bet is left out only if no whole numbers make it that even, which for "Near or far" means no range between your low and high guesses. "Over or under" and "A surprise" are always offered, and exactly even.
+- Only a bet that your curve offers is ever corrected. A correction keeps your fewest and your most, and removes none of your points.
+- If there's room between those two for your points and the ones that would make the bet 60 to 40, a correction is never refused, and goes no further than 70 to 30.
 
-It's also proved that adding or removing a product leaves the others alone, and that sliding, lifting, adding or removing one of your points, finding the order, and offering or correcting a bet never panic.
+It's also proved that adding or removing a product leaves the others alone, and that sliding, lifting, adding or removing one of your points, finding the order, working out the figures for any order up to 100,000, and offering or correcting a bet never panic.
 
 This is **checked each time** that the curve leans, and it's proved that no correction breaks it: the side that you picked ends up ahead, by more than it was, and the new curve doesn't offer the same bet.
 
-The proofs stop at the edge of rules/. These are **only tested**:
+These are **only tested**:
 
 - That the page gives the rules the right product, point and ticket, and how it rounds and words their answers.
 - The curve's shape between your points, which gap "Add a point" chooses, and which bet is offered when several are even.
-- How far a correction leans, and where it leaves your other points. The step's halving is proved, but when the page halves it is only tested.
+- That a correction comes near 60 to 40, and where it leaves your other points. The step's halving is proved, but when the page halves it is only tested.
 - That "Over or under" and "A surprise" lean whenever there's even one free quantity to move toward.
-- That nothing else panics, including an order's figures at the largest quantities and costs.
+- That an answer goes to the bet that you saw, and that a new product isn't taken for a removed one.
+- That nothing else panics.
 - All of the drawing, dragging, saving and undoing.
 
 ## What the brief left open
@@ -56,8 +58,18 @@ The proofs stop at the edge of rules/. These are **only tested**:
 - A point that's dragged or typed past others pushes them along. No two share a quantity, except that the fewest may equal the next.
 - A smooth spline joins the points, and its heights are rounded to millionths. The rules above are about that rounded curve, so sums and ties are exact.
 - "Near or far" is about the range between the curve's quarters. If that isn't even, it's about another range between your low and high guesses.
-- Picking a ticket makes its bet about 60 to 40, and may add points. Turning back halves the step, up to twice. If the curve is too cramped to lean, points are put where they make the bet exactly 60 to 40. The bet may then be left out, if it can't be made even again. An accepted bet is asked again if its numbers change.
+- Picking a ticket makes its bet about 60 to 40, and may add points. Turning back halves the step, up to twice. If the curve is too cramped to lean, or would lean past 70 to 30, points are put where they make the bet exactly 60 to 40. If the bet can't be made even again, the page says so and leaves it out.
+- An accepted bet is asked again if its numbers change. An answer isn't counted if they changed as you gave it.
 - Quantities go up to 100,000, and costs up to $100,000.00. The sign is always $, though any currency works. Either cost may be zero, and if both are, every order ties and the answer is 0.
+
+## Questions for the owner
+
+- **Should a pick be refused where 60 to 40 doesn't fit?** Today the curve leans by a whole item if it can, however far that is. With guesses of 0, 0, 1, 2 and 4, "A surprise" goes to 97 to 3. The alternative is to say "no room" more often.
+- **Should "Near or far" try harder before it says "no room"?** Its last resort is to make both tails 30%, or both 20%. With guesses of 1, 1, 4, 7 and 8, "far" is refused, though moving the middle to 3 would give it 60%.
+- **Should work outlast a browser that's killed?** That can lose the last minute of saves. Stet's `:unsent` storage area would keep them, but saved shops would have to move there, where an earlier version of the page doesn't look.
+- **Should a saved shop that can't be read be recoverable from the page?** Today the page warns, and the next change moves the old text to the browser's key "shop.unread".
+- **Should a typed percent be able to pass its neighbors?** Today 95 becomes 89 for a point below High. So without a pointer, a point above High takes many presses of "Add a point".
+- **Should a chance that rounds to no millionths read as 0%?** It does today, far out in the tail of a very wide sketch, though you haven't ruled that quantity out.
 
 ## The code
 
@@ -68,4 +80,4 @@ The proofs stop at the edge of rules/. These are **only tested**:
 | state/ | What's saved, what's being dragged, and which bet is up |
 | views/ | The panels and charts, with their styles and page tests |
 
-It uses Stet's look, icons, tabs, toasts, tooltips, shortcuts, undo and data table. It leaves out range_slider, which has two thumbs on one line where a sketch has five or more points on a plane, and dialog, since Undo does the job of "Are you sure?". Stet has no part for charts, so those are drawn here.
+It uses Stet's look, icons, tabs, toasts, tooltips, shortcuts, list keys, undo and data table. It leaves out range_slider, which has two thumbs on one line where a sketch has five or more points on a plane, and dialog, since Undo does the job of "Are you sure?". Stet has no part for charts, so those are drawn here.
