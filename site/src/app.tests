@@ -49,6 +49,7 @@ test "a double click on any of a product's buttons saves what one click does, un
 }
 
 test "a key that's held on any point removes no more than its first press did" {
+  set_time_limit(120s)
   tab = open_tab("/")
   key = each("delete", "backspace")
   for index in 0..7 {

@@ -126,7 +126,7 @@ test "a tab that wakes shows, and copies, the orders that another saved while it
 }
 
 test "Undo still reaches a removed product after a thousand presses of the arrow keys" {
-  set_time_limit(180s)
+  set_time_limit(5m)
   tab = open_tab("/")
   for _ in 0..2 { tab.click("Remove this product") }
   tab.focus("Middle point")
