@@ -10,6 +10,12 @@ pub fn enter(tab: BrowserTab, field: Str, text: Str) {
 
 pub fn guesses(tab: BrowserTab) -> Text { guess_labels.map(label => tab.value(label)).join(" ") }
 
+pub fn added(tab: BrowserTab) -> List<Text> {
+  List.filled_by(tab.count(css(".added-point")), i => {
+    "{tab.value("Percent of added point {i + 1}")}% {tab.value("Quantity of added point {i + 1}")}"
+  })
+}
+
 pub fn enter_guesses(tab: BrowserTab, quantities: [Int]) {
   for i, label in guess_labels { enter(tab, label, "{quantities[i]}") }
 }

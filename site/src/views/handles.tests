@@ -1,5 +1,5 @@
 import test_tabs { BrowserTab, css, open_tab }
-import ../reading { enter, guesses, move_to, open_flat, passes_through, place }
+import ../reading { added, enter, guesses, move_to, open_flat, passes_through, place }
 
 with test_tabs
 
@@ -87,12 +87,6 @@ test "the arrow keys move a point by one, or by ten with Shift" {
   tab.press_in("Fewest point", "left")
   tab.press_in("High point", "shift+right")
   expect guesses(tab) == "19 70 120 210 300"
-}
-
-fn added(tab: BrowserTab) -> List<Text> {
-  List.filled_by(tab.count(css(".added-point")), i => {
-    "{tab.value("Percent of added point {i + 1}")}% {tab.value("Quantity of added point {i + 1}")}"
-  })
 }
 
 test "a press near the curve adds a point on it, which drags both ways, and Delete removes" {
