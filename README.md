@@ -21,7 +21,9 @@ The sketch:
 
 - However the points are moved, they stay in order and the five guesses are all there.
 - A point slides to where you put it, unless the others wouldn't fit between 0 and 100,000. It moves another only if that's in the way, and no further than it must.
-- When you add a point, or move an added one up or down, it ends up as near to where you asked as its neighbors allow, and moves no other. Adding is refused only if its percent is taken, or there's no free quantity between its neighbors.
+- When you add a point, or move an added one up or down by the pointer or the arrow keys, it ends up as near to where you asked as its neighbors allow, and moves no other. Adding is refused only if its percent is taken, or there's no free quantity between its neighbors.
+- A percent that you type is taken exactly, and moves no other point. It's refused just when another point has it, or its new neighbors have no free quantity between them.
+- A typed percent that stays between its neighbors keeps its quantity. One that passes other points takes the free quantity between its new neighbors where the curve had come nearest to it.
 
 The curve and the order:
 
@@ -38,7 +40,7 @@ The bets:
 - Only a bet that your curve offers is ever corrected. A correction keeps your fewest and your most, and removes none of your points.
 - If there's room between those two for your points and the ones that would make the bet 60 to 40, a correction is never refused, and goes no further than 70 to 30.
 
-It's also proved that adding or removing a product leaves the others alone, and that sliding, lifting, adding or removing one of your points, finding the order, working out the figures for any order up to 100,000, and offering or correcting a bet never panic.
+It's also proved that adding or removing a product leaves the others alone, and that sliding, lifting, adding or removing one of your points, setting an added one's percent, finding the order, working out the figures for any order up to 100,000, and offering or correcting a bet never panic.
 
 This is **checked each time** that the curve leans, and it's proved that no correction breaks it: the side that you picked ends up ahead, by more than it was, and the new curve doesn't offer the same bet.
 
@@ -48,14 +50,16 @@ These are **only tested**:
 - The curve's shape between your points, which gap "Add a point" chooses, and which bet is offered when several are even.
 - That a correction comes near 60 to 40, and where it leaves your other points. The step's halving is proved, but when the page halves it is only tested.
 - That "Over or under" and "A surprise" lean whenever there's even one free quantity to move toward.
+- That a refused percent leaves the sketch alone and gets its reason, and that Tab stays with a point whose row has changed places.
 - That an answer goes to the bet that you saw, and that a new product isn't taken for a removed one.
 - That nothing else panics.
 - All of the drawing, dragging, saving and undoing.
 
 ## What the brief left open
 
-- A point says "this chance that people want this many or fewer". Low, middle and high stay at 10%, 50% and 90%, and fewest and most are hard limits. An added point can also move up and down, between its neighbors.
-- A point that's dragged or typed past others pushes them along. No two share a quantity, except that the fewest may equal the next.
+- A point says "this chance that people want this many or fewer". Low, middle and high stay at 10%, 50% and 90%, and fewest and most are hard limits. An added point can also move up and down. A drag or an arrow key stops at its neighbors, but a typed percent may pass them.
+- Added points are listed by percent. If a press on a point's Remove button ends your typing and so moves that row, nothing is removed.
+- A point that's dragged sideways past others, or whose quantity is typed past theirs, pushes them along. No two share a quantity, except that the fewest may equal the next.
 - A smooth spline joins the points, and its heights are rounded to millionths. The rules above are about that rounded curve, so sums and ties are exact.
 - "Near or far" is about the range between the curve's quarters. If that isn't even, it's about another range between your low and high guesses.
 - Picking a ticket makes its bet about 60 to 40, and may add points. Turning back halves the step, up to twice. If the curve is too cramped to lean, or would lean past 70 to 30, points are put where they make the bet exactly 60 to 40. If the bet can't be made even again, the page says so and leaves it out.
@@ -68,7 +72,6 @@ These are **only tested**:
 - **Should "Near or far" try harder before it says "no room"?** Its last resort is to make both tails 30%, or both 20%. With guesses of 1, 1, 4, 7 and 8, "far" is refused, though moving the middle to 3 would give it 60%.
 - **Should work outlast a browser that's killed?** That can lose the last minute of saves. Stet's `:unsent` storage area would keep them, but saved shops would have to move there, where an earlier version of the page doesn't look.
 - **Should a saved shop that can't be read be recoverable from the page?** Today the page warns, and the next change moves the old text to the browser's key "shop.unread".
-- **Should a typed percent be able to pass its neighbors?** Today 95 becomes 89 for a point below High. So without a pointer, a point above High takes many presses of "Add a point".
 - **Should a chance that rounds to no millionths read as 0%?** It does today, far out in the tail of a very wide sketch, though you haven't ruled that quantity out.
 
 ## The code

@@ -3,7 +3,8 @@
 import ./curve { Curve }
 import ./sketch { Percent, Point, Sketch }
 
-pub type Refusal = taken | no_room
+// `point_gone` is for a point that another tab has just moved or removed.
+pub type Refusal = taken | no_room | point_gone
 
 // Her sketch, with an added point at another percent.
 pub fn with_percent(sketch: Sketch, index: Size, percent: Percent) -> Sketch fails Refusal {
@@ -24,6 +25,7 @@ pub fn with_percent(sketch: Sketch, index: Size, percent: Percent) -> Sketch fai
   claim every i in 1..others.size {
     if others[i - 1].percent < percent < others[i].percent {
       succeeds == (others[i - 1].at_most + 1 < others[i].at_most)
+        and (succeeds or (fails Refusal.no_room))
     }
   }
 

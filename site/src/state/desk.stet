@@ -5,7 +5,8 @@ import ../drawing/axis { Axis }
 import ../drawing/drag { Drag, Spot }
 import ../rules/forecast { Forecast }
 import ../rules/shop { Product, Shop }
-import ../rules/sketch { Point, Sketch }
+import ../rules/sketch { Percent, Point, Sketch }
+import ../rules/typing { Refusal, with_percent }
 
 live saved = storage.slot("shop", Shop.example(), on.outside_change: yield_to_other_tab())
 live chosen_id = storage.slot("open product", 0, area: :tab)
@@ -109,8 +110,23 @@ pub fn set_quantity(point: Point, quantity: Int) {
   )
 }
 
-pub fn set_percent(point: Point, percent: Int) {
+pub fn lift_point(point: Point, percent: Int) {
   change_point(point, (sketch, index) => sketch.lift(index, percent))
+}
+
+// Returns none if the point now has that very percent.
+pub fn set_percent(point: Point, percent: Percent) -> Refusal? {
+  var refusal: Refusal? = Refusal.point_gone
+  change_point(point, (sketch, index) => {
+    sketch = with_percent(sketch, index, percent) catch why {
+      refusal = why
+      return
+    }
+
+    refusal = none
+  })
+
+  refusal
 }
 
 pub fn remove_point(point: Point) { change_point(point, (sketch, index) => sketch.remove(index)) }

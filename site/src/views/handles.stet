@@ -75,8 +75,8 @@ fn nudge(point: Point, key: KeyEvent) {
   match key.key {
     "ArrowLeft" => desk.set_quantity(point, point.quantity() - step)
     "ArrowRight" => desk.set_quantity(point, point.quantity() + step)
-    "ArrowUp" => desk.set_percent(point, point.percent + step)
-    "ArrowDown" => desk.set_percent(point, point.percent - step)
+    "ArrowUp" => desk.lift_point(point, point.percent + step)
+    "ArrowDown" => desk.lift_point(point, point.percent - step)
 
     // The next point takes over the focus, so a key that's held would remove that one too.
     "Delete" | "Backspace" => if not key.repeat { desk.remove_point(point) }

@@ -106,6 +106,19 @@ test "a press near the curve adds a point on it, which drags both ways, and Dele
   expect added(tab) == [] and guesses(tab) == "1 10 50 90 100"
 }
 
+test "a drag and the arrow keys stop a point at its neighbors" {
+  tab = open_flat()
+  move_to(tab, 30, 30)
+  tab.pointer_down()
+  move_to(tab, 30, 95)
+  tab.pointer_up()
+  expect added(tab) == ["49% 30"]
+  for _ in 0..4 { tab.press("shift+down") }
+  expect added(tab) == ["11% 30"]
+  for _ in 0..4 { tab.press("shift+up") }
+  expect added(tab) == ["49% 30"]
+}
+
 test "a press away from the curve adds nothing, and nor does one that's taken back" {
   tab = open_flat()
   move_to(tab, 30, 70)
@@ -125,9 +138,9 @@ test "points can be added, changed and removed without a pointer" {
   tab.click("Add a point")
   expect added(tab) == ["30% 30", "70% 70"]
   enter(tab, "Percent of added point 2", "95")
-  enter(tab, "Quantity of added point 2", "60")
+  enter(tab, "Quantity of added point 2", "97")
   tab.click("Remove added point 1")
-  expect added(tab) == ["89% 60"]
+  expect added(tab) == ["95% 97"]
 }
 
 test "removing a point that another tab has moved doesn't take a different one" {

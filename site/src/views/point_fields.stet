@@ -1,7 +1,9 @@
 // The sketch's points as numbers, for reading them exactly or typing them in.
 import browser
 import icons { Icon }
-import ../rules/sketch { Guess, Point, Quantity }
+import widgets/toasts
+import ../rules/sketch { Guess, Percent, Point, Quantity }
+import ../rules/typing { Refusal }
 import ../state/desk
 
 table hint(guess: Guess) -> Str {
@@ -20,10 +22,11 @@ pub view GuessFields() {
       <label>
         {guess.label}
         <input
+          class="quantity"
           inputmode="numeric"
           aria-label={guess.label}
           value={quantity}
-          on.focus={select_guess()}
+          on.focus={select_quantity()}
           on.change={desk.set_quantity(point, value)}
         />
         <small>{hint(guess)}</small>
@@ -32,18 +35,35 @@ pub view GuessFields() {
   </div>
 }
 
-// The guess that she has just left may have pushed this one. Redrawing it loses the selection that
+// The field that she has just left may have changed this one. Redrawing it loses the selection that
 // Tab made, and what she typed next would go on its end.
-action select_guess() {
+action select_quantity() {
   restart if running
 
   await next_draw()
-  field = document.query_selector(".guesses input:focus")?.as<HTMLInputElement>() else return
+  field = document.query_selector(".quantity:focus")?.as<HTMLInputElement>() else return
   field.select()
 }
 
 pub view AddedPoints() {
   live added = desk.sketch.points.filter(point => point.guess() is none)
+
+  // Points have no ids, so each place in the list has a key, with enough for every percent. A point
+  // that's typed past others takes its key along. So the focus stays with it, and a press that has
+  // begun can't end on another point.
+  var row_keys = List.filled_by(100, row => row)
+
+  fn enter_percent(row: Size, point: Point, percent: Percent) {
+    if desk.set_percent(point, percent) is some(refusal) {
+      toasts.show(reason(refusal, percent))
+      return
+    }
+
+    new_row =
+      @added.find_where(it => it.percent == percent) else panic("it has just been put there")
+    moved = @row_keys.remove(row)
+    @row_keys.insert(new_row, moved)
+  }
 
   <div class="added-points" tabindex="-1">
     <button
@@ -56,12 +76,23 @@ pub view AddedPoints() {
     if @added.is_empty() {
       <span class="muted">"Or press the curve anywhere, and pull it into shape."</span>
     }
-    for i, point in @added key i { <AddedPoint number={i + 1} point={point}/> }
+    for i, point in @added key @row_keys[i] {
+      <AddedPoint number={i + 1} point={point} on.percent={enter_percent(i, point, value)}/>
+    }
   </div>
 }
 
-view AddedPoint(number: Int, point: Point) {
+fn reason(refusal: Refusal, percent: Percent) -> Text {
+  match refusal {
+    :taken => "{percent}% is taken by another point."
+    :no_room => "There's no room for a point at {percent}%. Spread out the points around it."
+    :point_gone => "That point had just changed, so your percent wasn't used."
+  }
+}
+
+view AddedPoint(number: Int, point: Point, on.percent: Percent) {
   live quantity: Quantity = point.quantity()
+  var is_percent_new = false
 
   <div class="added-point">
     <input
@@ -69,13 +100,18 @@ view AddedPoint(number: Int, point: Point) {
       inputmode="numeric"
       aria-label="Percent of added point {number}"
       value={point.percent}
-      on.change={desk.set_percent(point, value)}
+      on.change={
+        @is_percent_new = true
+        on.percent(value)
+      }
     />
     "% chance of"
     <input
+      class="quantity"
       inputmode="numeric"
       aria-label="Quantity of added point {number}"
       value={@quantity}
+      on.focus={if replace(edit @is_percent_new, false) { select_quantity() }}
       on.change={desk.set_quantity(point, value)}
     />
     "or fewer"

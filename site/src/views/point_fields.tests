@@ -50,3 +50,86 @@ test "every typed percent is taken exactly or refused with a reason, and moves n
     expect added(tab) == before and tab.texts(css(".handle")) == handles
   }
 }
+
+test "a percent between its neighbors keeps its quantity" {
+  tab = open_sleds()
+  enter(tab, "Percent of added point 1", "40")
+  expect added(tab) == ["40% 28", "65% 104"]
+}
+
+test "a percent is refused if its new neighbors have no free quantity" {
+  tab = open_tab("/")
+  tab.click("Add a point")
+  enter(tab, "Most", "201")
+  tab.type("Percent of added point 1", "95")
+  tab.press(each("tab", "enter"))
+  expect added(tab) == ["30% 98"] and guesses(tab) == "20 70 120 200 201"
+  expect tab.has_text(css(".toasts"), "There's no room for a point at 95%.")
+}
+
+// Types a percent that will swap the two rows of Sleds.
+fn type_past_the_other(tab: BrowserTab, row: Int) {
+  tab.type("Percent of added point {row}", if row == 1 { "95" } else { "20" })
+}
+
+test "Tab leads to the same point's quantity, ready to be typed over, though its row has moved" {
+  (tab, row) = (open_sleds(), each(1, 2))
+  type_past_the_other(tab, row)
+  if each(false, true) { tab.press("enter") }
+  tab.press("tab")
+  quantity = if row == 1 { "160" } else { "17" }
+  for digit in quantity.chars { tab.press("{digit}") }
+  tab.press("enter")
+  expect added(tab) == if row == 1 { ["65% 104", "95% 160"] } else { ["20% 17", "35% 28"] }
+  expect guesses(tab) == "0 14 44 138 170"
+}
+
+test "a click that ends her typing goes to the point that she saw, though its row has moved" {
+  (tab, row) = (open_sleds(), each(1, 2))
+  type_past_the_other(tab, each(1, 2))
+  tab.click("Quantity of added point {row}")
+  expect tab.is_focused("Quantity of added point {3 - row}")
+}
+
+test "a press that ends her typing doesn't remove the point whose row has moved under it" {
+  (tab, typed) = (open_sleds(), each(1, 2))
+  type_past_the_other(tab, typed)
+  button = "Remove added point {each(1, 2)}"
+  if each(true, false) {
+    tab.hover(button)
+    tab.pointer_down()
+    tab.pointer_up()
+  } else {
+    tab.finger_down(button, 10.0, 10.0)
+    tab.finger_up()
+  }
+
+  expect added(tab).map(it => it.first_bytes(3)).join(" ")
+    == if typed == 1 { "65% 95%" } else { "20% 35%" }
+}
+
+test "a plain click in an added point's quantity leaves its digits to be edited" {
+  tab = open_sleds()
+  field = "Quantity of added point 1"
+  tab.point_at(field, tab.bounding_box(field).width - 5.0, 10.0)
+  tab.pointer_down()
+  tab.pointer_up()
+  for key in ["backspace", "5", "enter"] { tab.press(key) }
+  expect added(tab) == ["35% 25", "65% 104"]
+}
+
+test "a percent for a point that another tab has moved is refused with a reason" {
+  tab = open_tab("/")
+  tab.click("Add a point")
+  changed = tab.stored(:local, "shop")?.replace(`"percent":30`, `"percent":25`)
+  tab.store(:local, "shop", changed, is_heard: false)
+  enter(tab, "Percent of added point 1", "95")
+  expect added(tab) == ["25% 98"] and tab.has_text(css(".toasts"), "That point had just changed")
+}
+
+test "text that isn't a percent is refused with a notice" {
+  tab = open_sleds()
+  tab.type("Percent of added point 1", each("101", "-3", "12.5", "lots"))
+  tab.press("tab")
+  expect added(tab) == ["35% 28", "65% 104"] and tab.has_text(role(:alert), "isn't valid")
+}
