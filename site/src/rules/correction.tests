@@ -46,6 +46,23 @@ test "a pick on a lopsided curve doesn't make its ticket all but certain" {
   expect (bet.first.chance(curve), bet.second.chance(curve)) == (80_000, 120_000)
 }
 
+test "a pick that would end at about 82 against 18 is refused" {
+  (sketch, choice) = (Sketch(1, 1, 4, 7, 8), each(Choice.first, Choice.second))
+  expect corrected(sketch, bet_on(sketch, :surprise), choice, full_strength) is none
+}
+
+test "a pick that ends at about 68 against 32 leans" {
+  expect listed(picking(Sketch(4, 4, 5, 7, 11), :busy, :second))
+    == "0%:4 10%:4 50%:5 75%:7 90%:8 100%:11"
+}
+
+test "a pick that ends at exactly 70 against 30 leans" {
+  // The bet is 2 to 3 against 4 or more, which end with 15% and 35%.
+  var sketch = Sketch(0, 0, 1, 6, 8)
+  _ = sketch.add(Point { percent: 65, at_most: 2 })
+  expect listed(picking(sketch, :busy, :second)) == "0%:0 10%:0 50%:1 65%:3 75%:4 90%:7 100%:8"
+}
+
 test "the gentlest correction still moves the bet by an item" {
   expect bet_on(picking(flat(), :halfway, :second, strength: 1), :halfway).first == :at_most(51)
 }

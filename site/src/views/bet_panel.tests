@@ -1,5 +1,5 @@
 import test_tabs { BrowserTab, css, open_tab, role }
-import ../reading { enter, enter_guesses, guesses, open_flat }
+import ../reading { enter, enter_costs, enter_guesses, guesses, open_flat }
 
 with test_tabs
 
@@ -120,6 +120,17 @@ test "a curve that's only cramped in one place still has an even range, and room
   tab.click("A surprise")
   tab.click(css(".ticket.second"))
   expect guesses(tab) == "1 12 50 99 100" and not tab.has_text(css(".news"), "no room")
+}
+
+test "a pick that would make its bet 97 against 3 is refused" {
+  tab = open_tab("/")
+  enter_guesses(tab, [0, 0, 1, 2, 4])
+  enter_costs(tab, "4", "9")
+  tab.click("A surprise")
+  expect tickets(tab) == ["none at all", "3 or more"]
+  tab.click(css(".ticket.second"))
+  expect guesses(tab) == "0 0 1 2 4" and tab.has_text(css(".news"), "no room")
+  expect tab.texts(css(".order")) == ["Order 2"]
 }
 
 test "picking a ticket takes back her acceptance, even if the curve has no room" {
