@@ -58,10 +58,8 @@ pub fn corrected(sketch: Sketch, bet: Bet, choice: Choice, strength: Strength) -
     (bet.first.chance(Curve(leaned)) > bet.second.chance(Curve(leaned))) == (choice == :first)
   }
 
-  // A preference isn't made into a certainty: it's at most 70 to 30, if there's room for 60 to 40.
-  claim if result is some(leaned)
-      and sixty_forty(bet, choice) is some((from, to))
-      and sketch.fits_around(from, to) {
+  // A preference isn't made into a certainty: it's at most 70 to 30.
+  claim if result is some(leaned) {
     (first, second) = (bet.first.chance(Curve(leaned)), bet.second.chance(Curve(leaned)))
     30 * first <= 70 * second and 30 * second <= 70 * first
   }
