@@ -38,7 +38,8 @@ The bets:
 - A bet that's offered is within 55 to 45 of even, and no season wins both sides. Each ticket's chance is the sum over the seasons that win it.
 - A bet is left out only if no whole numbers make it that even, which for "Near or far" means no range between your low and high guesses. "Over or under" and "A surprise" are always offered, and exactly even.
 - Only a bet that your curve offers is ever corrected. A correction keeps your fewest and your most, and removes none of your points.
-- If there's room between those two for your points and the ones that would make the bet 60 to 40, a correction is never refused, and goes no further than 70 to 30.
+- If there's room between those two for your points and the ones that would make the bet 60 to 40, a correction is never refused.
+- No pick, on any curve, takes its bet past 70 to 30.
 
 It's also proved that adding or removing a product leaves the others alone, and that sliding, lifting, adding or removing one of your points, setting an added one's percent, finding the order, working out the figures for any order up to 100,000, and offering or correcting a bet never panic.
 
@@ -49,7 +50,7 @@ These are **only tested**:
 - That the page gives the rules the right product, point and ticket, and how it rounds and words their answers.
 - The curve's shape between your points, which gap "Add a point" chooses, and which bet is offered when several are even.
 - That a correction comes near 60 to 40, and where it leaves your other points. The step's halving is proved, but when the page halves it is only tested.
-- That "Over or under" and "A surprise" lean whenever there's even one free quantity to move toward.
+- That "Over or under" and "A surprise" lean whenever there's even one free quantity to move toward, unless that lean would pass 70 to 30.
 - That a refused percent leaves the sketch alone and gets its reason, and that Tab stays with a point whose row has changed places.
 - That an answer goes to the bet that you saw, and that a new product isn't taken for a removed one.
 - That nothing else panics.
@@ -62,13 +63,12 @@ These are **only tested**:
 - A point that's dragged sideways past others, or whose quantity is typed past theirs, pushes them along. No two share a quantity, except that the fewest may equal the next.
 - A smooth spline joins the points, and its heights are rounded to millionths. The rules above are about that rounded curve, so sums and ties are exact.
 - "Near or far" is about the range between the curve's quarters. If that isn't even, it's about another range between your low and high guesses.
-- Picking a ticket makes its bet about 60 to 40, and may add points. Turning back halves the step, up to twice. If the curve is too cramped to lean, or would lean past 70 to 30, points are put where they make the bet exactly 60 to 40. If the bet can't be made even again, the page says so and leaves it out.
+- Picking a ticket makes its bet about 60 to 40, and may add points. Turning back halves the step, up to twice. If the curve is too cramped to lean, or would lean past 70 to 30, points are put where they make the bet exactly 60 to 40. If those don't fit, the page says that there's no room, and the sketch stays as it was. If the bet can't be made even again, the page says so and leaves it out.
 - An accepted bet is asked again if its numbers change. An answer isn't counted if they changed as you gave it.
 - Quantities go up to 100,000, and costs up to $100,000.00. The sign is always $, though any currency works. Either cost may be zero, and if both are, every order ties and the answer is 0.
 
 ## Questions for the owner
 
-- **Should a pick be refused where 60 to 40 doesn't fit?** Today the curve leans by a whole item if it can, however far that is. With guesses of 0, 0, 1, 2 and 4, "A surprise" goes to 97 to 3. The alternative is to say "no room" more often.
 - **Should "Near or far" try harder before it says "no room"?** Its last resort is to make both tails 30%, or both 20%. With guesses of 1, 1, 4, 7 and 8, "far" is refused, though moving the middle to 3 would give it 60%.
 - **Should work outlast a browser that's killed?** That can lose the last minute of saves. Stet's `:unsent` storage area would keep them, but saved shops would have to move there, where an earlier version of the page doesn't look.
 - **Should a saved shop that can't be read be recoverable from the page?** Today the page warns, and the next change moves the old text to the browser's key "shop.unread".

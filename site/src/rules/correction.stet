@@ -43,7 +43,7 @@ fn zones_for_first(kind: Kind) -> List<Zone> {
   }
 }
 
-// Returns none if the curve has no room to lean any further that way.
+// Returns none if the curve has no room to lean any further that way, without passing 70 to 30.
 pub fn corrected(sketch: Sketch, bet: Bet, choice: Choice, strength: Strength) -> Sketch? {
   // Her pick only says something about the curve that called the bet even.
   proved require even_bet(Curve(sketch), bet.kind) == bet
@@ -90,8 +90,7 @@ pub fn corrected(sketch: Sketch, bet: Bet, choice: Choice, strength: Strength) -
     if forced(leaned, bet, choice) is some(reined_in) { return reined_in }
   }
 
-  if forced(sketch, bet, choice) is some(pinned) { return pinned }
-  slid
+  forced(sketch, bet, choice)
 }
 
 // Whether one side leads by more than 70 to 30.

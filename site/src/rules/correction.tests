@@ -98,7 +98,16 @@ fn has_free_quantity(sketch: Sketch, from: Int, to: Int) -> Bool {
   sketch.points.count(point => from <= point.at_most <= to) < to - from + 1
 }
 
-test "a bet on her own guesses is corrected just when there's a free quantity to move toward" (
+fn leans_or_would_overshoot(sketch: Sketch, bet: Bet, choice: Choice, strength: Strength) -> Bool {
+  if corrected(sketch, bet, choice, strength) is not none { return true }
+  slid = attempt(sketch, bet, choice, strength)
+    else attempt(sketch, bet, choice, full_strength)
+    else return false
+  (first, second) = (bet.first.chance(Curve(slid)), bet.second.chance(Curve(slid)))
+  30 * max(first, second) > 70 * min(first, second)
+}
+
+test "a bet on her own guesses leans toward any free quantity, unless it would pass 70 to 30" (
   edits: List<Edit>,
   strength: Strength,
 ) {
@@ -107,9 +116,9 @@ test "a bet on her own guesses is corrected just when there's a free quantity to
     bet = bet_on(sketch, kind)
     (:at_most(lower), :over(upper)) =
       (bet.first, bet.second) else panic("these bets are on the ends")
-    expect (corrected(sketch, bet, :first, strength) is not none)
+    expect leans_or_would_overshoot(sketch, bet, :first, strength)
       == has_free_quantity(sketch, sketch.fewest(), upper)
-    expect (corrected(sketch, bet, :second, strength) is not none)
+    expect leans_or_would_overshoot(sketch, bet, :second, strength)
       == has_free_quantity(sketch, lower, sketch.most())
   }
 }
