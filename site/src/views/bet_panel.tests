@@ -197,6 +197,26 @@ test "a double click on a ticket leans the curve once" {
   expect guesses(tab) == "1 14 60 94 100"
 }
 
+test "the reply shows what a pick did, even if only the other ticket has changed" {
+  tab = open_tab("/")
+  enter_guesses(tab, [1, 10, 50, 99, 100])
+  tab.click("A surprise")
+  tab.click(css(".ticket.second"))
+  expect tab.texts(css(".news")) == [
+    "The chance of “100 or more” is now 10%, against 8.1% for “10 or fewer”, so the bet has moved. Is it fair now?",
+  ]
+}
+
+test "the reply gives both chances for a bet that's then left out" {
+  tab = open_tab("/")
+  enter_guesses(tab, [4, 4, 5, 7, 11])
+  tab.click("A busy season")
+  tab.click(css(".ticket.first"))
+  expect tab.texts(css(".news")) == [
+    "The chance of “exactly 6” is now 30%, against 20% for “7 or more”. “A busy season” can't be made even any more.",
+  ]
+}
+
 test "a pick that leaves its bet with no even version says what it did" {
   tab = open_tab("/")
   enter_guesses(tab, [21, 58, 60, 63, 72])
