@@ -1,5 +1,9 @@
+import json
 import test_tabs { BrowserTab, css, open_tab, role }
 import ../reading { enter, enter_costs, enter_guesses, guesses, open_flat }
+import ../rules/bets { even_bet }
+import ../rules/curve { Curve }
+import ../rules/shop { Shop }
 
 with test_tabs
 
@@ -226,6 +230,11 @@ test "a pick that leaves its bet with no even version says what it did" {
     == ["The chance of “exactly 60” is now 30%. “A slow season” can't be made even any more."]
 }
 
+fn saved_curve(tab: BrowserTab) -> Curve {
+  saved = tab.stored(:local, "shop") else panic("nothing is saved")
+  Curve(json.decode<Shop>(saved).products[0].sketch)
+}
+
 // Guesses this close are where picks are refused, and bets are left out.
 test "every pick is answered with what became of it" {
   set_time_limit(120s)
@@ -237,14 +246,21 @@ test "every pick is answered with what became of it" {
   // With the others accepted, there may be no bet to put in place of one that's left out.
   bets = tab.count(css(".progress button"))
   for _ in 0..bets { tab.click(fair) }
-  for number in 1..=bets {
-    for ticket in [".ticket.first", ".ticket.second"] {
-      tab.click(css(".progress button:nth-child({number})"))
-      side = tab.texts(css("{ticket} strong"))[0]
+  before = saved_curve(tab)
+  for i, bet in Kind.all.filter_map(kind => even_bet(before, kind)) {
+    for (ticket, hers, other) in [
+      ("first", bet.first, bet.second),
+      ("second", bet.second, bet.first),
+    ] {
+      tab.click(css(".progress button:nth-child({i + 1})"))
+      side = tab.texts(css(".ticket.{ticket} strong"))[0]
       curve = tab.attribute(css("#curve .line"), "d")
-      tab.click(css(ticket))
+      tab.click(css(".ticket.{ticket}"))
       has_moved = tab.attribute(css("#curve .line"), "d") != curve
-      expect tab.has_text(css(".bets"), if has_moved { "“{side}” is now" } else { "no room" })
+      leaned = saved_curve(tab)
+      (ahead, behind) = (words.percent(hers.chance(leaned)), words.percent(other.chance(leaned)))
+      both = "“{side}” is now {ahead}, against {behind} for “{words.side(other)}”"
+      expect tab.has_text(css(".bets"), if has_moved { both } else { "no room" })
       tab.click("Undo")
     }
   }
