@@ -6,6 +6,10 @@ import ./sketch { Percent, Point, Sketch, Threshold }
 
 pub type Choice = first | second
 
+pub fn Choice.other(self) -> Choice {
+  if self == :first { :second } else { :first }
+}
+
 pub fn Choice.side_of(self, bet: Bet) -> Side {
   if self == :first { bet.first } else { bet.second }
 }

@@ -1,7 +1,7 @@
 import icons { Icon }
 import widgets/toasts
 import ./words
-import ../rules/bets { Bet, Kind }
+import ../rules/bets { Bet, Kind, Side }
 import ../rules/correction { Choice }
 import ../state/betting { Pick }
 import ../state/desk
@@ -68,13 +68,15 @@ view Question(bet: Bet) {
   <Answer class="primary" bet={bet} choice={none}>"Either one. It's a fair bet"</Answer>
 }
 
+fn chance_of(side: Side) -> Text { words.percent(side.chance(desk.forecast.curve)) }
+
 view Ticket(bet: Bet, choice: Choice) {
   live side = choice.side_of(bet)
 
   <Answer class="plain ticket {choice.name}" bet={bet} choice={choice}>
     <small>"Wins if people want"</small>
     <strong>{words.side(@side)}</strong>
-    <small class="odds">"{words.percent(@side.chance(desk.forecast.curve))} chance"</small>
+    <small class="odds">"{chance_of(@side)} chance"</small>
   </Answer>
 }
 
@@ -106,9 +108,9 @@ fn news(pick: Pick) -> Text {
     return "Your curve has no room to lean further that way. Spread its points out, and try again."
   }
 
-  side = pick.choice.side_of(pick.bet)
-  chance = words.percent(side.chance(desk.forecast.curve))
-  opening = "The chance of “{words.side(side)}” is now {chance}"
+  (hers, other) = (pick.choice.side_of(pick.bet), pick.choice.other().side_of(pick.bet))
+  opening = "The chance of “{words.side(hers)}” is now {chance_of(hers)}, "
+    + "against {chance_of(other)} for “{words.side(other)}”"
   if betting.current?.kind == pick.bet.kind {
     "{opening}, so the bet has moved. Is it fair now?"
   } else {

@@ -226,8 +226,9 @@ test "a pick that leaves its bet with no even version says what it did" {
   enter_guesses(tab, [21, 58, 60, 63, 72])
   tab.click("A slow season")
   tab.click(css(".ticket.second"))
-  expect tab.texts(css(".news"))
-    == ["The chance of “exactly 60” is now 30%. “A slow season” can't be made even any more."]
+  expect tab.texts(css(".news")) == [
+    "The chance of “exactly 60” is now 30%, against 20% for “59 or fewer”. “A slow season” can't be made even any more.",
+  ]
 }
 
 fn saved_curve(tab: BrowserTab) -> Curve {
