@@ -1,4 +1,4 @@
-import test_tabs { BrowserTab, css }
+import test_tabs { BrowserTab, css, open_tab }
 import ../reading { enter, enter_costs, open_flat, passes_through }
 
 with test_tabs
@@ -56,6 +56,21 @@ test "the hump's reading for the last possible quantity isn't zero" {
   tab = open_flat()
   enter_costs(tab, "0", "1")
   expect tab.texts(css("#hump .reading")) == ["Exactly 100: 1%"]
+}
+
+test "a quantity far out in the tail doesn't read as impossible" {
+  tab = open_tab("/")
+  enter(tab, "Most", "1000")
+  for key in ["home", "shift+right", "shift+right", "left"] {
+    tab.press_in(css("#hump .plot"), key)
+  }
+
+  expect tab.texts(css("#hump .reading")) == ["Exactly 19: 0%"]
+  for key in ["end", "pagedown", "right"] { tab.press(key) }
+  for reading in ["1,001: 0%", "1,000: 1 in 1,000,000", "999: under 1 in 1,000,000"] {
+    expect tab.texts(css("#hump .reading")) == ["Exactly {reading}"]
+    tab.press("left")
+  }
 }
 
 test "each handle sits on the curve" {
