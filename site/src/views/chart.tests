@@ -1,5 +1,5 @@
 import test_tabs { BrowserTab, css, open_tab }
-import ../reading { enter, enter_costs, open_flat, passes_through }
+import ../reading { enter, enter_costs, enter_guesses, open_flat, passes_through }
 
 with test_tabs
 
@@ -70,6 +70,20 @@ test "a quantity far out in the tail doesn't read as impossible" {
   for reading in ["1,001: 0%", "1,000: 1 in 1,000,000", "999: under 1 in 1,000,000"] {
     expect tab.texts(css("#hump .reading")) == ["Exactly {reading}"]
     tab.press("left")
+  }
+}
+
+test "the charts call a quantity impossible just when she has ruled it out" {
+  set_time_limit(120s)
+  tab = open_tab("/")
+  enter_guesses(tab, [5, 300, 301, 302, 590])  // Both tails have chances that round to nothing.
+  tab.press_in(css("#hump .plot"), "home")
+  for quantity in 0..=600 {
+    readings = tab.texts(css(".reading"))
+    expect readings.has("Exactly {quantity}: 0%") == (quantity < 5 or quantity > 590)
+    expect readings.has("{quantity} or fewer: 0%") == (quantity < 5)
+    expect readings.has("{quantity} or fewer: 100%") == (quantity >= 590)
+    tab.press("right")
   }
 }
 
