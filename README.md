@@ -61,7 +61,7 @@ These are **only tested**:
 - A point says "this chance that people want this many or fewer". Low, middle and high stay at 10%, 50% and 90%, and fewest and most are hard limits. An added point can also move up and down. A drag or an arrow key stops at its neighbors, but a typed percent may pass them.
 - Added points are listed by percent. If a press on a point's Remove button ends your typing and so moves that row, nothing is removed.
 - A point that's dragged sideways past others, or whose quantity is typed past theirs, pushes them along. No two share a quantity, except that the fewest may equal the next.
-- A smooth spline joins the points, and its heights are rounded to millionths. The rules above are about that rounded curve, so sums and ties are exact.
+- A smooth spline joins the points, and its heights are rounded to millionths. The rules above are about that rounded curve, so sums and ties are exact. From your fewest to your most, a quantity whose chance rounds to nothing reads "under 1 in 1,000,000". Only those outside read 0%.
 - "Near or far" is about the range between the curve's quarters. If that isn't even, it's about another range between your low and high guesses.
 - Picking a ticket makes its bet about 60 to 40, and may add points. Turning back halves the step, up to twice. If the curve is too cramped to lean, or would lean past 70 to 30, points are put where they make the bet exactly 60 to 40. If those don't fit, the page says that there's no room, and the sketch stays as it was. If the bet can't be made even again, the page says so and leaves it out.
 - Whenever the curve leans, the reply gives both tickets' new chances, yours first.
@@ -73,7 +73,6 @@ These are **only tested**:
 - **Should "Near or far" try harder before it says "no room"?** Its last resort is to make both tails 30%, or both 20%. With guesses of 1, 1, 4, 7 and 8, "far" is refused, though moving the middle to 3 would give it 60%.
 - **Should work outlast a browser that's killed?** That can lose the last minute of saves. Stet's `:unsent` storage area would keep them, but saved shops would have to move there, where an earlier version of the page doesn't look.
 - **Should a saved shop that can't be read be recoverable from the page?** Today the page warns, and the next change moves the old text to the browser's key "shop.unread".
-- **Should a chance that rounds to no millionths read as 0%?** It does today, far out in the tail of a very wide sketch, though you haven't ruled that quantity out.
 
 ## The code
 

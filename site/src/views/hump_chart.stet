@@ -10,7 +10,9 @@ pub view HumpChart() {
 
   <Chart id="hump" class="hump-chart" title="How likely each quantity is">
     view reading(quantity) {
-      "Exactly {quantity.with_commas()}: {words.odds(desk.forecast.curve.exactly(quantity))}"
+      is_possible = desk.sketch.fewest() <= quantity <= desk.sketch.most()
+      odds = words.odds(desk.forecast.curve.exactly(quantity), is_possible)
+      "Exactly {quantity.with_commas()}: {odds}"
     }
     <Shapes label="The hump of likelihood, which is tallest where the curve is steepest">
       if betting.current is some(bet) {

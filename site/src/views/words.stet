@@ -20,8 +20,10 @@ pub fn percent(chance: Int) -> Text {
   "{tenths(count)}%"
 }
 
-// A small chance is easier to picture as one in so many.
-pub fn odds(chance: Int) -> Text {
+// A small chance is easier to picture as one in so many. One that has been rounded to no millionths
+// may still be possible.
+pub fn odds(chance: Int, is_possible: Bool) -> Text {
+  if chance == 0 and is_possible { return "under 1 in {certain.with_commas()}" }
   if 0 < chance < one_percent {
     "1 in {rounded(certain, chance).with_commas()}"
   } else {
@@ -58,4 +60,5 @@ expect [0, 499, 500, 666_667, 700_000].map(percent) == ["0%", "under 0.1%", "0.1
 expect [999_499, 999_500, certain].map(percent) == ["99.9%", "over 99.9%", "100%"]
 expect items(1_234_950_000) == "1,235"
 expect money(123_404_500_000) == "$1,234.05" and money(1) == "under a cent"
-expect [0, 4000, 25_000].map(odds) == ["0%", "1 in 250", "2.5%"]
+expect [4000, 25_000].map(chance => odds(chance, true)) == ["1 in 250", "2.5%"]
+expect odds(0, false) == "0%" and odds(0, true) == "under 1 in 1,000,000"
