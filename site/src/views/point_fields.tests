@@ -1,5 +1,8 @@
+import json
 import test_tabs { BrowserTab, css, open_tab, role, wait }
 import ../reading { added, enter, guesses }
+import ../rules/shop { Shop }
+import ../rules/sketch { Sketch }
 
 with test_tabs
 
@@ -51,8 +54,12 @@ test "every typed percent is taken exactly or refused with a reason, and moves n
   }
 }
 
-test "a percent between its neighbors keeps its quantity" {
+test "a taken percent is refused, and then one between its neighbors keeps its quantity" {
   tab = open_sleds()
+  taken = each(50, 65, 0, 100)
+  enter(tab, "Percent of added point 1", "{taken}")
+  expect added(tab) == ["35% 28", "65% 104"] and tab.is_disabled("Undo")
+  expect tab.has_text(css(".toasts"), "{taken}% is taken by another point.")
   enter(tab, "Percent of added point 1", "40")
   expect added(tab) == ["40% 28", "65% 104"]
 }
@@ -132,4 +139,17 @@ test "text that isn't a percent is refused with a notice" {
   tab.type("Percent of added point 1", each("101", "-3", "12.5", "lots"))
   tab.press("tab")
   expect added(tab) == ["35% 28", "65% 104"] and tab.has_text(role(:alert), "isn't valid")
+}
+
+test "on the widest and fullest sketch, the first point can be typed to the last place" {
+  var sketch = Sketch(1, 10_000, 50_000, 90_000, 100_000)
+  for percent in 1..=98 { _ = sketch.add(Point { percent, at_most: 1000 * percent }) }
+  var shop = Shop.example()
+  shop.products[0].sketch = sketch
+  tab = open_tab("/")
+  tab.store(:local, "shop", json.encode(shop))
+  before = added(tab)
+  tab.type("Percent of added point 1", "99")
+  tab.press("tab")
+  expect added(tab) == before[1..] + ["99% 99000"] and tab.is_focused("Quantity of added point 95")
 }
