@@ -68,17 +68,17 @@ These are **only tested**:
 - An accepted bet is asked again if its numbers change. An answer isn't counted if they changed as you gave it.
 - Quantities go up to 100,000, and costs up to $100,000.00. The sign is always $, though any currency works. Either cost may be zero, and if both are, every order ties and the answer is 0.
 
-## Questions for the owner
+## Limits
 
-- **Should "Near or far" try harder before it says "no room"?** Its last resort is to make both tails 30%, or both 20%. With guesses of 1, 1, 4, 7 and 8, "far" is refused, though moving the middle to 3 would give it 60%.
-- **Should work outlast a browser that's killed?** That can lose the last minute of saves. Stet's `:unsent` storage area would keep them, but saved shops would have to move there, where an earlier version of the page doesn't look.
-- **Should a saved shop that can't be read be recoverable from the page?** Today the page warns, and the next change moves the old text to the browser's key "shop.unread".
+- "Near or far" can say "no room" where moving a point yourself would work, since its last resort is to make both tails 30%, or both 20%. With guesses of 1, 1, 4, 7 and 8, "far" is refused, though moving the middle to 3 would give it 60%.
+- A browser that's killed can lose the last minute of saves.
+- A saved shop that can't be read can't be recovered from the page. The page warns you, and your next change moves the old text to the browser's key "shop.unread".
 
 ## The code
 
 | In site/src | |
 |-|-|
-| rules/ | The sketch, the curve, the order and the bets, with their claims. There are no vars or views here. |
+| rules/ | The sketch, typed percents, the curve, the order and the bets, with their claims. There are no vars or views here. |
 | drawing/ | The axis, the charts' paths and a drag's arithmetic, as plain functions |
 | state/ | What's saved, what's being dragged, and which bet is up |
 | views/ | The panels and charts, with their styles and page tests |
