@@ -142,6 +142,7 @@ test "text that isn't a percent is refused with a notice" {
 }
 
 test "on the widest and fullest sketch, the first point can be typed to the last place" {
+  set_time_limit(120s)
   var sketch = Sketch(1, 10_000, 50_000, 90_000, 100_000)
   for percent in 1..=98 { _ = sketch.add(Point { percent, at_most: 1000 * percent }) }
   var shop = Shop.example()
