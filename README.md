@@ -68,6 +68,14 @@ These are **only tested**:
 - An accepted bet is asked again if its numbers change. An answer isn't counted if they changed as you gave it.
 - Quantities go up to 100,000, and costs up to $100,000.00. The sign is always $, though any currency works. Either cost may be zero, and if both are, every order ties and the answer is 0.
 
+## Orders that she can place and pay for
+
+- You can place an order of nothing, or of whole cases that come to at least the minimum and at most 100,000 items. With no budget, the order is the one of those with the lowest expected cost, and ties go to the smaller. The best whole number is the "ideal".
+- With a budget, the orders are the set within it that has the lowest total expected cost. Ties go to the least outlay, and then to the smaller order for the product whose tab comes first. A product with no price is outside the budget.
+- If a shop is too hard to settle quickly, it gets a good set within the budget, and the sheet says that it may not be the best.
+- The whole page shows one order for each product. The terms and the budget never change a sketch or a bet.
+- A money field takes "$4.50" and "2,100". A number field that refuses your text says what it takes.
+
 ## Limits
 
 - "Near or far" can say "no room" where moving a point yourself would work, since its last resort is to make both tails 30%, or both 20%. With guesses of 1, 1, 4, 7 and 8, "far" is refused, though moving the middle to 3 would give it 60%.
