@@ -2,8 +2,10 @@
 import json { Json }
 import ./curve { Chance, Curve, certain }
 
+pub const max_cost_cents = 10_000_000
+
 pub type Money = Decimal(2)
-pub type Cost = Money where 0 <= it.units <= 10_000_000, "Enter an amount from 0 to 100,000."
+pub type Cost = Money where 0 <= it.units <= max_cost_cents, "Enter an amount from 0 to 100,000."
 
 // What she loses on each item that's left over, and on each sale that she misses.
 pub data Costs is Json { leftover: Cost, missed: Cost }

@@ -5,10 +5,6 @@
   gap: 0.75rem;
 }
 
-label { gap: 0.15rem }
-small { font-size: 0.75rem; line-height: 1.25 }
-input { width: 100%; min-width: 0; font-weight: 600 }
-
 .verdict {
   display: flex;
   flex-wrap: wrap;

@@ -1,7 +1,8 @@
+import ./money_field { MoneyField }
 import ./seasons { Seasons }
 import ./words
 import ../rules/forecast { Forecast }
-import ../rules/order { Cost, cost_of_one_more }
+import ../rules/order { Cost, cost_of_one_more, max_cost_cents }
 import ../state/desk
 
 pub view OrderPanel() {
@@ -38,14 +39,13 @@ pub view OrderPanel() {
 }
 
 view CostField(label: Str, hint: Str, cost: Cost, on.change: Cost) {
-  <label>
-    {label}
-    <span class="input">
-      <span>"$"</span>
-      <input inputmode="decimal" aria-label={label} value={cost} on.change={on.change(value)}/>
-    </span>
-    <small>{hint}</small>
-  </label>
+  <MoneyField
+    label={label}
+    hint={hint}
+    amount={cost}
+    max_cents={max_cost_cents}
+    on.change={on.change(value else panic("it can't be left blank"))}
+  />
 }
 
 fn reason(forecast: Forecast) -> Text {

@@ -2,7 +2,8 @@
 import browser
 import icons { Icon }
 import widgets/toasts
-import ../rules/sketch { Guess, Percent, Point, Quantity }
+import ./entries
+import ../rules/sketch { Guess, Percent, Point, max_quantity }
 import ../rules/typing { Refusal }
 import ../state/desk
 
@@ -18,21 +19,24 @@ pub view GuessFields() {
   <div class="guesses">
     for point in desk.sketch.points key point.percent {
       guess = point.guess() else continue
-      quantity: Quantity = point.quantity()
       <label>
         {guess.label}
         <input
           class="quantity"
           inputmode="numeric"
           aria-label={guess.label}
-          value={quantity}
+          value="{point.quantity()}"
           on.focus={select_quantity()}
-          on.change={desk.set_quantity(point, value)}
+          on.change={enter_quantity(point, guess.label, value)}
         />
         <small>{hint(guess)}</small>
       </label>
     }
   </div>
+}
+
+fn enter_quantity(point: Point, label: Str, typed: Str) {
+  desk.set_quantity(point, entries.whole_number(label, typed, 0, max_quantity) else return)
 }
 
 // The field that she has just left may have changed this one. Redrawing it loses the selection that
@@ -91,28 +95,30 @@ fn reason(refusal: Refusal, percent: Percent) -> Text {
 }
 
 view AddedPoint(number: Int, point: Point, on.percent: Percent) {
-  live quantity: Quantity = point.quantity()
+  live percent_label = "Percent of added point {number}"
+  live quantity_label = "Quantity of added point {number}"
   var is_percent_new = false
 
   <div class="added-point">
     <input
       class="percent"
       inputmode="numeric"
-      aria-label="Percent of added point {number}"
-      value={point.percent}
+      aria-label={@percent_label}
+      value="{point.percent}"
       on.change={
+        percent = entries.whole_number(@percent_label, value, 0, 100) else return
         @is_percent_new = true
-        on.percent(value)
+        on.percent(percent)
       }
     />
     "% chance of"
     <input
       class="quantity"
       inputmode="numeric"
-      aria-label="Quantity of added point {number}"
-      value={@quantity}
+      aria-label={@quantity_label}
+      value="{point.quantity()}"
       on.focus={if replace(edit @is_percent_new, false) { select_quantity() }}
-      on.change={desk.set_quantity(point, value)}
+      on.change={enter_quantity(point, @quantity_label, value)}
     />
     "or fewer"
     <button

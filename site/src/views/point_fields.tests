@@ -138,7 +138,7 @@ test "text that isn't a percent is refused with a notice" {
   tab = open_sleds()
   tab.type("Percent of added point 1", each("101", "-3", "12.5", "lots"))
   tab.press("tab")
-  expect added(tab) == ["35% 28", "65% 104"] and tab.has_text(role(:alert), "isn't valid")
+  expect added(tab) == ["35% 28", "65% 104"] and tab.has_text(css(".toasts"), "isn't valid")
 }
 
 test "on the widest and fullest sketch, the first point can be typed to the last place" {
