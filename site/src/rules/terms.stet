@@ -1,0 +1,28 @@
+// What a supplier charges for a product, and which orders they'll take.
+import json { Json }
+import ./order { Cost }
+import ./sketch { Quantity, max_quantity }
+
+pub type CaseSize = Int where 1 <= it <= max_quantity
+
+pub data Terms is Json { price: Cost? = none, per_case: CaseSize = 1, minimum: Quantity = 0 }
+
+// This defines the orders that she can place.
+pub spec fn Terms.can_place(self, order: Int) -> Bool {
+  order == 0 or (order % @per_case == 0 and @minimum <= order <= 100_000)
+}
+
+// Apart from nothing, she can order any number of cases from the fewest to the most. The fewest may
+// be above the most.
+pub fn Terms.fewest_cases(self) -> Int { max(@minimum.ceil_div(@per_case), 1) }
+
+pub fn Terms.most_cases(self) -> Int { max_quantity / @per_case }
+
+pub fn Terms.allows(self, order: Quantity) -> Bool {
+  claim result == @can_place(order)
+
+  order == 0 or (order % @per_case == 0 and order >= @minimum)
+}
+
+// In cents. A product with no price adds nothing to what she pays.
+pub fn Terms.outlay(self, order: Quantity) -> Int { order * (@price?.units else 0) }
