@@ -32,6 +32,15 @@ pub fn enter_costs(tab: BrowserTab, leftover: Str, missed: Str) {
   enter(tab, "Each missed sale", missed)
 }
 
+// Opens the supplier's terms first, if they're folded away.
+pub fn enter_term(tab: BrowserTab, field: Str, text: Str) {
+  if tab.count(css("details[open]")) == 0 { tab.click(css("summary")) }
+  enter(tab, field, text)
+}
+
+// The sheet's orders, from its top row down.
+pub fn orders(tab: BrowserTab) -> Text { tab.texts(css("tbody b")).join(" ") }
+
 // A path's corners, as percents from the left and from the bottom of its chart.
 pub fn corners(tab: BrowserTab, selector: Str) -> List<(F64, F64)> {
   path = tab.attribute(css(selector), "d") else panic("it isn't a path")

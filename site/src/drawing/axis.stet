@@ -1,16 +1,18 @@
 // The scale of quantities that the charts share. Positions are percents of a chart's width.
-import ../rules/sketch { Sketch, max_quantity }
+import ../rules/sketch { Quantity, Sketch, max_quantity }
 
 // Each quantity from `from` to `to` has a slot of equal width, and every `step`th has a label.
 pub data Axis { from: Int, to: Int, step: Int } where 0 <= from < to and step >= 1
 
-// It leaves room on both sides, so that the ends of the sketch can be dragged outward.
-pub fn Axis.around(sketch: Sketch) -> Axis {
-  span = sketch.most() - sketch.fewest()
+// It takes in the order too, and leaves room on both sides, so that the ends of the sketch can be
+// dragged outward.
+pub fn Axis.around(sketch: Sketch, order: Quantity) -> Axis {
+  (lowest, highest) = (min(sketch.fewest(), order), max(sketch.most(), order))
+  span = highest - lowest
   margin = span.ceil_div(10)
   step = round_step((span + 2 * margin).ceil_div(7))
-  from = max(sketch.fewest() - margin, 0) / step * step
-  to = min((sketch.most() + margin).ceil_div(step) * step, max_quantity)
+  from = max(lowest - margin, 0) / step * step
+  to = min((highest + margin).ceil_div(step) * step, max_quantity)
   Axis { from, to, step }
 }
 

@@ -54,9 +54,9 @@ pub fn cost_ceiling(forecast: Forecast, axis: Axis) -> Int {
   max(highest.ceil_div(step), 1) * step
 }
 
-pub fn costs(forecast: Forecast, axis: Axis) -> Trace {
+pub fn costs(forecast: Forecast, order: Int, axis: Axis) -> Trace {
   scale = 100.0 / F64(cost_ceiling(forecast, axis))
-  orders = samples(axis, [max(forecast.best, axis.from)])
+  orders = samples(axis, [forecast.best, order].filter(n => axis.has(n)))
   trace_of(orders.map(n => Corner {
     x: axis.center_of(n),
     height: F64(forecast.outcome(n).cost) * scale,

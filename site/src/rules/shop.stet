@@ -3,6 +3,7 @@ import json { Json }
 import ./bets { Bet }
 import ./order { Costs }
 import ./sketch { Point, Sketch }
+import ./terms { Terms }
 
 pub data Product is Json {
   key id: Int,
@@ -10,6 +11,7 @@ pub data Product is Json {
   sketch: Sketch,
   costs: Costs,
   accepted: List<Bet> = [],
+  terms: Terms = Terms {},
 }
 
 pub fn Product.title(self) -> Text {
@@ -31,18 +33,21 @@ pub fn Shop.example() -> Shop {
         name: "Wreaths",
         sketch: Sketch(20, 70, 120, 200, 300),
         costs: Costs { leftover: 9.00, missed: 21.00 },
+        terms: Terms { price: 12.00 },
       },
       Product {
         id: 2,
         name: "Sleds",
         sketch: snow_or_not,
         costs: Costs { leftover: 14.00, missed: 12.00 },
+        terms: Terms { price: 20.00 },
       },
       Product {
         id: 3,
         name: "Gift hampers",
         sketch: Sketch(0, 4, 9, 16, 25),
         costs: Costs { leftover: 60.00, missed: 35.00 },
+        terms: Terms { price: 65.00 },
       },
     ],
   }

@@ -4,6 +4,7 @@ import extra/undo
 import ../drawing/axis { Axis }
 import ../drawing/drag { Drag, Spot }
 import ../rules/forecast { Forecast }
+import ../rules/offer { Offer }
 import ../rules/shop { Product, Shop }
 import ../rules/sketch { Percent, Point, Sketch }
 import ../rules/typing { Refusal, with_percent }
@@ -19,13 +20,33 @@ pub var held: Drag? = none
 
 pub live products = @saved.value.products
 pub live product: Product = @products.first_where(it => it.id == @chosen_id.value) else @products[0]
-pub live axis = Axis.around(@product.sketch)  // It holds still during a drag.
+pub live axis = Axis.around(@product.sketch, @saved_offer.uncut)  // It holds still during a drag.
 pub live sketch = @held?.sketch(@axis) else @product.sketch
-pub live forecast = Forecast(@sketch, @product.costs)
+pub live forecast = @offer.forecast
 pub live can_undo = @history.can_undo()
 pub live can_redo = @history.can_redo()
 pub live has_failed_to_save = @saved.has_failed
 pub live is_unreadable = @saved.is_unreadable
+
+// A wide sketch is slow to work out, so an edit to one product mustn't redo the others' offers.
+live place = @products.find_where(it => it.id == @product.id) else panic("it's one of them")
+live others = @products[..@place] + @products[@place + 1..]
+live other_offers = @others.map(it => offer_for(it, it.sketch))
+live saved_offer = offer_for(@product, @product.sketch)
+live is_reshaping = @sketch != @product.sketch
+
+// Every part of the page takes its orders from these, so they all follow a drag together.
+pub live offer = if @is_reshaping { offer_for(@product, @sketch) } else { @saved_offer }
+pub live offers = with_others(@offer)
+pub live order = @offer.uncut
+
+fn offer_for(product: Product, sketch: Sketch) -> Offer {
+  Offer(Forecast(sketch, product.costs), product.terms)
+}
+
+fn with_others(offer: Offer) -> List<Offer> {
+  @other_offers[..@place] + [offer] + @other_offers[@place..]
+}
 
 pub fn open(id: Int) {
   cancel_drag()

@@ -22,7 +22,7 @@ fn step_along(key: KeyEvent) {
   // A point on the curve has its own use for the arrows.
   if not key.target_is_self or key.ctrl or key.meta or key.alt { return }
   (from, to) = (desk.axis.from, desk.axis.to)
-  quantity = @probe else desk.forecast.best
+  quantity = @probe else desk.order
   step = if key.shift { round_step(max((to - from) / 1000, 10)) } else { 1 }
   wanted = match key.key {
     "ArrowLeft" => quantity - step
@@ -44,9 +44,7 @@ pub view Chart(title: Str, reading: view(Int), children: view(), ...figure) {
   <figure ...>
     <figcaption>
       <h3>{title}</h3>
-      <p class="reading" class.probing={@probe is not none}>
-        reading(@probe else desk.forecast.best)
-      </p>
+      <p class="reading" class.probing={@probe is not none}>reading(@probe else desk.order)</p>
     </figcaption>
     <div
       class="plot"
@@ -64,8 +62,8 @@ pub view Chart(title: Str, reading: view(Int), children: view(), ...figure) {
           <span>{tick.with_commas()}</span>
         </div>
       }
-      if desk.axis.has(desk.forecast.best) {
-        <div class="order-line" style.left="{desk.axis.center_of(desk.forecast.best)}%"></div>
+      if desk.axis.has(desk.order) {
+        <div class="order-line" style.left="{desk.axis.center_of(desk.order)}%"></div>
       }
       if @probe is some(quantity) {
         <div class="probe-line" style.left="{desk.axis.center_of(quantity)}%"></div>

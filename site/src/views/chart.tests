@@ -1,5 +1,5 @@
 import test_tabs { BrowserTab, css, open_tab }
-import ../reading { enter, enter_costs, enter_guesses, open_flat, passes_through }
+import ../reading { enter, enter_costs, enter_guesses, enter_term, open_flat, passes_through }
 
 with test_tabs
 
@@ -44,12 +44,30 @@ test "pointing at a quantity reads all three charts there, and leaving goes back
   expect tab.has_text(css("#cost"), "Ordering 75: $37.50 on average, the lowest")
 }
 
-test "an order of none isn't marked on an axis that starts above it" {
+test "an axis that would start above an order of none reaches down to it" {
   tab = open_flat()
   enter(tab, "Fewest", "5000")
   expect tab.count(css(".order-line, .lowest")) == 4
+  expect tab.texts(css("#cost .tick")).first() != "0"
   enter_costs(tab, "0", "0")
-  expect tab.count(css(".order-line, .lowest")) == 0
+  expect tab.count(css(".order-line, .lowest")) == 4
+  expect tab.texts(css("#cost .tick")).first() == "0"
+}
+
+test "all three charts reach an order that's above her most" {
+  tab = open_tab("/")
+  enter_guesses(tab, [0, 8, 19, 25, 40])
+  enter_costs(tab, "2.28", "9.08")
+  enter_term(tab, "Items per case", "48")
+  expect tab.has_text(css(".reason"), "The ideal is 23,")
+    and tab.texts(css(".lowest")) == ["Order 48"]
+
+  // The axis has the 61 slots from 0 to 60.
+  for chart in ["#curve", "#hump", "#cost"] {
+    expect is_marked(tab, chart, ".order-line", 48.5 / 0.61, 50.0)
+  }
+
+  expect tab.texts(css(".reading"))[..2] == ["48 or fewer: 100%", "Exactly 48: 0%"]
 }
 
 test "the hump's reading for the last possible quantity isn't zero" {

@@ -6,25 +6,25 @@ import ../state/desk
 
 pub view CostChart() {
   live ceiling = paths.cost_ceiling(desk.forecast, desk.axis)
-  live shape = paths.costs(desk.forecast, desk.axis)
-  live best = desk.forecast.outcome(desk.forecast.best)
+  live shape = paths.costs(desk.forecast, desk.order, desk.axis)
+  live chosen = desk.forecast.outcome(desk.order)
 
   <Chart id="cost" class="cost-chart" title="What each order would cost you">
     view reading(order) { {comparison(desk.forecast, order)} }
     <Level height={0.0} label="$0"/>
     <Level height={100.0} label={words.round_money(@ceiling)}/>
-    <Shapes label="The expected cost of each order, which is lowest at {@best.order}">
+    <Shapes label="The expected cost of each order, which is lowest at {desk.forecast.best}">
       <path class="wash" d={@shape.area}/>
       <path class="line" d={@shape.line}/>
     </Shapes>
-    if desk.axis.has(@best.order) {
+    if desk.axis.has(@chosen.order) {
       <div
         class="lowest"
-        class.near-edge={desk.axis.center_of(@best.order) > 90.0}
-        style.left="{desk.axis.center_of(@best.order)}%"
-        style.bottom="{100.0 * F64(@best.cost) / F64(@ceiling)}%"
+        class.near-edge={desk.axis.center_of(@chosen.order) > 90.0}
+        style.left="{desk.axis.center_of(@chosen.order)}%"
+        style.bottom="{100.0 * F64(@chosen.cost) / F64(@ceiling)}%"
       >
-        <span>"Order {@best.order.with_commas()}"</span>
+        <span>"Order {@chosen.order.with_commas()}"</span>
       </div>
     }
   </Chart>

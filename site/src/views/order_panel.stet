@@ -1,12 +1,15 @@
+import locale
 import ./money_field { MoneyField }
 import ./seasons { Seasons }
+import ./terms_fields { TermsFields }
 import ./words
 import ../rules/forecast { Forecast }
+import ../rules/offer { Offer }
 import ../rules/order { Cost, cost_of_one_more, max_cost_cents }
 import ../state/desk
 
 pub view OrderPanel() {
-  live best = desk.forecast.outcome(desk.forecast.best)
+  live chosen = desk.forecast.outcome(desk.order)
 
   <section class="panel">
     <h2 data-step="3">"What does a wrong guess cost?"</h2>
@@ -24,15 +27,16 @@ pub view OrderPanel() {
         on.change={desk.change(it => it.costs.missed = value)}
       />
     </div>
+    <TermsFields/>
     <div class="verdict">
-      <p class="order" role="status">"Order " <strong>{@best.order.with_commas()}</strong></p>
-      <p class="reason">{reason(desk.forecast)}</p>
+      <p class="order" role="status">"Order " <strong>{@chosen.order.with_commas()}</strong></p>
+      <p class="reason">{reason(desk.offer, desk.order)}</p>
     </div>
     <dl class="outcome">
-      <div><dt>"Chance of running short"</dt><dd>{words.percent(@best.runs_short)}</dd></div>
-      <div><dt>"Leftovers, on average"</dt><dd>{words.items(@best.leftovers)}</dd></div>
-      <div><dt>"Missed sales, on average"</dt><dd>{words.items(@best.missed)}</dd></div>
-      <div><dt>"Expected cost of both"</dt><dd>{words.money(@best.cost)}</dd></div>
+      <div><dt>"Chance of running short"</dt><dd>{words.percent(@chosen.runs_short)}</dd></div>
+      <div><dt>"Leftovers, on average"</dt><dd>{words.items(@chosen.leftovers)}</dd></div>
+      <div><dt>"Missed sales, on average"</dt><dd>{words.items(@chosen.missed)}</dd></div>
+      <div><dt>"Expected cost of both"</dt><dd>{words.money(@chosen.cost)}</dd></div>
     </dl>
     <Seasons/>
   </section>
@@ -48,7 +52,21 @@ view CostField(label: Str, hint: Str, cost: Cost, on.change: Cost) {
   />
 }
 
-fn reason(forecast: Forecast) -> Text {
+fn reason(offer: Offer, order: Int) -> Text {
+  (forecast, terms) = (offer.forecast, offer.terms)
+  if order == forecast.best { return reason_for_ideal(forecast) }
+  obstacles = offer.obstacles(order).map(obstacle => match obstacle {
+    :cases => "it comes in cases of {terms.per_case.with_commas()}"
+    :minimum => "the minimum order is {terms.minimum.with_commas()}"
+    :budget => "your budget doesn't cover everything"
+  })
+
+  extra = words.money(forecast.outcome(order).cost - forecast.outcome(forecast.best).cost)
+  "The ideal is {forecast.best.with_commas()}, but {locale.list(obstacles)}."
+    + " This order's expected cost is {extra} more."
+}
+
+fn reason_for_ideal(forecast: Forecast) -> Text {
   needed =
     forecast.break_even() else return "With no costs, every order ties, and the smallest wins."
   if forecast.costs.missed == 0.00 {

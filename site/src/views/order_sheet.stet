@@ -4,24 +4,20 @@ import icons { Icon }
 import extra/data_table
 import widgets/toasts
 import ./words
-import ../rules/forecast { Forecast, Outcome }
+import ../rules/forecast { Outcome }
+import ../rules/offer { Offer }
 import ../rules/shop { Product }
 import ../state/desk
 
 data Line { id: Int, name: Text, outcome: Outcome }
 Line is fields.Fields
 
-fn line_for(product: Product) -> Line {
-  forecast = Forecast(product.sketch, product.costs)
-  Line { id: product.id, name: product.title(), outcome: forecast.outcome(forecast.best) }
+fn line_for(product: Product, offer: Offer) -> Line {
+  Line { id: product.id, name: product.title(), outcome: offer.forecast.outcome(offer.uncut) }
 }
 
 pub view OrderSheet() {
-  // A wide sketch is slow to work out, so an edit to one product mustn't redo the others' lines.
-  live others = desk.products.filter(it => it.id != desk.product.id)
-  live other_lines = @others.map(line_for)
-  live lines =
-    desk.products.map(it => @other_lines.first_where(line => line.id == it.id) else line_for(it))
+  live lines = List.filled_by(desk.products.size, i => line_for(desk.products[i], desk.offers[i]))
   live columns = [
     data_table.column("name", "Product"),
     data_table.column("outcome.order", "Order"),

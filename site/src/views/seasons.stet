@@ -5,7 +5,7 @@ import ../state/desk
 const season_count = 20
 
 pub view Seasons() {
-  live order = desk.forecast.best
+  live order = desk.order
   live seasons = desk.forecast.curve.typical_seasons(season_count)
   live most_left = max(@order - @seasons[0], 0)
   live most_missed = max(@seasons[season_count - 1] - @order, 0)

@@ -36,8 +36,10 @@ pub fn items(millionths: Int) -> Text { tenths(rounded(millionths, million / 10)
 pub fn money(millionths_of_a_cent: Int) -> Text {
   cents = rounded(millionths_of_a_cent, million)
   if cents == 0 and millionths_of_a_cent > 0 { return "under a cent" }
-  "${(cents / 100).with_commas()}.{(cents % 100).zero_pad(2)}"
+  dollars(cents)
 }
+
+pub fn dollars(cents: Int) -> Text { "${(cents / 100).with_commas()}.{(cents % 100).zero_pad(2)}" }
 
 // A short label for an axis.
 pub fn round_money(millionths_of_a_cent: Int) -> Text {
