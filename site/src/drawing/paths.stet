@@ -3,6 +3,7 @@ import ./axis { Axis, round_step }
 import ../rules/curve { Curve, certain, one_percent }
 import ../rules/forecast { Forecast }
 import ../rules/sketch { Sketch }
+import ../rules/terms { Terms }
 
 // A chart is at most about a thousand pixels wide, so more corners than this wouldn't show.
 const max_samples = 500
@@ -54,13 +55,35 @@ pub fn cost_ceiling(forecast: Forecast, axis: Axis) -> Int {
   max(highest.ceil_div(step), 1) * step
 }
 
-pub fn costs(forecast: Forecast, order: Int, axis: Axis) -> Trace {
+fn cost_corners(forecast: Forecast, axis: Axis, orders: [Int]) -> List<Corner> {
   scale = 100.0 / F64(cost_ceiling(forecast, axis))
+  orders.map(n => Corner { x: axis.center_of(n), height: F64(forecast.outcome(n).cost) * scale })
+}
+
+pub fn costs(forecast: Forecast, order: Int, axis: Axis) -> Trace {
   orders = samples(axis, [forecast.best, order].filter(n => axis.has(n)))
-  trace_of(orders.map(n => Corner {
-    x: axis.center_of(n),
-    height: F64(forecast.outcome(n).cost) * scale,
-  }))
+  trace_of(cost_corners(forecast, axis, orders))
+}
+
+// The orders that she can place, along the line of costs. Each has a dot, unless they're single
+// items or too many to tell apart. Then a line joins the first to the last.
+pub data Placeable { dots: Text, line: Text }
+
+pub fn placeable(forecast: Forecast, terms: Terms, axis: Axis) -> Placeable {
+  size = terms.per_case
+  (fewest, most) = (max(terms.fewest_cases(), axis.from.ceil_div(size)), axis.to / size)
+  var dotted: List<Int> = if axis.has(0) { [0] } else { [] }
+  var joined = ""
+  if fewest >= most or (size > 1 and most - fewest < max_samples) {
+    for cases in fewest..=most { dotted.push(cases * size) }
+  } else {
+    (first, last) = (fewest * size, most * size)
+    orders = samples(axis, [first, last, forecast.best]).filter(n => first <= n <= last)
+    joined = line(cost_corners(forecast, axis, orders))
+  }
+
+  dots = cost_corners(forecast, axis, dotted).map(at => "{line([at])} h0")
+  Placeable { dots: dots.join(" "), line: joined }
 }
 
 // Some neighboring quantities, and their mean chance.

@@ -1,5 +1,7 @@
 import test_tabs { BrowserTab, css, open_tab }
-import ../reading { enter, enter_costs, enter_guesses, enter_term, open_flat, passes_through }
+import ../reading {
+  corners, enter, enter_costs, enter_guesses, enter_term, is_near, open_flat, passes_through,
+}
 
 with test_tabs
 
@@ -142,4 +144,35 @@ test "the keys read each chart wherever the pointer can, and leaving goes back t
 
   tab.press("tab")
   expect tab.texts(css(".reading")) == at_order
+}
+
+test "the cost chart has a dot for each order that she can place, and reads when she can't" {
+  tab = open_flat()
+  enter_costs(tab, "1", "3")
+  expect tab.count(css(".placeable-dots, .placeable-line")) == 0
+  enter_term(tab, "Items per case", "40")
+  enter_term(tab, "Minimum order", "41")
+
+  // Ordering none costs $151.50, 80 costs $37.90, and 120 costs $69.50.
+  expect corners(tab, ".placeable-dots").size == 3 and corners(tab, ".placeable-line").is_empty()
+  for (order, cost) in [(0.0, 151.5), (80.0, 37.9), (120.0, 69.5)] {
+    expect passes_through(tab, ".placeable-dots", (order + 0.5) / 1.21, cost / 1.6)
+  }
+
+  expect is_marked(tab, "#cost", ".lowest", 80.5 / 1.21, 37.9 / 1.6)
+  expect tab.texts(css("#cost .reading"))
+    == ["Ordering 80: $37.90 on average, $0.40 above the lowest"]
+  top = tab.bounding_box(css("#cost .plot")).y - tab.bounding_box(css("#cost")).y
+  for _ in 0..5 { tab.press_in(css("#cost .plot"), "left") }
+  expect tab.texts(css("#cost .reading"))
+    == ["Ordering 75: $37.50 on average, the lowest. You can't place this order."]
+  expect tab.bounding_box(css("#cost .plot")).y - tab.bounding_box(css("#cost")).y == top
+}
+
+test "single items are drawn as a line from the minimum on" {
+  tab = open_flat()
+  enter_term(tab, "Minimum order", "80")
+  line = corners(tab, ".placeable-line")
+  expect is_near(line[0].0, 80.5 / 1.21) and is_near(line[line.size - 1].0, 120.5 / 1.21)
+  expect corners(tab, ".placeable-dots").size == 1
 }

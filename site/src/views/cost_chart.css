@@ -2,10 +2,22 @@
 
 .wash { fill: color-mix(in srgb, var(--order) 10%, transparent) }
 
-.line {
+.line, .placeable-line, .placeable-dots {
   fill: none;
   stroke: var(--order);
   stroke-width: 2;
+}
+
+.limited .line { stroke-width: 1; stroke-dasharray: 3 3; opacity: 0.6 }
+.placeable-line { stroke-width: 3 }
+.placeable-dots { stroke-width: 6; stroke-linecap: round }
+.key { color: var(--muted-foreground); font-size: 0.75rem }
+
+/* There's room for the longer reading, so that it doesn't move the chart under the pointer. */
+.limited :global(.reading) { width: 100% }
+
+@container (width < 43rem) {
+  .limited :global(.reading) { min-height: 2lh }
 }
 
 .lowest {

@@ -8,14 +8,24 @@ pub view CostChart() {
   live ceiling = paths.cost_ceiling(desk.forecast, desk.axis)
   live shape = paths.costs(desk.forecast, desk.order, desk.axis)
   live chosen = desk.forecast.outcome(desk.order)
+  live terms = desk.product.terms
+  live is_limited = @terms.per_case > 1 or @terms.minimum > 1
+  live placeable = paths.placeable(desk.forecast, @terms, desk.axis)
 
-  <Chart id="cost" class="cost-chart" title="What each order would cost you">
-    view reading(order) { {comparison(desk.forecast, order)} }
+  <Chart id="cost" class="cost-chart" class.limited={@is_limited} title="What each order would cost you">
+    view reading(order) {
+      {comparison(desk.forecast, order)}
+      if not @terms.allows(order) { ". You can't place this order." }
+    }
     <Level height={0.0} label="$0"/>
     <Level height={100.0} label={words.round_money(@ceiling)}/>
     <Shapes label="The expected cost of each order, which is lowest at {desk.forecast.best}">
       <path class="wash" d={@shape.area}/>
       <path class="line" d={@shape.line}/>
+      if @is_limited {
+        <path class="placeable-line" d={@placeable.line}/>
+        <path class="placeable-dots" d={@placeable.dots}/>
+      }
     </Shapes>
     if desk.axis.has(@chosen.order) {
       <div
@@ -28,6 +38,7 @@ pub view CostChart() {
       </div>
     }
   </Chart>
+  if @is_limited { <p class="key">"The solid marks are the orders that you can place."</p> }
 }
 
 fn comparison(forecast: Forecast, order: Int) -> Text {
