@@ -1,6 +1,7 @@
 // Every product's order in one table, to copy into a note to her supplier.
 import fields
 import icons { Icon }
+import locale
 import extra/data_table
 import widgets/toasts
 import ./words
@@ -9,28 +10,57 @@ import ../rules/offer { Offer }
 import ../rules/shop { Product }
 import ../state/desk
 
-data Line { id: Int, name: Text, outcome: Outcome }
+// There are no `cases` of single items, and no `outlay` without a price. That's in cents.
+data Line { id: Int, name: Text, outcome: Outcome, per_case: Int, cases: Int?, outlay: Int? }
 Line is fields.Fields
 
-fn line_for(product: Product, offer: Offer) -> Line {
-  Line { id: product.id, name: product.title(), outcome: offer.forecast.outcome(offer.uncut) }
+fn line_for(product: Product, offer: Offer, order: Int) -> Line {
+  terms = offer.terms
+  Line {
+    id: product.id,
+    name: product.title(),
+    outcome: offer.forecast.outcome(order),
+    per_case: terms.per_case,
+    cases: if terms.per_case > 1 { order / terms.per_case } else { none },
+    outlay: terms.price.map(_ => terms.outlay(order)),
+  }
+}
+
+fn Line.copied(self) -> Text {
+  order = "{@name}: {@outcome.order}"
+  match @cases {
+    none | some(0) => order
+    some(1) => "{order} (1 case of {@per_case})"
+    some(cases) => "{order} ({cases} cases of {@per_case})"
+  }
 }
 
 pub view OrderSheet() {
-  live lines = List.filled_by(desk.products.size, i => line_for(desk.products[i], desk.offers[i]))
+  live lines = List.filled_by(desk.products.size, i => {
+    line_for(desk.products[i], desk.offers[i], desk.offers[i].uncut)
+  })
+
+  // A shop that has no use for cases or prices doesn't see their columns.
+  live has_cases = @lines.any(line => line.cases is not none)
+  live has_outlay = @lines.any(line => line.outlay is not none)
   live columns = [
     data_table.column("name", "Product"),
     data_table.column("outcome.order", "Order"),
+    data_table.column("cases", "Cases", hidden: not @has_cases),
+    data_table.column("outlay", "Outlay", hidden: not @has_outlay),
     data_table.column("outcome.runs_short", "Risk of shortage"),
     data_table.column("outcome.leftovers", "Average leftovers"),
     data_table.column("outcome.cost", "Expected cost"),
   ]
   live table = data_table.table(@lines, line => "{line.id}", @columns)
+  live outlay = @lines.sum(line => line.outlay else 0)
+  live cost = @lines.sum(line => words.in_cents(line.outcome.cost))
+  live unpriced = @lines.filter(line => line.outlay is none).map(line => line.name)
 
   action copy_orders() {
     skip if running
 
-    text = @table.matching_rows().map(line => "{line.name}: {line.outcome.order}").join("\n")
+    text = @table.matching_rows().map(line => line.copied()).join("\n")
     if await Clipboard.write(text) {
       toasts.show("Copied your orders.", kind: :success)
     } else {
@@ -47,6 +77,10 @@ pub view OrderSheet() {
       view cell(line, field) {
         match field {
           "outcome.order" => <b>{line.outcome.order.with_commas()}</b>
+          "cases" => if line.cases is some(cases) {
+            "{cases.with_commas()} of {line.per_case.with_commas()}"
+          }
+          "outlay" => if line.outlay is some(cents) { "{words.dollars(cents)}" } else { "No price" }
           "outcome.runs_short" => "{words.percent(line.outcome.runs_short)}"
           "outcome.leftovers" => "{words.items(line.outcome.leftovers)}"
           "outcome.cost" => "{words.money(line.outcome.cost)}"
@@ -55,5 +89,14 @@ pub view OrderSheet() {
       }
     </data_table.Table>
     if @table.page_count > 1 { <data_table.Footer table={@table}/> }
+    <dl class="totals">
+      if @has_outlay {
+        <div><dt>"Total outlay"</dt><dd>{words.dollars(@outlay)}</dd></div>
+      }
+      <div><dt>"Total expected cost"</dt><dd>{words.dollars(@cost)}</dd></div>
+    </dl>
+    if @has_outlay and not @unpriced.is_empty() {
+      <p class="left-out muted">"Left out, with no price: {locale.list(@unpriced)}."</p>
+    }
   </section>
 }

@@ -33,8 +33,10 @@ pub fn odds(chance: Int, is_possible: Bool) -> Text {
 
 pub fn items(millionths: Int) -> Text { tenths(rounded(millionths, million / 10)) }
 
+pub fn in_cents(millionths_of_a_cent: Int) -> Int { rounded(millionths_of_a_cent, million) }
+
 pub fn money(millionths_of_a_cent: Int) -> Text {
-  cents = rounded(millionths_of_a_cent, million)
+  cents = in_cents(millionths_of_a_cent)
   if cents == 0 and millionths_of_a_cent > 0 { return "under a cent" }
   dollars(cents)
 }
