@@ -1,8 +1,8 @@
 // A product's forecast beside its supplier's terms, and the best order that she can place.
 import ./forecast { Forecast }
-import ./order { expected_cost }
-import ./sketch { Quantity }
-import ./terms { Terms }
+import ./order { expected_cost, nearer_is_cheaper }
+import ./sketch { Quantity, max_quantity }
+import ./terms { Terms, cases_can_be_placed, placed_in_cases }
 
 // `uncut` is the order if no budget is in the way.
 pub type Offer {
@@ -43,8 +43,24 @@ fn best_to_place(forecast: Forecast, terms: Terms) -> Quantity {
   cases = forecast.best / terms.per_case
   below = if cases >= terms.fewest_cases() { cases * terms.per_case } else { 0 }
   next_cases = max(cases + 1, terms.fewest_cases())
-  if next_cases > terms.most_cases() { return below }
   above = next_cases * terms.per_case
+  prove every other: Quantity {
+    if terms.can_place(other) {
+      other == below
+        or (other < below and cost_of(forecast, below) < cost_of(forecast, other))
+        or (other >= above and cost_of(forecast, above) <= cost_of(forecast, other))
+    }
+  } by {
+    placed_in_cases(terms, other)
+    scaling_keeps_order(other / terms.per_case, cases, terms.per_case)
+    scaling_keeps_order(other / terms.per_case, next_cases, terms.per_case)
+    nearer_is_cheaper(forecast.curve, forecast.costs, other, below)
+    nearer_is_cheaper(forecast.curve, forecast.costs, above, other)
+  }
+
+  proof cases_can_be_placed(terms, cases)
+  proof cases_can_be_placed(terms, next_cases)
+  if above > max_quantity { return below }
   if forecast.outcome(above).cost < forecast.outcome(below).cost { above } else { below }
 }
 

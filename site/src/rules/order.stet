@@ -81,6 +81,21 @@ pub proof fn one_more_costs_the_difference(curve: Curve, costs: Costs, order: Si
   one_more_adds(curve, costs, order, curve.most() + 1)
 }
 
+// Costs fall all the way to the best order, and never fall after it.
+pub proof fn nearer_is_cheaper(curve: Curve, costs: Costs, smaller: Size, larger: Size) {
+  spec best = best_order(curve, costs)
+  claim if smaller < larger <= best {
+    expected_cost(curve, costs, larger) < expected_cost(curve, costs, smaller)
+  }
+
+  claim if best <= smaller <= larger {
+    expected_cost(curve, costs, smaller) <= expected_cost(curve, costs, larger)
+  }
+
+  if smaller < larger <= best { cost_falls_up_to(curve, costs, smaller, larger) }
+  if best <= smaller <= larger { cost_never_falls_after(curve, costs, smaller, larger) }
+}
+
 // The proof has two parts. Neighboring orders' costs differ by `cost_of_one_more`, and that only
 // grows with the order, because the curve never falls. So the costs form a single valley.
 proof fn one_more_adds(curve: Curve, costs: Costs, order: Size, count: Size) {

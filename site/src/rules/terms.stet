@@ -12,11 +12,8 @@ pub spec fn Terms.can_place(self, order: Int) -> Bool {
   order == 0 or (order % @per_case == 0 and @minimum <= order <= 100_000)
 }
 
-// Apart from nothing, she can order any number of cases from the fewest to the most. The fewest may
-// be above the most.
+// The smallest order that isn't nothing.
 pub fn Terms.fewest_cases(self) -> Int { max(@minimum.ceil_div(@per_case), 1) }
-
-pub fn Terms.most_cases(self) -> Int { max_quantity / @per_case }
 
 pub fn Terms.allows(self, order: Quantity) -> Bool {
   claim result == @can_place(order)
@@ -26,3 +23,16 @@ pub fn Terms.allows(self, order: Quantity) -> Bool {
 
 // In cents. A product with no price adds nothing to what she pays.
 pub fn Terms.outlay(self, order: Quantity) -> Int { order * (@price?.units else 0) }
+
+// These two let the code count in cases.
+pub proof fn placed_in_cases(terms: Terms, order: Quantity) {
+  require terms.can_place(order)
+  claim order / terms.per_case * terms.per_case == order
+  claim order == 0 or order / terms.per_case >= terms.fewest_cases()
+}
+
+pub proof fn cases_can_be_placed(terms: Terms, cases: Size) {
+  claim if cases >= terms.fewest_cases() and cases * terms.per_case <= max_quantity {
+    terms.can_place(cases * terms.per_case)
+  }
+}
