@@ -1,7 +1,9 @@
-// Sketches for the tests of the rules, and a slow model of the cost.
+// Sketches and shops for the tests of the rules, and a slow model of the cost.
 import ./curve { Curve }
-import ./order { Costs }
+import ./order { Costs, Money }
+import ./shop { Product }
 import ./sketch { Percent, Point, Quantity, Sketch }
+import ./terms { Terms }
 
 pub fn wreaths() -> Sketch { Sketch(20, 70, 120, 200, 300) }
 
@@ -49,4 +51,22 @@ pub fn slow_cost(curve: Curve, costs: Costs, order: Int) -> Int {
   }
 
   total
+}
+
+// An ordinary shop, unless its guesses are scaled up.
+pub fn twenty_products(scale: Int = 1) -> List<Product> {
+  List.filled_by(20, i => {
+    k = i + 1
+    Product {
+      id: k,
+      name: "Product {k}",
+      sketch: Sketch(0, (20 + 2 * k) * scale, (50 + 5 * k) * scale, (90 + 9 * k) * scale, (150 + 15 * k) * scale),
+      costs: Costs { leftover: Money.units(100 * (3 + k)), missed: Money.units(100 * (30 - k)) },
+      terms: Terms {
+        price: Money.units(500 + 125 * k),
+        per_case: if k % 2 == 0 { 6 } else { 1 },
+        minimum: if k % 5 == 0 { 48 } else { 0 },
+      },
+    }
+  })
 }
