@@ -8,8 +8,9 @@ pub const max_budget_cents = 1_000_000_000
 
 pub type Budget = Money where 0 <= it.units <= max_budget_cents
 
-// A step takes about a microsecond.
+// A step takes about a microsecond, so these take under a second, and about a frame.
 pub const full_search = 750_000
+pub const quick_search = 20_000
 
 // It has an order for each offer. If the search ran out of steps, they may not be the best.
 pub data Plan { orders: List<Int>, is_best: Bool }
@@ -27,3 +28,13 @@ pub fn Plan.new(offers: [Offer], budget: Budget?, max_steps: Int = full_search) 
 
 // In cents.
 pub fn uncut_outlay(offers: [Offer]) -> Int { offers.sum(offer => offer.terms.outlay(offer.uncut)) }
+
+// The expected cost that the budget adds, in millionths of a cent.
+pub fn Plan.cost_of_cut(self, offers: [Offer]) -> i128 {
+  var added = i128(0)
+  for i, offer in offers {
+    added += offer.forecast.outcome(@orders[i]).cost - offer.forecast.outcome(offer.uncut).cost
+  }
+
+  added
+}

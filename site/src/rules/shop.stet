@@ -2,6 +2,7 @@
 import json { Json }
 import ./bets { Bet }
 import ./order { Costs }
+import ./plan { Budget }
 import ./sketch { Point, Sketch }
 import ./terms { Terms }
 
@@ -18,7 +19,7 @@ pub fn Product.title(self) -> Text {
   if @name.is_blank() { "Unnamed" } else { @name.trim() }
 }
 
-pub data Shop is Json { products: List<Product> } where products.size >= 1
+pub data Shop is Json { products: List<Product>, budget: Budget? = none } where products.size >= 1
 
 // The first visit has three shapes to play with: a plain hump, two humps, and just a few items.
 pub fn Shop.example() -> Shop {

@@ -5,6 +5,7 @@ import ../drawing/axis { Axis }
 import ../drawing/drag { Drag, Spot }
 import ../rules/forecast { Forecast }
 import ../rules/offer { Offer }
+import ../rules/plan { Budget, Plan, quick_search }
 import ../rules/shop { Product, Shop }
 import ../rules/sketch { Percent, Point, Sketch }
 import ../rules/typing { Refusal, with_percent }
@@ -19,8 +20,9 @@ var history = undo.History<Shop>.new(max_steps: 100_000)
 pub var held: Drag? = none
 
 pub live products = @saved.value.products
+pub live budget = @saved.value.budget
 pub live product: Product = @products.first_where(it => it.id == @chosen_id.value) else @products[0]
-pub live axis = Axis.around(@product.sketch, @saved_offer.uncut)  // It holds still during a drag.
+pub live axis = Axis.around(@product.sketch, @saved_order)  // It holds still during a drag.
 pub live sketch = @held?.sketch(@axis) else @product.sketch
 pub live forecast = @offer.forecast
 pub live can_undo = @history.can_undo()
@@ -33,12 +35,16 @@ live place = @products.find_where(it => it.id == @product.id) else panic("it's o
 live others = @products[..@place] + @products[@place + 1..]
 live other_offers = @others.map(it => offer_for(it, it.sketch))
 live saved_offer = offer_for(@product, @product.sketch)
+live saved_offers = with_others(@saved_offer)
+live saved_plan = Plan(@saved_offers, @budget)
+live saved_order = @saved_plan.orders[@place]
 live is_reshaping = @sketch != @product.sketch
 
 // Every part of the page takes its orders from these, so they all follow a drag together.
 pub live offer = if @is_reshaping { offer_for(@product, @sketch) } else { @saved_offer }
 pub live offers = with_others(@offer)
-pub live order = @offer.uncut
+pub live plan = if @is_reshaping { Plan(@offers, @budget, max_steps: quick_search) } else { @saved_plan }
+pub live order = @plan.orders[@place]
 
 fn offer_for(product: Product, sketch: Sketch) -> Offer {
   Offer(Forecast(sketch, product.costs), product.terms)
@@ -108,6 +114,8 @@ pub fn go_forward() {
   var shop = newest()
   if @history.redo(edit shop) { show(shop) }
 }
+
+pub fn set_budget(budget: Budget?) { change_shop(shop => shop.budget = budget) }
 
 pub fn add_product() { change_shop(shop => shop.add_product(Clock.now())) }
 

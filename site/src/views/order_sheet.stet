@@ -4,9 +4,11 @@ import icons { Icon }
 import locale
 import extra/data_table
 import widgets/toasts
+import ./money_field { MoneyField }
 import ./words
 import ../rules/forecast { Outcome }
 import ../rules/offer { Offer }
+import ../rules/plan { max_budget_cents, uncut_outlay }
 import ../rules/shop { Product }
 import ../state/desk
 
@@ -37,25 +39,22 @@ fn Line.copied(self) -> Text {
 
 pub view OrderSheet() {
   live lines = List.filled_by(desk.products.size, i => {
-    line_for(desk.products[i], desk.offers[i], desk.offers[i].uncut)
+    line_for(desk.products[i], desk.offers[i], desk.plan.orders[i])
   })
 
   // A shop that has no use for cases or prices doesn't see their columns.
   live has_cases = @lines.any(line => line.cases is not none)
-  live has_outlay = @lines.any(line => line.outlay is not none)
+  live has_prices = @lines.any(line => line.outlay is not none)
   live columns = [
     data_table.column("name", "Product"),
     data_table.column("outcome.order", "Order"),
     data_table.column("cases", "Cases", hidden: not @has_cases),
-    data_table.column("outlay", "Outlay", hidden: not @has_outlay),
+    data_table.column("outlay", "Outlay", hidden: not @has_prices),
     data_table.column("outcome.runs_short", "Risk of shortage"),
     data_table.column("outcome.leftovers", "Average leftovers"),
     data_table.column("outcome.cost", "Expected cost"),
   ]
   live table = data_table.table(@lines, line => "{line.id}", @columns)
-  live outlay = @lines.sum(line => line.outlay else 0)
-  live cost = @lines.sum(line => words.in_cents(line.outcome.cost))
-  live unpriced = @lines.filter(line => line.outlay is none).map(line => line.name)
 
   action copy_orders() {
     skip if running
@@ -89,14 +88,48 @@ pub view OrderSheet() {
       }
     </data_table.Table>
     if @table.page_count > 1 { <data_table.Footer table={@table}/> }
+    <Totals lines={@lines}/>
+  </section>
+}
+
+view Totals(lines: [Line]) {
+  live outlay = lines.sum(line => line.outlay else 0)
+  live cost = lines.sum(line => words.in_cents(line.outcome.cost))
+  live unpriced = lines.filter(line => line.outlay is none).map(line => line.name)
+  live counts_outlay = desk.budget is not none or @unpriced.size < lines.size
+  live uncut = uncut_outlay(desk.offers)
+
+  <div class="foot">
+    <MoneyField
+      class="budget"
+      label="Budget"
+      blank="None"
+      amount={desk.budget}
+      max_cents={max_budget_cents}
+      on.change={desk.set_budget(value)}
+    />
     <dl class="totals">
-      if @has_outlay {
+      if desk.budget is some(budget) {
+        <div><dt>"Left to spend"</dt><dd>{words.dollars(budget.units - @outlay)}</dd></div>
+      }
+      if @counts_outlay {
         <div><dt>"Total outlay"</dt><dd>{words.dollars(@outlay)}</dd></div>
       }
       <div><dt>"Total expected cost"</dt><dd>{words.dollars(@cost)}</dd></div>
     </dl>
-    if @has_outlay and not @unpriced.is_empty() {
-      <p class="left-out muted">"Left out, with no price: {locale.list(@unpriced)}."</p>
-    }
-  </section>
+  </div>
+  if desk.budget is some(budget) and @uncut > budget.units {
+    <p class="cut">
+      "The uncut orders would need {words.dollars(@uncut)}. "
+      "The cut adds {words.money(desk.plan.cost_of_cut(desk.offers))} of expected cost."
+    </p>
+  }
+  if not desk.plan.is_best {
+    <p class="unsettled alert warning">
+      "These orders fit your budget, but may not be the best. There were too many to try quickly."
+    </p>
+  }
+  if @counts_outlay and not @unpriced.is_empty() {
+    <p class="left-out muted">"Left out, with no price: {locale.list(@unpriced)}."</p>
+  }
 }

@@ -1,5 +1,10 @@
-import test_tabs { css, open_tab, role }
-import ../reading { enter_costs, enter_term, open_flat }
+import json
+import test_tabs { BrowserTab, css, open_blank_tab, open_tab, role }
+import ../reading { enter, enter_costs, enter_term, guesses, open_flat, orders }
+import ../rules/order { Costs }
+import ../rules/samples { flat, twenty_products }
+import ../rules/shop { Shop }
+import ../rules/terms { Terms }
 
 with test_tabs
 
@@ -59,4 +64,107 @@ test "a product with no price is named as left out, until no product has one" {
   enter_term(tab, "Price each", "")
   expect tab.texts(css(".totals dd")) == ["$1,284.79"] and tab.count(css(".left-out")) == 0
   expect tab.texts(css("tbody tr"))[0] == "Wreaths 150 29.6% 33.7 $566.82"
+}
+
+fn open_shop(shop: Shop) -> BrowserTab {
+  tab = open_blank_tab()
+  tab.store(:local, "shop", json.encode(shop))
+  tab.visit("/")
+  tab
+}
+
+test "a budget that just covers the orders cuts nothing, and one of 0 orders nothing" {
+  tab = open_tab("/")
+  enter(tab, "Budget", "3,100")
+  expect orders(tab) == "150 39 8" and tab.count(css(".cut, .unsettled")) == 0
+  expect tab.texts(css(".totals dd")) == ["$0.00", "$3,100.00", "$1,284.79"]
+  enter(tab, "Budget", "0")
+  expect orders(tab) == "0 0 0" and tab.texts(css(".totals dd"))[..2] == ["$0.00", "$0.00"]
+  enter(tab, "Budget", "")
+  expect orders(tab) == "150 39 8" and not tab.is_visible("Left to spend")
+}
+
+test "a budget's cut is shown on the whole page and in other tabs, and one Undo takes it back" {
+  (tab, other) = (open_tab("/"), open_tab("/"))
+  enter(tab, "Budget", "$2,000")
+  expect orders(tab) == "122 17 3" and orders(other) == "122 17 3"
+  expect other.value("Budget") == "2000.00" and guesses(tab) == "20 70 120 200 300"
+  expect tab.texts(css(".totals dd")) == ["$1.00", "$1,999.00", "$1,528.26"]
+  expect tab.texts(css(".cut"))
+    == ["The uncut orders would need $3,100.00. The cut adds $243.47 of expected cost."]
+  expect tab.texts(css(".order, .lowest")) == ["Order 122", "Order 122"]
+  expect tab.texts(css(".reason")) == [
+    "The ideal is 150, but your budget doesn't cover everything."
+      + " This order's expected cost is $73.48 more.",
+  ]
+  expect tab.texts(css("#cost .reading"))
+    == ["Ordering 122: $640.30 on average, $73.48 above the lowest"]
+  tab.click("Copy the orders")
+  expect tab.copied() == "Wreaths: 122\nSleds: 17\nGift hampers: 3"
+  tab.click("Undo")
+  expect orders(tab) == "150 39 8" and tab.value("Budget") == ""
+}
+
+test "a budget may be up to ten million dollars" {
+  tab = open_tab("/")
+  enter(tab, "Budget", "$10,000,000.00")
+  enter(tab, "Budget", each("10000000.01", "-1", "plenty"))
+  expect tab.has_text(css(".toasts"), "Enter an amount from $0 to $10,000,000,")
+  expect tab.value("Budget") == "10000000.00"
+}
+
+test "the budget goes round cases and minimums, and a reload keeps them all" {
+  tab = open_tab("/")
+  for (name, field, typed) in [
+    ("Wreaths", "Items per case", "24"),
+    ("Sleds", "Items per case", "10"),
+    ("Gift hampers", "Minimum order", "6"),
+  ] {
+    tab.click(role(:tab, name))
+    enter_term(tab, field, typed)
+  }
+
+  expect orders(tab) == "144 40 8"
+  enter(tab, "Budget", "$2,000")
+  expect orders(tab) == "120 20 0"
+  enter(tab, "Budget", "$2,100")
+  tab.reload()
+  expect orders(tab) == "120 10 7" and tab.texts(css(".totals dd"))[0] == "$5.00"
+  expect tab.texts(css(".order")) == ["Order 7"] and tab.value("Budget") == "2100.00"
+}
+
+test "a product with no price is outside the budget, and one that's free isn't named" {
+  tab = open_tab("/")
+  tab.click(role(:tab, "Sleds"))
+  enter_term(tab, "Price each", "")
+  enter(tab, "Budget", "$1,500")
+  expect orders(tab) == "119 39 1" and tab.texts(css(".totals dd"))[1] == "$1,493.00"
+  expect tab.texts(css(".left-out")) == ["Left out, with no price: Sleds."]
+  enter_term(tab, "Price each", "0")
+  expect orders(tab) == "119 39 1" and tab.count(css(".left-out")) == 0
+}
+
+test "a tie goes by the tabs, however the sheet is sorted" {
+  first = Product {
+    id: 9,
+    name: "Yule logs",
+    sketch: flat(),
+    costs: Costs { leftover: 5.00, missed: 5.00 },
+    terms: Terms { price: 10.00 },
+  }
+
+  second = Product { ..first, id: 1, name: "Angels" }
+  tab = open_shop(Shop { products: [first, second], budget: 615.00 })
+  expect orders(tab) == "30 31"
+  tab.click(css("th button", text: "Product"))
+  tab.click("Copy the orders")
+  expect tab.copied() == "Angels: 31\nYule logs: 30"
+}
+
+test "twenty products get the best set, and the sheet doesn't say otherwise" {
+  tab = open_shop(Shop { products: twenty_products() })
+  enter(tab, "Budget", "$15,000")
+  expect orders(tab) == "80 78 81 84 81 78 79 78 76 72 68 60 55 42 48 0 0 0 0 0"
+  expect tab.texts(css(".totals dd"))[..2] == ["$0.00", "$15,000.00"]
+  expect tab.has_text(css(".cut"), "would need $41,143.75.") and tab.count(css(".unsettled")) == 0
 }

@@ -88,6 +88,7 @@ test "a shop that was saved before there were terms opens with the orders that i
       + `{"percent":100,"at_most":300}]},"costs":{"leftover":9.00,"missed":21.00},"accepted":[]}]}`,
   )
   tab.visit("/")
+  expect tab.value("Budget") == ""
   expect tab.value("Product name") == "Holly"
     and orders(tab) == "150"
     and terms(tab) == ["", "1", "0"]
