@@ -32,6 +32,7 @@ view Page() {
   }
 
   fn press(key: KeyEvent) {
+    if key.repeat { desk.repeat_key() }
     if key.key == "Escape" { desk.cancel_drag() }
     match @listener.press(key, commands) else return {
       :undo => desk.go_back()
@@ -42,6 +43,7 @@ view Page() {
   <main
     class="page"
     on.keydown={press(event)}
+    on.keyup={desk.let_go_of_keys()}
     on.input={@is_typing = true}
     on.change={@is_typing = false}
     on.focusout={@is_typing = false}

@@ -1,5 +1,7 @@
 // What the page tests share: steps that a person takes, and ways to read back what's drawn.
-import test_tabs { BrowserTab, css, open_tab }
+import json
+import test_tabs { BrowserTab, css, open_blank_tab, open_tab }
+import ./rules/shop { Shop }
 
 const guess_labels: List<Text> = ["Fewest", "Low", "Middle", "High", "Most"]
 
@@ -24,6 +26,13 @@ pub fn enter_guesses(tab: BrowserTab, quantities: [Int]) {
 pub fn open_flat() -> BrowserTab {
   tab = open_tab("/")
   enter_guesses(tab, [1, 10, 50, 90, 100])
+  tab
+}
+
+pub fn open_shop(shop: Shop) -> BrowserTab {
+  tab = open_blank_tab()
+  tab.store(:local, "shop", json.encode(shop))
+  tab.visit("/")
   tab
 }
 

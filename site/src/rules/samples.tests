@@ -53,6 +53,17 @@ pub fn slow_cost(curve: Curve, costs: Costs, order: Int) -> Int {
   total
 }
 
+// Twenty products that differ by only a cent in price, which makes very many near ties.
+pub fn near_twins() -> List<Product> {
+  List.filled_by(20, i => Product {
+    id: i + 1,
+    name: "Twin {i + 1}",
+    sketch: Sketch(0, 200, 400, 700, 900),
+    costs: Costs { leftover: 20.00, missed: 50.00 },
+    terms: Terms { price: Money.units(3900 + i) },
+  })
+}
+
 // An ordinary shop, unless its guesses are scaled up.
 pub fn twenty_products(scale: Int = 1) -> List<Product> {
   List.filled_by(20, i => {

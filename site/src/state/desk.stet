@@ -5,7 +5,7 @@ import ../drawing/axis { Axis }
 import ../drawing/drag { Drag, Spot }
 import ../rules/forecast { Forecast }
 import ../rules/offer { Offer }
-import ../rules/plan { Budget, Plan, quick_search }
+import ../rules/plan { Budget, Plan, full_search, quick_search }
 import ../rules/shop { Product, Shop }
 import ../rules/sketch { Percent, Point, Sketch }
 import ../rules/typing { Refusal, with_percent }
@@ -18,6 +18,11 @@ var history = undo.History<Shop>.new(max_steps: 100_000)
 
 // A drag shows as it goes, but isn't saved until it's let go.
 pub var held: Drag? = none
+
+// A key that's held down changes the shop as often as a drag does, so a full search for the best
+// orders has to wait until it's let go.
+var is_key_repeating = false
+var is_hurried = false
 
 pub live products = @saved.value.products
 pub live budget = @saved.value.budget
@@ -36,7 +41,7 @@ live others = @products[..@place] + @products[@place + 1..]
 live other_offers = @others.map(it => offer_for(it, it.sketch))
 live saved_offer = offer_for(@product, @product.sketch)
 live saved_offers = with_others(@saved_offer)
-live saved_plan = Plan(@saved_offers, @budget)
+live saved_plan = Plan(@saved_offers, @budget, max_steps: if @is_hurried { quick_search } else { full_search })
 live saved_order = @saved_plan.orders[@place]
 live is_reshaping = @sketch != @product.sketch
 
@@ -70,6 +75,7 @@ fn yield_to_other_tab() {
 task catch_up {
   loop {
     await Window.wait_for(["visibilitychange", "pageshow", "focus"])
+    let_go_of_keys()
     @saved.read_again()
   }
 }
@@ -84,6 +90,7 @@ fn show(shop: Shop) {
   cancel_drag()
   changed = shop.changed_since(@saved.value)
   @saved.set(shop)
+  @is_hurried = @is_key_repeating
   if changed is some(id) { open(id) }
 }
 
@@ -193,3 +200,7 @@ pub fn release(pointer: Int) {
 }
 
 pub fn cancel_drag() { @held = none }
+
+pub fn repeat_key() { @is_key_repeating = true }
+
+pub fn let_go_of_keys() { (@is_key_repeating, @is_hurried) = (false, false) }

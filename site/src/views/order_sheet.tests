@@ -1,8 +1,7 @@
-import json
-import test_tabs { BrowserTab, css, open_blank_tab, open_tab, role }
-import ../reading { enter, enter_costs, enter_term, guesses, open_flat, orders }
+import test_tabs { css, open_tab, role }
+import ../reading { enter, enter_costs, enter_term, guesses, move_to, open_flat, open_shop, orders }
 import ../rules/order { Costs }
-import ../rules/samples { flat, twenty_products }
+import ../rules/samples { flat, near_twins, twenty_products }
 import ../rules/shop { Shop }
 import ../rules/terms { Terms }
 
@@ -64,13 +63,6 @@ test "a product with no price is named as left out, until no product has one" {
   enter_term(tab, "Price each", "")
   expect tab.texts(css(".totals dd")) == ["$1,284.79"] and tab.count(css(".left-out")) == 0
   expect tab.texts(css("tbody tr"))[0] == "Wreaths 150 29.6% 33.7 $566.82"
-}
-
-fn open_shop(shop: Shop) -> BrowserTab {
-  tab = open_blank_tab()
-  tab.store(:local, "shop", json.encode(shop))
-  tab.visit("/")
-  tab
 }
 
 test "a budget that just covers the orders cuts nothing, and one of 0 orders nothing" {
@@ -167,4 +159,42 @@ test "twenty products get the best set, and the sheet doesn't say otherwise" {
   expect orders(tab) == "80 78 81 84 81 78 79 78 76 72 68 60 55 42 48 0 0 0 0 0"
   expect tab.texts(css(".totals dd"))[..2] == ["$0.00", "$15,000.00"]
   expect tab.has_text(css(".cut"), "would need $41,143.75.") and tab.count(css(".unsettled")) == 0
+}
+
+test "the sheet follows a drag, and the other orders make way for the one that's dragged" {
+  tab = open_flat()
+  enter(tab, "Budget", "$1,500")
+  before = orders(tab)
+  move_to(tab, 50, 50)
+  tab.pointer_down()
+  move_to(tab, 85, 50)
+  (dragged, totals) = (orders(tab), tab.texts(css(".totals dd")))
+  expect tab.texts(css(".order")) == ["Order {dragged.cut(' ').0}"]
+  expect dragged.cut(' ').0 != before.cut(' ').0 and dragged.cut(' ').1 != before.cut(' ').1
+  tab.pointer_up()
+  expect orders(tab) == dragged and tab.texts(css(".totals dd")) == totals
+}
+
+test "a shop that's too hard to settle says so, and always gets the same orders" {
+  set_time_limit(120s)
+  tab = open_shop(Shop { products: near_twins(), budget: 150_000.00 })
+  shown = orders(tab)
+  expect tab.has_text(css(".unsettled"), "may not be the best")
+  expect tab.texts(css(".totals dd"))[1].starts_with("$149,9")
+  tab.click(role(:tab, "Twin 7"))
+  expect orders(tab) == shown
+  tab.reload()
+  expect orders(tab) == shown
+}
+
+test "a key that's held gets quick searches, and a full one when it's let go" {
+  set_time_limit(120s)
+  tab = open_shop(Shop { products: near_twins()[..6], budget: 50_000.00 })
+  tab.focus("Middle point")
+  tab.key_down("right")
+  expect tab.count(css(".unsettled")) == 0
+  for _ in 0..3 { tab.key_repeat("right") }
+  expect tab.count(css(".unsettled")) == 1
+  tab.key_up("right")
+  expect tab.count(css(".unsettled")) == 0
 }
