@@ -6,7 +6,7 @@ import ./terms { Terms, cases_can_be_placed, placed_in_cases }
 
 // `uncut` is the order if no budget is in the way.
 pub type Offer {
-  pub readonly forecast: Forecast,
+  pub readonly forecast: Frozen<Forecast>,
   pub readonly terms: Terms,
   pub readonly uncut: Quantity,
 }
@@ -33,7 +33,7 @@ pub fn Offer.new(take forecast: Forecast, terms: Terms) -> Offer {
   // Terms that rule nothing out leave the order as it was before there were any.
   claim if terms.can_place(forecast.best) { result.uncut == forecast.best }
 
-  Offer { uncut: best_to_place(forecast, terms), forecast, terms }
+  Offer { uncut: best_to_place(forecast, terms), forecast: Frozen.of(forecast), terms }
 }
 
 // The costs form a single valley, so only the nearest order on each side of the ideal can be best.

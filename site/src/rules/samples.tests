@@ -71,7 +71,13 @@ pub fn twenty_products(scale: Int = 1) -> List<Product> {
     Product {
       id: k,
       name: "Product {k}",
-      sketch: Sketch(0, (20 + 2 * k) * scale, (50 + 5 * k) * scale, (90 + 9 * k) * scale, (150 + 15 * k) * scale),
+      sketch: Sketch(
+        0,
+        (20 + 2 * k) * scale,
+        (50 + 5 * k) * scale,
+        (90 + 9 * k) * scale,
+        (150 + 15 * k) * scale,
+      ),
       costs: Costs { leftover: Money.units(100 * (3 + k)), missed: Money.units(100 * (30 - k)) },
       terms: Terms {
         price: Money.units(500 + 125 * k),

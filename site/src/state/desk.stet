@@ -41,14 +41,23 @@ live others = @products[..@place] + @products[@place + 1..]
 live other_offers = @others.map(it => offer_for(it, it.sketch))
 live saved_offer = offer_for(@product, @product.sketch)
 live saved_offers = with_others(@saved_offer)
-live saved_plan = Plan(@saved_offers, @budget, max_steps: if @is_hurried { quick_search } else { full_search })
+
+live saved_plan =
+  Plan(@saved_offers, @budget, max_steps: if @is_hurried { quick_search } else { full_search })
+
 live saved_order = @saved_plan.orders[@place]
 live is_reshaping = @sketch != @product.sketch
 
 // Every part of the page takes its orders from these, so they all follow a drag together.
 pub live offer = if @is_reshaping { offer_for(@product, @sketch) } else { @saved_offer }
 pub live offers = with_others(@offer)
-pub live plan = if @is_reshaping { Plan(@offers, @budget, max_steps: quick_search) } else { @saved_plan }
+
+pub live plan = if @is_reshaping {
+  Plan(@offers, @budget, max_steps: quick_search)
+} else {
+  @saved_plan
+}
+
 pub live order = @plan.orders[@place]
 
 fn offer_for(product: Product, sketch: Sketch) -> Offer {

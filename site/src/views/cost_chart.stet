@@ -12,7 +12,12 @@ pub view CostChart() {
   live is_limited = @terms.per_case > 1 or @terms.minimum > 1
   live placeable = paths.placeable(desk.forecast, @terms, desk.axis)
 
-  <Chart id="cost" class="cost-chart" class.limited={@is_limited} title="What each order would cost you">
+  <Chart
+    id="cost"
+    class="cost-chart"
+    class.limited={@is_limited}
+    title="What each order would cost you"
+  >
     view reading(order) {
       {comparison(desk.forecast, order)}
       if not @terms.allows(order) { ". You can't place this order." }
@@ -38,7 +43,9 @@ pub view CostChart() {
       </div>
     }
   </Chart>
-  if @is_limited { <p class="key">"The solid marks are the orders that you can place."</p> }
+  if @is_limited {
+    <p class="key">"The solid marks are the orders that you can place."</p>
+  }
 }
 
 fn comparison(forecast: Forecast, order: Int) -> Text {

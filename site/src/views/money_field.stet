@@ -9,7 +9,7 @@ pub view MoneyField(
   on.change: Money?,
   hint: Str? = none,
   blank: Str? = none,
-  ...label
+  ...label,
 ) {
   fn enter(typed: Str) {
     if blank is not none and typed.is_blank() {

@@ -33,7 +33,9 @@ pub fn odds(chance: Int, is_possible: Bool) -> Text {
 
 pub fn items(millionths: Int) -> Text { tenths(rounded(millionths, million / 10)) }
 
-pub fn in_cents(millionths_of_a_cent: i128) -> Int { Int((millionths_of_a_cent + million / 2) / million) }
+pub fn in_cents(millionths_of_a_cent: i128) -> Int {
+  Int((millionths_of_a_cent + million / 2) / million)
+}
 
 pub fn money(millionths_of_a_cent: i128) -> Text {
   cents = in_cents(millionths_of_a_cent)

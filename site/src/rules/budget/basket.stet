@@ -21,7 +21,12 @@ pub fn Basket.is_more_promising(self, other: Basket) -> Bool {
 // Drops each basket that another is better than, for no more outlay. Whatever could be added to it
 // could be added to that one.
 pub fn undominated(take baskets: List<Basket>) -> List<Basket> {
-  baskets.sort_with((a, b) => if a.outlay != b.outlay { a.outlay < b.outlay } else { a.is_better(b) })
+  baskets.sort_with((a, b) => if a.outlay != b.outlay {
+    a.outlay < b.outlay
+  } else {
+    a.is_better(b)
+  })
+
   var kept = List<Basket>()
   for basket in take baskets {
     if kept.is_empty() or basket.saving > kept[kept.size - 1].saving { kept.push(basket) }

@@ -12,8 +12,11 @@ pub data Found { cases: List<Int>, is_best: Bool }
 // It's for a budget that doesn't cover every menu's most.
 pub fn search(menus: [Menu], budget: Int, max_steps: Int) -> Found {
   ceilings = ceilings_around(menus, budget)
-  var progress =
-    Progress { best: Basket.empty(menus.size), steps_left: max_steps - ceilings.size * menus.size }
+  var progress = Progress {
+    best: Basket.empty(menus.size),
+    steps_left: max_steps - ceilings.size * menus.size,
+  }
+
   var width = 1
   loop {
     for sequence in sequences(menus, budget, ceilings, progress.best) {
