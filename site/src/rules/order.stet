@@ -96,6 +96,26 @@ pub proof fn nearer_is_cheaper(curve: Curve, costs: Costs, smaller: Size, larger
   if best <= smaller <= larger { cost_never_falls_after(curve, costs, smaller, larger) }
 }
 
+// The same number of extra items adds no less to a larger order's cost than to a smaller one's.
+pub proof fn later_items_add_more(
+  curve: Curve,
+  costs: Costs,
+  smaller: Size,
+  larger: Size,
+  extra: Size,
+) {
+  require smaller <= larger <= 100_000 and extra <= 100_000
+  claim expected_cost(curve, costs, smaller + extra) - expected_cost(curve, costs, smaller)
+    <= expected_cost(curve, costs, larger + extra) - expected_cost(curve, costs, larger)
+
+  if extra == 0 { return }
+  later_items_add_more(curve, costs, smaller, larger, extra - 1)
+  one_more_costs_the_difference(curve, costs, smaller + extra - 1)
+  one_more_costs_the_difference(curve, costs, larger + extra - 1)
+  prove cost_of_one_more(curve, costs, smaller + extra - 1)
+    <= cost_of_one_more(curve, costs, larger + extra - 1)
+}
+
 // The proof has two parts. Neighboring orders' costs differ by `cost_of_one_more`, and that only
 // grows with the order, because the curve never falls. So the costs form a single valley.
 proof fn one_more_adds(curve: Curve, costs: Costs, order: Size, count: Size) {

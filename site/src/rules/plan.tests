@@ -149,7 +149,7 @@ test "ordinary shops are settled, whether their prices are round or not" {
   }
 }
 
-fn total_cost(offers: [Offer], orders: [Int]) -> Int {
+fn cost_of_all(offers: [Offer], orders: [Int]) -> Int {
   List.filled_by(offers.size, i => offers[i].forecast.outcome(orders[i]).cost).sum()
 }
 
@@ -161,7 +161,7 @@ test "a search that's cut short says so, and its orders are within 1% of the bes
   (hurried, settled) = (Plan(offers, budget, max_steps: 0), Plan(offers, budget))
   expect settled.is_best and not hurried.is_best
   expect outlay(offers, hurried.orders) <= budget.units and hurried.orders[19] == offers[19].uncut
-  expect total_cost(offers, hurried.orders) <= total_cost(offers, settled.orders) / 100 * 101
+  expect cost_of_all(offers, hurried.orders) <= cost_of_all(offers, settled.orders) / 100 * 101
 }
 
 test "the largest prices, costs and quantities don't overflow" {

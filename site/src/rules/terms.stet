@@ -22,7 +22,9 @@ pub fn Terms.allows(self, order: Quantity) -> Bool {
 }
 
 // In cents. A product with no price adds nothing to what she pays.
-pub fn Terms.outlay(self, order: Quantity) -> Int { order * (@price?.units else 0) }
+pub fn Terms.outlay(self, order: Quantity) -> Int { order * @cents_each() }
+
+pub fn Terms.cents_each(self) -> Int { @price?.units else 0 }
 
 // These two let the code count in cases.
 pub proof fn placed_in_cases(terms: Terms, order: Quantity) {

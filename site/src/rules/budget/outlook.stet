@@ -1,6 +1,7 @@
 // The most that the undecided products could save with the money that's left.
-import ./ceiling { Ceiling }
-import ./menu { Menu, Rate }
+import ./ceiling { Ceiling, a_ceiling_holds }
+import ./menu { Menu }
+import ./totals { first_and_rest, is_choice, saved, saves_at_most, spent }
 
 // `rest` has those products' places among the menus, in the sequence in which they'll be decided.
 // Whatever they come to is a multiple of `grain` cents.
@@ -10,23 +11,51 @@ pub type Outlook {
   pub readonly ceilings: List<Ceiling>,
   grain: Int,
 }
+  claim every ceiling in @ceilings { ceiling.is_over(@menus, @rest) }
+  claim is_grain(@menus, @rest, @grain)
+
+spec fn is_grain(menus: [Menu], rest: [Int], grain: Int) -> Bool {
+  grain >= 1 and every i in rest {
+    0 <= i < menus.size and (menus[i].most == 0 or menus[i].case_price % grain == 0)
+  }
+}
 
 pub fn Outlook.new(menus: [Menu], take rest: List<Int>, take ceilings: List<Ceiling>) -> Outlook {
+  proved require every ceiling in ceilings { ceiling.is_over(menus, rest) }
+  claim identical(result.menus, menus) and result.rest == rest
+
   Outlook { grain: grain_of(menus, rest), menus, rest, ceilings }
 }
 
 fn grain_of(menus: [Menu], rest: [Int]) -> Int {
+  claim is_grain(menus, rest, result)
+
   var grain = 0
-  for index in rest {
-    if menus[index].most > 0 { grain = grain.gcd(menus[index].case_price) }
+  for at, index in rest {
+    invariant grain >= 0 and every i in rest[..at] {
+      0 <= i < menus.size and (menus[i].most == 0 or divides(grain, menus[i].case_price))
+    }
+
+    if menus[index].most == 0 { continue }
+    finer = grain.gcd(menus[index].case_price)
+    prove every i in rest[..at] {
+      if divides(grain, menus[i].case_price) { divides(finer, menus[i].case_price) }
+    } by {
+      divides_in_turn(finer, grain, menus[i].case_price)
+    }
+
+    grain = finer
   }
 
   max(grain, 1)
 }
 
 pub fn Outlook.drop_first(edit self) {
-  index = @rest.remove(0)
-  @ceilings = @ceilings.map(it => it.without(@menus[index], index))
+  claim identical(@menus, old @menus) and @rest == (old @rest)[1..]
+
+  ceilings = @ceilings.map(it => it.without_first(@menus, @rest))
+  @ceilings = ceilings
+  _ = @rest.remove(0)
   @grain = grain_of(@menus, @rest)
 }
 
@@ -35,12 +64,56 @@ pub fn Outlook.last_within(self, room: Int) -> Int {
   max(@ceilings.partition_point(it => it.outlay <= room) - 1, 0)
 }
 
-// The lowest ceiling at this room, and its rate. That's one of the two whose outlays are nearest.
-pub fn Outlook.lowest(self, room: Int) -> (i128, Rate) {
-  position = @last_within(room)
-  (below, above) = (@ceilings[position], @ceilings[min(position + 1, @ceilings.size - 1)])
-  (first, second) = (below.at(room), above.at(room))
-  if first <= second { (first, below.rate) } else { (second, above.rate) }
+// The height and the position of the lowest ceiling at this room. That's one of the two whose
+// outlays are nearest.
+pub fn Outlook.lowest(self, room: Int) -> (i128, Int) {
+  claim 0 <= result.1 < @ceilings.size and @ceilings[result.1].is_under(room, result.0)
+
+  below = @last_within(room)
+  above = min(below + 1, @ceilings.size - 1)
+  (first, second) = (@ceilings[below].at(room), @ceilings[above].at(room))
+  if first <= second { (first, below) } else { (second, above) }
 }
 
-pub fn Outlook.most_saving(self, room: Int) -> i128 { @lowest(room - room % @grain).0 }
+pub fn Outlook.most_saving(self, room: Int) -> i128 {
+  proved require room >= 0
+  claim saves_at_most(@menus, @rest, room, result)
+
+  usable = room - room % @grain
+  (height, position) = @lowest(usable)
+  proof a_ceiling_holds(@ceilings[position], @menus, @rest, usable, height)
+  prove every cases: List<Int> {
+    if is_choice(@menus, cases) and spent(@menus, cases, @rest) <= room {
+      spent(@menus, cases, @rest) <= usable
+    }
+  } by {
+    spent_in_grains(@menus, cases, @rest, @grain)
+    scaling_keeps_order(spent(@menus, cases, @rest) / @grain, room / @grain, @grain)
+  }
+
+  height
+}
+
+spec fn divides(divisor: Int, number: Int) -> Bool {
+  number == 0 or (divisor > 0 and number % divisor == 0)
+}
+
+proof fn divides_in_turn(small: Int, middle: Size, large: Size) {
+  require divides(small, middle) and divides(middle, large)
+  claim divides(small, large)
+
+  if large == 0 { return }
+  division_is_unique(large, small, large / middle * (middle / small), 0)
+}
+
+proof fn spent_in_grains(menus: [Menu], cases: [Int], rest: [Int], grain: Int) {
+  require is_choice(menus, cases) and is_grain(menus, rest, grain)
+  claim spent(menus, cases, rest) >= 0 and spent(menus, cases, rest) % grain == 0
+
+  if rest.size == 0 { return }
+  spent_in_grains(menus, cases, rest[1..], grain)
+  first_and_rest(menus, cases, rest)
+  spec (menu, count) = (menus[rest[0]], cases[rest[0]])
+  spec grains = count * (menu.case_price / grain) + spent(menus, cases, rest[1..]) / grain
+  division_is_unique(spent(menus, cases, rest), grain, grains, 0)
+}

@@ -6,20 +6,37 @@ import ./ceiling { Ceiling, ceilings_around }
 import ./menu { Menu }
 import ./outlook { Outlook }
 import ./sweep { Progress, sweep }
+import ./totals { in_any_sequence, is_choice, places, saved, saves_at_most, spent }
 
 pub data Found { cases: List<Int>, is_best: Bool }
 
 // It's for a budget that doesn't cover every menu's most.
-pub fn search(menus: [Menu], budget: Int, max_steps: Int) -> Found {
+pub fn search(menus: [Menu], budget: Size, max_steps: Int) -> Found {
+  claim is_choice(menus, result.cases) and spent(menus, result.cases, places(menus)) <= budget
+  claim if result.is_best {
+    saves_at_most(menus, places(menus), budget, saved(menus, result.cases, places(menus)))
+  }
+
   ceilings = ceilings_around(menus, budget)
   var progress = Progress {
-    best: Basket.empty(menus.size),
+    best: Basket.empty(menus),
     steps_left: max_steps - ceilings.size * menus.size,
   }
 
   var width = 1
   loop {
+    invariant progress.best.is_sound(menus, budget)
+
     for sequence in sequences(menus, budget, ceilings, progress.best) {
+      invariant progress.best.is_sound(menus, budget)
+
+      prove every cases: List<Int> {
+        spent(menus, cases, sequence) == spent(menus, cases, places(menus))
+          and saved(menus, cases, sequence) == saved(menus, cases, places(menus))
+      } by {
+        in_any_sequence(menus, cases, sequence)
+      }
+
       if sweep(Outlook(menus, sequence, ceilings), budget, width, edit progress) {
         return Found { cases: progress.best.cases, is_best: true }
       }
@@ -32,6 +49,8 @@ pub fn search(menus: [Menu], budget: Int, max_steps: Int) -> Found {
 
 // Any sequence of the products gives the same answer, but these keep the fewest baskets.
 fn sequences(menus: [Menu], budget: Int, ceilings: [Ceiling], best: Basket) -> List<List<Int>> {
+  claim every sequence in result { is_permutation(sequence, places(menus)) }
+
   position = ceilings.partition_point(it => it.outlay <= budget)
   (within, over) = (ceilings[position - 1], ceilings[position])
   (rate, gap) = (within.rate, within.at(budget) - best.saving)
