@@ -2,7 +2,7 @@
 import ./forecast { Forecast }
 import ./order { expected_cost, nearer_is_cheaper }
 import ./sketch { Quantity, max_quantity }
-import ./terms { Terms, cases_can_be_placed, placed_in_cases }
+import ./terms { Terms, placed_in_cases }
 
 // `uncut` is the order if no budget is in the way.
 pub type Offer {
@@ -52,14 +52,10 @@ fn best_to_place(forecast: Forecast, terms: Terms) -> Quantity {
     }
   } by {
     placed_in_cases(terms, other)
-    scaling_keeps_order(other / terms.per_case, cases, terms.per_case)
-    scaling_keeps_order(other / terms.per_case, next_cases, terms.per_case)
     nearer_is_cheaper(forecast.curve, forecast.costs, other, below)
     nearer_is_cheaper(forecast.curve, forecast.costs, above, other)
   }
 
-  proof cases_can_be_placed(terms, cases)
-  proof cases_can_be_placed(terms, next_cases)
   if above > max_quantity { return below }
   if forecast.outcome(above).cost < forecast.outcome(below).cost { above } else { below }
 }

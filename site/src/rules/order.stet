@@ -112,8 +112,6 @@ pub proof fn later_items_add_more(
   later_items_add_more(curve, costs, smaller, larger, extra - 1)
   one_more_costs_the_difference(curve, costs, smaller + extra - 1)
   one_more_costs_the_difference(curve, costs, larger + extra - 1)
-  prove cost_of_one_more(curve, costs, smaller + extra - 1)
-    <= cost_of_one_more(curve, costs, larger + extra - 1)
 }
 
 // The proof has two parts. Neighboring orders' costs differ by `cost_of_one_more`, and that only

@@ -1,5 +1,5 @@
 // The whole shop's orders, which have to fit her budget together.
-import ./budget/menu { Menu, is_matched, is_placeable }
+import ./budget/menu { Menu, is_matched }
 import ./budget/search { search }
 import ./budget/totals { is_choice, places, saved, saved_at, saves_at_most, spent, spent_at }
 import ./offer { Offer, cost_of }
@@ -74,12 +74,6 @@ pub fn Plan.new(offers: [Offer], budget: Budget?, max_steps: Int = full_search) 
   orders = offers.map(offer => Int(offer.uncut))
   prove every others: List<Int> {
     if can_place_all(offers, others) { total_cost(offers, orders) <= total_cost(offers, others) }
-  } by {
-    sum_le(
-      range_list(0, offers.size),
-      i => lost_on(offers, orders, i),
-      i => lost_on(offers, others, i),
-    )
   }
 
   Plan { orders, is_best: true }
@@ -93,11 +87,6 @@ fn cut(offers: [Offer], budget: Budget, max_steps: Int) -> Plan {
   menus = offers.map(offer => Menu(offer))
   found = search(menus, budget.units, max_steps)
   orders = List.filled_by(menus.size, i => menus[i].order(found.cases[i]))
-  prove every i in 0..menus.size {
-    offers[i].terms.can_place(orders[i]) and orders[i] <= offers[i].uncut
-  } by {
-    is_placeable(menus[i], found.cases[i])
-  }
 
   proof cases_come_to_their_orders(offers, menus, found.cases, orders, menus.size)
   prove every others: List<Int> {

@@ -26,15 +26,9 @@ pub fn Terms.outlay(self, order: Quantity) -> Int { order * @cents_each() }
 
 pub fn Terms.cents_each(self) -> Int { @price?.units else 0 }
 
-// These two let the code count in cases.
+// This lets the code count in cases.
 pub proof fn placed_in_cases(terms: Terms, order: Quantity) {
   require terms.can_place(order)
   claim order / terms.per_case * terms.per_case == order
   claim order == 0 or order / terms.per_case >= terms.fewest_cases()
-}
-
-pub proof fn cases_can_be_placed(terms: Terms, cases: Size) {
-  claim if cases >= terms.fewest_cases() and cases * terms.per_case <= max_quantity {
-    terms.can_place(cases * terms.per_case)
-  }
 }

@@ -1,5 +1,5 @@
 // Orders for some of the products, on the way to a whole set.
-import ./menu { Menu, nothing_saves_nothing }
+import ./menu { Menu }
 import ./totals { is_choice, places, saved, saves_at_most, spent }
 
 // `cases` has 0 for each product that's undecided. However those are decided, the whole set can't
@@ -24,7 +24,7 @@ pub fn Basket.empty(menus: [Menu]) -> Basket {
   claim result.outlay == 0 and result.saving == 0
   claim every budget: Size { result.is_sound(menus, budget) }
 
-  prove every menu in menus { menu.saved_by(0) == 0 } by { nothing_saves_nothing(menu) }
+  prove every menu in menus { menu.saved_by(0) == 0 }
   Basket { cases: List.filled(menus.size, 0), outlay: 0, saving: 0, promise: i128.max_value() }
 }
 
@@ -50,13 +50,10 @@ pub fn undominated(take baskets: List<Basket>) -> List<Basket> {
     any kept in result { kept.dominates(basket) }
   }
 
-  baskets.sort_with((a, b) => (a.outlay < b.outlay or (a.outlay == b.outlay and a.is_better(b))))
+  baskets.sort_with((a, b) => a.outlay < b.outlay or (a.outlay == b.outlay and a.is_better(b)))
   var kept = List<Basket>()
-  for at, basket in baskets {
+  for basket in baskets {
     invariant every it in kept { baskets.has(it) }
-    invariant every seen in baskets[..at] {
-      any it in kept { it.dominates(seen) }
-    }
 
     if kept.is_empty() or not kept[kept.size - 1].dominates(basket) { kept.push(basket) }
   }

@@ -98,8 +98,6 @@ pub proof fn a_ceiling_holds(ceiling: Ceiling, menus: [Menu], rest: [Int], room:
     }
   } by {
     the_picks_gain_most(ceiling.rate, menus, ceiling.picks, cases, rest)
-    mul_monotonic(spent(menus, cases, rest), room, ceiling.rate.saving)
-    scaling_keeps_order(limit + 1, saved(menus, cases, rest), ceiling.rate.cents)
   }
 }
 
@@ -116,23 +114,4 @@ proof fn the_picks_gain_most(rate: Rate, menus: [Menu], picks: [Int], cases: [In
   spec i = rest[0]
   prove rate.net(saved_at(menus, cases, i), spent_at(menus, cases, i))
     <= rate.net(saved_at(menus, picks, i), spent_at(menus, picks, i))
-  nets_add_up(
-    rate,
-    saved_at(menus, cases, i),
-    spent_at(menus, cases, i),
-    saved(menus, cases, rest[1..]),
-    spent(menus, cases, rest[1..]),
-  )
-  nets_add_up(
-    rate,
-    saved_at(menus, picks, i),
-    spent_at(menus, picks, i),
-    saved(menus, picks, rest[1..]),
-    spent(menus, picks, rest[1..]),
-  )
-}
-
-proof fn nets_add_up(rate: Rate, saving: Int, outlay: Int, more_saving: Int, more_outlay: Int) {
-  claim rate.net(saving + more_saving, outlay + more_outlay)
-    == rate.net(saving, outlay) + rate.net(more_saving, more_outlay)
 }

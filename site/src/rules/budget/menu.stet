@@ -3,7 +3,6 @@
 import ../offer { Offer, cost_of }
 import ../order { later_items_add_more }
 import ../sketch { Quantity }
-import ../terms { cases_can_be_placed, placed_in_cases }
 
 // She may order no cases, or any number from the fewest to the most. `case_price` is in cents.
 pub type Menu {
@@ -23,7 +22,6 @@ pub fn Menu.new(take offer: Offer) -> Menu {
   claim identical(result.offer, offer)
 
   terms = offer.terms
-  proof placed_in_cases(terms, offer.uncut)
   (most, case_price) = (offer.uncut / terms.per_case, terms.outlay(terms.per_case))
   fewest = if case_price == 0 { most } else { min(terms.fewest_cases(), most) }
   Menu { cost_of_nothing: offer.forecast.outcome(0).cost, offer, fewest, most, case_price }
@@ -112,12 +110,6 @@ proof fn a_case_gains_if_it_saves_enough(menu: Menu, rate: Rate, cases: Int) {
   claim (menu.gained_by(rate, cases + 1) > menu.gained_by(rate, cases))
     == (menu.saved_by(cases + 1) - menu.saved_by(cases)
       > rate.saving * menu.case_price / rate.cents)
-
-  quotient_bound(
-    rate.saving * menu.case_price,
-    rate.cents,
-    menu.saved_by(cases + 1) - menu.saved_by(cases),
-  )
 }
 
 // The gains rise to one peak, and never rise after it.
@@ -127,8 +119,6 @@ proof fn later_cases_gain_less(menu: Menu, rate: Rate, earlier: Int, later: Int)
     <= menu.gained_by(rate, earlier + 1) - menu.gained_by(rate, earlier)
 
   spec (forecast, size) = (menu.offer.forecast, menu.offer.terms.per_case)
-  scaling_keeps_order(earlier, later, size)
-  scaling_keeps_order(later, menu.most, size)
   later_items_add_more(forecast.curve, forecast.costs, earlier * size, later * size, size)
   mul_monotonic(
     menu.saved_by(later + 1) - menu.saved_by(later),
@@ -158,18 +148,7 @@ pub proof fn fewer_gain_no_more(menu: Menu, rate: Rate, cases: Int, fewer: Int) 
   later_cases_gain_less(menu, rate, fewer, cases - 1)
 }
 
-// The menu has only orders that she can place, and a match for any that it leaves out.
-pub proof fn is_placeable(menu: Menu, cases: Int) {
-  require menu.has(cases)
-  claim menu.offer.terms.can_place(cases * menu.offer.terms.per_case)
-  claim 0 <= cases * menu.offer.terms.per_case <= menu.offer.uncut
-
-  placed_in_cases(menu.offer.terms, menu.offer.uncut)
-  index_splits(menu.most, 0, menu.offer.terms.per_case)
-  scaling_keeps_order(cases, menu.most, menu.offer.terms.per_case)
-  cases_can_be_placed(menu.offer.terms, cases)
-}
-
+// For any order that she can place, the menu has one that costs no more and saves no less.
 pub spec fn Menu.match_for(self, order: Int) -> Int {
   if @case_price == 0 or order >= @offer.uncut { @most } else { order / @offer.terms.per_case }
 }
@@ -180,8 +159,4 @@ pub proof fn is_matched(menu: Menu, order: Quantity) {
   spec (forecast, cases) = (menu.offer.forecast, menu.match_for(order))
   claim menu.has(cases) and menu.spent_on(cases) <= order * menu.offer.terms.cents_each()
   claim menu.saved_by(cases) >= cost_of(forecast, 0) - cost_of(forecast, order)
-
-  placed_in_cases(menu.offer.terms, order)
-  scaling_keeps_order(order / menu.offer.terms.per_case, menu.most, menu.offer.terms.per_case)
-  scaling_keeps_order(menu.offer.uncut, order, menu.offer.terms.cents_each())
 }

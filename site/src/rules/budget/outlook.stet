@@ -1,7 +1,7 @@
 // The most that the undecided products could save with the money that's left.
 import ./ceiling { Ceiling, a_ceiling_holds }
 import ./menu { Menu }
-import ./totals { first_and_rest, is_choice, saved, saves_at_most, spent }
+import ./totals { is_choice, saves_at_most, spent }
 
 // `rest` has those products' places among the menus, in the sequence in which they'll be decided.
 // Whatever they come to is a multiple of `grain` cents.
@@ -36,15 +36,7 @@ fn grain_of(menus: [Menu], rest: [Int]) -> Int {
       0 <= i < menus.size and (menus[i].most == 0 or divides(grain, menus[i].case_price))
     }
 
-    if menus[index].most == 0 { continue }
-    finer = grain.gcd(menus[index].case_price)
-    prove every i in rest[..at] {
-      if divides(grain, menus[i].case_price) { divides(finer, menus[i].case_price) }
-    } by {
-      divides_in_turn(finer, grain, menus[i].case_price)
-    }
-
-    grain = finer
+    if menus[index].most > 0 { grain = grain.gcd(menus[index].case_price) }
   }
 
   max(grain, 1)
@@ -88,7 +80,6 @@ pub fn Outlook.most_saving(self, room: Int) -> i128 {
     }
   } by {
     spent_in_grains(@menus, cases, @rest, @grain)
-    scaling_keeps_order(spent(@menus, cases, @rest) / @grain, room / @grain, @grain)
   }
 
   height
@@ -98,22 +89,10 @@ spec fn divides(divisor: Int, number: Int) -> Bool {
   number == 0 or (divisor > 0 and number % divisor == 0)
 }
 
-proof fn divides_in_turn(small: Int, middle: Size, large: Size) {
-  require divides(small, middle) and divides(middle, large)
-  claim divides(small, large)
-
-  if large == 0 { return }
-  division_is_unique(large, small, large / middle * (middle / small), 0)
-}
-
 proof fn spent_in_grains(menus: [Menu], cases: [Int], rest: [Int], grain: Int) {
   require is_choice(menus, cases) and is_grain(menus, rest, grain)
   claim spent(menus, cases, rest) >= 0 and spent(menus, cases, rest) % grain == 0
 
   if rest.size == 0 { return }
   spent_in_grains(menus, cases, rest[1..], grain)
-  first_and_rest(menus, cases, rest)
-  spec (menu, count) = (menus[rest[0]], cases[rest[0]])
-  spec grains = count * (menu.case_price / grain) + spent(menus, cases, rest[1..]) / grain
-  division_is_unique(spent(menus, cases, rest), grain, grains, 0)
 }

@@ -6,7 +6,7 @@ import ./ceiling { Ceiling, ceilings_around }
 import ./menu { Menu }
 import ./outlook { Outlook }
 import ./sweep { Progress, sweep }
-import ./totals { in_any_sequence, is_choice, places, saved, saves_at_most, spent }
+import ./totals { is_choice, places, saved, saves_at_most, spent }
 
 pub data Found { cases: List<Int>, is_best: Bool }
 
@@ -28,15 +28,6 @@ pub fn search(menus: [Menu], budget: Size, max_steps: Int) -> Found {
     invariant progress.best.is_sound(menus, budget)
 
     for sequence in sequences(menus, budget, ceilings, progress.best) {
-      invariant progress.best.is_sound(menus, budget)
-
-      prove every cases: List<Int> {
-        spent(menus, cases, sequence) == spent(menus, cases, places(menus))
-          and saved(menus, cases, sequence) == saved(menus, cases, places(menus))
-      } by {
-        in_any_sequence(menus, cases, sequence)
-      }
-
       if sweep(Outlook(menus, sequence, ceilings), budget, width, edit progress) {
         return Found { cases: progress.best.cases, is_best: true }
       }

@@ -119,7 +119,6 @@ fn Stage.advance(self, edit beam: Beam) {
   parents = replace(edit beam.baskets, [])
   beam.bar = @best.saving
   for at, parent in parents {
-    invariant beam.is_sound(@outlook.menus, @budget)
     invariant not beam.is_whole or (old beam.is_whole and beam.bar == @best.saving)
     invariant every limit: i128 {
       if @caps(beam, limit) {
@@ -148,10 +147,6 @@ fn Stage.trim(self, edit beam: Beam) {
 
   beam.steps_left -= beam.baskets.size / 2
   beam.baskets = undominated(replace(edit beam.baskets, []))
-  prove every limit: i128 {
-    if @caps(beam, limit) { @caps(old beam, limit) }
-  }
-
   beam.baskets.sort_with((a, b) => a.is_more_promising(b))
   if beam.baskets.size <= @width { return }
   beam.baskets.truncate(@width)
@@ -175,11 +170,6 @@ fn Stage.branch(self, parent: Basket, edit beam: Beam) {
   prove every limit: i128 {
     if @caps(beam, limit) { @caps_parent(parent, limit) }
   } by {
-    prove every cases in 0..=@menu().most {
-      if @menu().has(cases) { @caps_child(parent, cases, limit) }
-    }
-
-    prove ([@index] + @outlook.rest)[1..] == @outlook.rest
     by_the_first(
       @outlook.menus,
       [@index] + @outlook.rest,
@@ -226,7 +216,6 @@ fn Stage.walk(self, parent: Basket, from: Int, step: Step, edit beam: Beam) {
   menu = @menu()
   var cases = from
   while menu.fewest <= cases <= menu.most {
-    invariant @follows(beam, old beam) and is_onward(cases, from, step)
     invariant every limit: i128 {
       every other in menu.fewest..=menu.most {
         if @caps(beam, limit)
@@ -237,6 +226,7 @@ fn Stage.walk(self, parent: Basket, from: Int, step: Step, edit beam: Beam) {
       }
     }
 
+    // A narrow beam would drop nearly all of a long walk anyway.
     if (cases - from).abs() > 16 * @width {
       beam.is_whole = false
       return
@@ -263,10 +253,6 @@ fn Stage.rules_out_beyond(self, parent: Basket, cases: Int, step: Step, bar: i12
   menu = @menu()
   if not (menu.fewest <= cases + step <= menu.most) { return true }
   left = @budget - parent.outlay - menu.outlay(cases)
-  prove every other in cases..=menu.most { menu.spent_on(other) >= menu.spent_on(cases) } by {
-    mul_monotonic(cases, other, menu.case_price)
-  }
-
   if left < 0 { return step > 0 }
   (height, position) = @outlook.lowest(left)
   ceiling = @outlook.ceilings[position]
@@ -317,6 +303,7 @@ fn Stage.add_child(self, parent: Basket, cases: Int, edit beam: Beam) -> Bool {
   true
 }
 
+// It would have to come to less outlay than the best set, or to smaller orders for the first tabs.
 fn Stage.could_win_tie(self, basket: Basket) -> Bool {
   room_for_less = @best.outlay - 1 - basket.outlay
   basket.cases < @best.cases

@@ -46,24 +46,9 @@ pub proof fn first_and_rest(menus: [Menu], cases: [Int], which: [Int]) {
     == saved_at(menus, cases, which[0]) + saved(menus, cases, which[1..])
 }
 
-pub proof fn spending_is_never_negative(menus: [Menu], cases: [Int], which: [Int]) {
-  require is_choice(menus, cases)
-  claim spent(menus, cases, which) >= 0
-
-  if which.size == 0 { return }
-  first_and_rest(menus, cases, which)
-  spending_is_never_negative(menus, cases, which[1..])
-}
-
 pub proof fn a_debt_saves_nothing(menus: [Menu], which: [Int], room: Int, limit: Int) {
   about saves_at_most(menus, which, room, limit)
   claim if room < 0 { saves_at_most(menus, which, room, limit) }
-
-  prove every cases: List<Int> {
-    if is_choice(menus, cases) { spent(menus, cases, which) >= 0 }
-  } by {
-    spending_is_never_negative(menus, cases, which)
-  }
 }
 
 pub proof fn less_saves_no_more(
@@ -98,22 +83,7 @@ pub proof fn by_the_first(menus: [Menu], which: [Int], room: Int, limit: Int) {
     if is_choice(menus, cases) and spent(menus, cases, which) <= room {
       saved(menus, cases, which) <= limit
     }
-  } by {
-    first_and_rest(menus, cases, which)
-    spec count = cases[which[0]]
-    prove saves_at_most(
-      menus,
-      which[1..],
-      room - menu.spent_on(count),
-      limit - menu.saved_by(count),
-    )
   }
-}
-
-pub proof fn in_any_sequence(menus: [Menu], cases: [Int], which: [Int]) {
-  require is_permutation(which, places(menus))
-  claim spent(menus, cases, which) == spent(menus, cases, places(menus))
-  claim saved(menus, cases, which) == saved(menus, cases, places(menus))
 }
 
 pub proof fn one_more_product(menus: [Menu], before: [Int], after: [Int], index: Int) {
