@@ -4,10 +4,18 @@ import ../rules/sketch { Quantity, Sketch, max_quantity }
 // Each quantity from `from` to `to` has a slot of equal width, and every `step`th has a label.
 pub data Axis { from: Int, to: Int, step: Int } where 0 <= from < to and step >= 1
 
-// It takes in the order too, and leaves room on both sides, so that the ends of the sketch can be
-// dragged outward.
+// It only reaches further than the sketch needs if the order would be off it.
 pub fn Axis.around(sketch: Sketch, order: Quantity) -> Axis {
-  (lowest, highest) = (min(sketch.fewest(), order), max(sketch.most(), order))
+  usual = spanning(sketch.fewest(), sketch.most())
+  if usual.has(order) {
+    usual
+  } else {
+    spanning(min(sketch.fewest(), order), max(sketch.most(), order))
+  }
+}
+
+// It leaves room on both sides, so that the ends of the sketch can be dragged outward.
+fn spanning(lowest: Int, highest: Int) -> Axis {
   span = highest - lowest
   margin = span.ceil_div(10)
   step = round_step((span + 2 * margin).ceil_div(7))

@@ -2,6 +2,7 @@ import ../rules/samples { Edit, WideEdit, edited, wide, wreaths }
 
 test "an axis has round labels, and starts at zero only if the sketch is near it" {
   expect Axis.around(wreaths(), 150).ticks() == [0, 50, 100, 150, 200, 250, 300, 350]
+  expect Axis.around(wreaths(), 0) == Axis.around(wreaths(), 350)
   expect Axis.around(Sketch(5000, 5020, 5050, 5080, 5100), 5050)
     == Axis { from: 4980, to: 5120, step: 20 }
   expect Axis.around(Sketch(0, 0, 1, 2, 3), 1).ticks() == [0, 1, 2, 3, 4]

@@ -64,12 +64,27 @@ test "all three charts reach an order that's above her most" {
   expect tab.has_text(css(".reason"), "The ideal is 23,")
     and tab.texts(css(".lowest")) == ["Order 48"]
 
-  // The axis has the 61 slots from 0 to 60.
+  // The axis has the 51 slots from 0 to 50.
   for chart in ["#curve", "#hump", "#cost"] {
-    expect is_marked(tab, chart, ".order-line", 48.5 / 0.61, 50.0)
+    expect is_marked(tab, chart, ".order-line", 48.5 / 0.51, 50.0)
   }
 
   expect tab.texts(css(".reading"))[..2] == ["48 or fewer: 100%", "Exactly 48: 0%"]
+
+  // For this one, it has to reach to 120.
+  enter(tab, "Each leftover", "0.01")
+  enter_term(tab, "Items per case", "100")
+  for chart in ["#curve", "#hump", "#cost"] {
+    expect is_marked(tab, chart, ".order-line", 100.5 / 1.21, 50.0)
+  }
+}
+
+test "the order's label stays on the cost chart, even in its top corner" {
+  tab = open_tab("/")
+  tab.resize(360, 740)
+  enter(tab, "Budget", "0")
+  (plot, label) = (tab.bounding_box(css("#cost .plot")), tab.bounding_box(css(".lowest span")))
+  expect tab.texts(css(".lowest")) == ["Order 0"] and label.x >= plot.x and label.y >= plot.y
 }
 
 test "the hump's reading for the last possible quantity isn't zero" {

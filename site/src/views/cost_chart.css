@@ -44,3 +44,5 @@
 }
 
 .near-edge span { translate: -85% }
+.near-start span { translate: 0 }
+.near-top span { top: 1rem; bottom: auto }

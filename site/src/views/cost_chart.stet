@@ -36,6 +36,8 @@ pub view CostChart() {
       <div
         class="lowest"
         class.near-edge={desk.axis.center_of(@chosen.order) > 90.0}
+        class.near-start={desk.axis.center_of(@chosen.order) < 10.0}
+        class.near-top={@chosen.cost > @ceiling / 3 * 2}
         style.left="{desk.axis.center_of(@chosen.order)}%"
         style.bottom="{100.0 * F64(@chosen.cost) / F64(@ceiling)}%"
       >

@@ -24,7 +24,12 @@ pub fn money(label: Str, typed: Str, max_cents: Int) -> Money? {
 }
 
 fn refuse(label: Str, typed: Str, wanted: Str) {
-  entry = if typed.is_blank() { "A blank" } else { "“{typed.trim()}”" }
+  entry = match typed.trim().char_count() {
+    0 => "A blank"
+    1..=20 => "“{typed.trim()}”"
+    else => "That"
+  }
+
   toasts.show("{label}: {entry} isn't valid. Enter {wanted}.", kind: :error, duration: 10s)
 }
 

@@ -77,7 +77,7 @@ pub view OrderSheet() {
         match field {
           "outcome.order" => <b>{line.outcome.order.with_commas()}</b>
           "cases" => if line.cases is some(cases) {
-            "{cases.with_commas()} of {line.per_case.with_commas()}"
+            "{cases.with_noun("case")} of {line.per_case.with_commas()}"
           }
           "outlay" => if line.outlay is some(cents) { "{words.dollars(cents)}" } else { "No price" }
           "outcome.runs_short" => "{words.percent(line.outcome.runs_short)}"

@@ -40,7 +40,7 @@ test "cases are counted on the sheet and in the copy, unless they're single item
   tab.click(role(:tab, "Sleds"))
   enter_term(tab, "Items per case", "40")
   expect tab.is_visible("Cases")
-  expect tab.texts(css("tbody tr"))[0] == "Wreaths 144 6 of 24 $1,728.00 33.1% 29.6 $569.70"
+  expect tab.texts(css("tbody tr"))[0] == "Wreaths 144 6 cases of 24 $1,728.00 33.1% 29.6 $569.70"
   tab.click("Copy the orders")
   expect tab.copied() == "Wreaths: 144 (6 cases of 24)\nSleds: 40 (1 case of 40)\nGift hampers: 8"
   tab.click(role(:tab, "Gift hampers"))
@@ -197,4 +197,16 @@ test "a key that's held gets quick searches, and a full one when it's let go" {
   expect tab.count(css(".unsettled")) == 1
   tab.key_up("right")
   expect tab.count(css(".unsettled")) == 0
+}
+
+test "the totals and the budget take in the products on the sheet's other pages" {
+  wreaths = Shop.example().products[0]
+  tab = open_shop(Shop { products: List.filled_by(30, id => Product { ..wreaths, id }) })
+  expect tab.count(css("tbody tr")) < 30
+
+  // Each line is rounded up to $566.82 before it's added.
+  expect tab.texts(css(".totals dd")) == ["$54,000.00", "$17,004.60"]
+  enter(tab, "Budget", "36,000")
+  expect tab.texts(css(".totals dd"))[1] == "$36,000.00"
+    and tab.texts(css(".order")) == ["Order 100"]
 }
