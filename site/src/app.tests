@@ -11,7 +11,10 @@ test "the page fits a phone, even with long names and large numbers" {
   enter(tab, "Product name", "Hand-painted wooden sleds with red ropes")
   for field in ["Most", "High", "Each missed sale"] { enter(tab, field, "100000") }
   expect not tab.overflows_horizontally(css("html"))
-  for field in ["Price each", "Items per case", "Minimum order"] { enter_term(tab, field, "100000") }
+  for field in ["Price each", "Items per case", "Minimum order"] {
+    enter_term(tab, field, "100000")
+  }
+
   enter(tab, "Budget", "10000000")
   for width in [360, 680] {
     tab.resize(width, 740)

@@ -9,7 +9,7 @@ pub const max_budget_cents = 1_000_000_000
 
 pub type Budget = Money where 0 <= it.units <= max_budget_cents
 
-// A step takes about a microsecond, so these take under a second, and about a frame.
+// A step takes about a microsecond, so these take about a second, and about a frame.
 pub const full_search = 750_000
 pub const quick_search = 20_000
 

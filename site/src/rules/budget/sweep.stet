@@ -163,7 +163,6 @@ fn Stage.branch(self, parent: Basket, edit beam: Beam) {
   }
 
   start = @likeliest(@budget - parent.outlay)
-  beam.steps_left -= 2
   _ = @add_child(parent, 0, edit beam)
   @walk(parent, start, -1, edit beam)
   @walk(parent, start + 1, 1, edit beam)
@@ -232,8 +231,11 @@ fn Stage.walk(self, parent: Basket, from: Int, step: Step, edit beam: Beam) {
       return
     }
 
-    is_added = @add_child(parent, cases, edit beam)
-    if not is_added and @rules_out_beyond(parent, cases, step, beam.bar) { return }
+    if not @add_child(parent, cases, edit beam) {
+      beam.steps_left -= 2
+      if @rules_out_beyond(parent, cases, step, beam.bar) { return }
+    }
+
     cases += step
   }
 }
