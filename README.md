@@ -92,6 +92,15 @@ These are **only tested**:
 - The sheet has no column of cases until some product comes in cases. With no prices and no budget, it has no outlays, and names nothing as left out.
 - A money field takes "$4.50" and "2,100". It takes "9,50" only if your browser's language writes decimals that way. A number field that refuses your text goes back to its old value, and says what it takes.
 
+## What's on hand
+
+- "On hand" is a whole number from 0 to 100,000, and is 0 for new products, the examples and old saves. It's saved, undone and shared between browser tabs, and never changes a sketch or a bet.
+- Your stock is what's on hand plus the order, and the ideal is the ideal stock. The figures, the twenty seasons and the charts' marks are about your stock, where an old leftover costs the same as a new one. The large number, the sheet's order, the outlay, the budget and the copied line count only the order.
+- Cases, the minimum and the limit of 100,000 items are about the order alone. So whole cases may bring your stock past 100,000, and the charts then reach that far.
+- With something on hand, the reason gives the ideal and how many you have. If that's more than the ideal, it gives the extra expected cost too.
+- The cost chart reads the order that would bring your stock to a quantity, or says that you already have more. Its line is dashed there. "The lowest" is still the ideal's cost, even if you have more than the ideal.
+- The sheet has an "On hand" column only if some product has any.
+
 ## Limits
 
 - The search for the best set within a budget stops after 750,000 steps, which is about a second. It then gives the best set that it has found, and the sheet says that this may not be the best. Steps are counted and not timed, so the same shop always gets the same orders.
