@@ -1,16 +1,17 @@
 // The scale of quantities that the charts share. Positions are percents of a chart's width.
-import ../rules/sketch { Quantity, Sketch, max_quantity }
+import ../rules/forecast { Stock, max_stock }
+import ../rules/sketch { Sketch, max_quantity }
 
 // Each quantity from `from` to `to` has a slot of equal width, and every `step`th has a label.
 pub data Axis { from: Int, to: Int, step: Int } where 0 <= from < to and step >= 1
 
-// It only reaches further than the sketch needs if the order would be off it.
-pub fn Axis.around(sketch: Sketch, order: Quantity) -> Axis {
+// It only reaches further than the sketch needs if her stock would be off it.
+pub fn Axis.around(sketch: Sketch, stock: Stock) -> Axis {
   usual = spanning(sketch.fewest(), sketch.most())
-  if usual.has(order) {
+  if usual.has(stock) {
     usual
   } else {
-    spanning(min(sketch.fewest(), order), max(sketch.most(), order))
+    spanning(min(sketch.fewest(), stock), max(sketch.most(), stock))
   }
 }
 
@@ -20,7 +21,8 @@ fn spanning(lowest: Int, highest: Int) -> Axis {
   margin = span.ceil_div(10)
   step = round_step((span + 2 * margin).ceil_div(7))
   from = max(lowest - margin, 0) / step * step
-  to = min((highest + margin).ceil_div(step) * step, max_quantity)
+  limit = if highest <= max_quantity { max_quantity } else { max_stock }
+  to = min((highest + margin).ceil_div(step) * step, limit)
   Axis { from, to, step }
 }
 

@@ -31,12 +31,17 @@ test "a sketch of any size has its points on its axis, where they're drawn" (
   }
 }
 
-test "an axis reaches any order, as well as the sketch" (
+test "an axis reaches any stock, as well as the sketch" (
   scale: u8,
   edits: List<WideEdit>,
-  order: Quantity,
+  stock: Stock,
 ) {
   sketch = wide(scale, edits)
-  axis = Axis.around(sketch, order)
-  expect axis.has(order) and axis.has(sketch.fewest()) and axis.has(sketch.most())
+  axis = Axis.around(sketch, stock)
+  expect axis.has(stock) and axis.has(sketch.fewest()) and axis.has(sketch.most())
+}
+
+test "an axis passes 100,000 only if her stock does" {
+  ends = [100_000, 100_001, 200_000].map(stock => Axis.around(wreaths(), stock).to)
+  expect ends == [100_000, 120_000, 200_000]
 }

@@ -1,11 +1,17 @@
-// What she can expect from any order, worked out once so that a chart can ask about hundreds.
+// What she can expect from any stock, worked out once so that a chart can ask about hundreds.
+// As in order.stet, an `order` here is her whole stock.
 import ./curve { Chance, Curve, certain }
 import ./order { Costs, best_order, expected_cost, weighted_cost }
 import ./sketch { Sketch, max_quantity }
 
-// An order's results, averaged over every way the season could go. `leftovers` and `missed` are in
+// Her stock for the season is what she has on hand plus what she orders, and each is a Quantity.
+pub const max_stock = 2 * max_quantity
+
+pub type Stock = Int where 0 <= it <= max_stock
+
+// A stock's results, averaged over every way the season could go. `leftovers` and `missed` are in
 // millionths of an item, and `cost` is in millionths of a cent.
-pub data Outcome { order: Int, leftovers: Int, missed: Int, cost: Int, runs_short: Chance }
+pub data Outcome { stock: Int, leftovers: Int, missed: Int, cost: Int, runs_short: Chance }
 
 // leftovers[n] is what an order of n leaves over on average.
 pub type Forecast {
@@ -58,26 +64,26 @@ pub fn Forecast.new(sketch: Sketch, costs: Costs) -> Forecast {
   Forecast { best: best_order(curve, costs), curve, costs, leftovers }
 }
 
-pub fn Forecast.outcome(self, order: Int) -> Outcome {
-  require 0 <= order <= max_quantity
+pub fn Forecast.outcome(self, stock: Int) -> Outcome {
+  require 0 <= stock <= max_stock
   claim never panics
-  claim result.order == order
-  claim result.leftovers == expected_leftovers(@curve, order)
-  claim result.missed == expected_missed(@curve, order)
-  claim result.cost == expected_cost(@curve, @costs, order)
-  claim result.runs_short + @curve.at_most(order) == 1_000_000
+  claim result.stock == stock
+  claim result.leftovers == expected_leftovers(@curve, stock)
+  claim result.missed == expected_missed(@curve, stock)
+  claim result.cost == expected_cost(@curve, @costs, stock)
+  claim result.runs_short + @curve.at_most(stock) == 1_000_000
 
   spec count = @curve.most() + 1
-  proof each_item_is_left_or_sold(@curve, order, count)
-  proof enough_misses_nothing(@curve, max(order, @curve.most()), count)
-  proof the_cost_is_of_both(@curve, @costs, order, count)
+  proof each_item_is_left_or_sold(@curve, stock, count)
+  proof enough_misses_nothing(@curve, max(stock, @curve.most()), count)
+  proof the_cost_is_of_both(@curve, @costs, stock, count)
 
-  // No order sells more than one of `most` does, and that one misses nothing.
+  // No stock sells more than one of `most` does, and that one misses nothing.
   most = @curve.most()
-  sold = @sales(min(order, most))
-  (leftovers, missed) = (order * certain - sold, @sales(most) - sold)
+  sold = @sales(min(stock, most))
+  (leftovers, missed) = (stock * certain - sold, @sales(most) - sold)
   cost = leftovers * @costs.leftover.units + missed * @costs.missed.units
-  Outcome { order, leftovers, missed, cost, runs_short: certain - @curve.at_most(order) }
+  Outcome { stock, leftovers, missed, cost, runs_short: certain - @curve.at_most(stock) }
 }
 
 fn Forecast.sales(self, order: Int) -> Int { order * certain - @leftovers[order] }

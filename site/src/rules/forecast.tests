@@ -1,5 +1,4 @@
 import ./samples { Edit, WideEdit, edited, flat, slow_cost, wide }
-import ./sketch { Quantity }
 
 test "an order's outcome on a flat curve is as worked out by hand" {
   forecast = Forecast(flat(), Costs { leftover: 1.00, missed: 3.00 })
@@ -7,7 +6,7 @@ test "an order's outcome on a flat curve is as worked out by hand" {
   // The leftovers are (74 + 73 + … + 1) / 100, and the missed sales (1 + 2 + … + 25) / 100.
   expect forecast.best == 75 and forecast.break_even() == 750_000
   expect forecast.outcome(75) == Outcome {
-    order: 75,
+    stock: 75,
     leftovers: 27_750_000,
     missed: 3_250_000,
     cost: 3750 * certain,
@@ -18,7 +17,8 @@ test "an order's outcome on a flat curve is as worked out by hand" {
 test "the largest costs and quantities don't overflow" {
   forecast =
     Forecast(Sketch(0, 0, 1, 2, 100_000), Costs { leftover: 100_000.00, missed: 100_000.00 })
-  expect forecast.outcome(100_000).cost == slow_cost(forecast.curve, forecast.costs, 100_000)
+  stock = each(100_000, 200_000)
+  expect forecast.outcome(stock).cost == slow_cost(forecast.curve, forecast.costs, stock)
 }
 
 test "any order's cost is the sum over all its seasons" (
@@ -34,7 +34,7 @@ test "an order's cost is the sum over all its seasons, on a sketch of any size" 
   scale: u8,
   edits: List<WideEdit>,
   costs: Costs,
-  order: Quantity,
+  order: Stock,
 ) {
   sketch = wide(scale, edits)
   (forecast, curve) = (Forecast(sketch, costs), Curve(sketch))

@@ -1,4 +1,5 @@
-// What each order would cost under a curve, and which order is best.
+// What each order would cost under a curve, and which order is best. This takes her shelves to be
+// bare, so an order is her whole stock. offer.stet takes off what she has on hand.
 import json { Json }
 import ./curve { Chance, Curve, certain }
 

@@ -32,16 +32,16 @@ pub view CostChart() {
         <path class="placeable-dots" d={@placeable.dots}/>
       }
     </Shapes>
-    if desk.axis.has(@chosen.order) {
+    if desk.axis.has(@chosen.stock) {
       <div
         class="lowest"
-        class.near-edge={desk.axis.center_of(@chosen.order) > 90.0}
-        class.near-start={desk.axis.center_of(@chosen.order) < 10.0}
+        class.near-edge={desk.axis.center_of(@chosen.stock) > 90.0}
+        class.near-start={desk.axis.center_of(@chosen.stock) < 10.0}
         class.near-top={@chosen.cost > @ceiling / 3 * 2}
-        style.left="{desk.axis.center_of(@chosen.order)}%"
+        style.left="{desk.axis.center_of(@chosen.stock)}%"
         style.bottom="{100.0 * F64(@chosen.cost) / F64(@ceiling)}%"
       >
-        <span>"Order {@chosen.order.with_commas()}"</span>
+        <span>"Order {@chosen.stock.with_commas()}"</span>
       </div>
     }
   </Chart>

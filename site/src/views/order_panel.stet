@@ -29,7 +29,7 @@ pub view OrderPanel() {
     </div>
     <TermsFields/>
     <div class="verdict">
-      <p class="order" role="status">"Order " <strong>{@chosen.order.with_commas()}</strong></p>
+      <p class="order" role="status">"Order " <strong>{@chosen.stock.with_commas()}</strong></p>
       <p class="reason">{reason(desk.offer, desk.order)}</p>
     </div>
     <dl class="outcome">

@@ -29,7 +29,7 @@ fn line_for(product: Product, offer: Offer, order: Int) -> Line {
 }
 
 fn Line.copied(self) -> Text {
-  order = "{@name}: {@outcome.order}"
+  order = "{@name}: {@outcome.stock}"
   match @cases {
     none | some(0) => order
     some(1) => "{order} (1 case of {@per_case})"
@@ -47,7 +47,7 @@ pub view OrderSheet() {
   live has_prices = @lines.any(line => line.outlay is not none)
   live columns = [
     data_table.column("name", "Product"),
-    data_table.column("outcome.order", "Order"),
+    data_table.column("outcome.stock", "Order"),
     data_table.column("cases", "Cases", hidden: not @has_cases),
     data_table.column("outlay", "Outlay", hidden: not @has_prices),
     data_table.column("outcome.runs_short", "Risk of shortage"),
@@ -75,7 +75,7 @@ pub view OrderSheet() {
     <data_table.Table table={@table} label="Order sheet">
       view cell(line, field) {
         match field {
-          "outcome.order" => <b>{line.outcome.order.with_commas()}</b>
+          "outcome.stock" => <b>{line.outcome.stock.with_commas()}</b>
           "cases" => if line.cases is some(cases) {
             "{cases.with_noun("case")} of {line.per_case.with_commas()}"
           }
