@@ -1,5 +1,6 @@
-// A product's forecast beside its supplier's terms, and the best order that she can place.
-import ./forecast { Forecast }
+// A product's forecast beside its supplier's terms and what she has on hand, and the best order
+// that she can place.
+import ./forecast { Forecast, Outcome }
 import ./order { expected_cost, nearer_is_cheaper }
 import ./sketch { Quantity, max_quantity }
 import ./terms { Terms, placed_in_cases }
@@ -8,71 +9,90 @@ import ./terms { Terms, placed_in_cases }
 pub type Offer {
   pub readonly forecast: Frozen<Forecast>,
   pub readonly terms: Terms,
+  pub readonly on_hand: Quantity,
   pub readonly uncut: Quantity,
 }
-  claim is_best_to_place(@forecast, @terms, @uncut)
+  claim is_best_to_place(@forecast, @terms, @on_hand, @uncut)
 
-pub spec fn cost_of(forecast: Forecast, order: Int) -> Int {
-  expected_cost(forecast.curve, forecast.costs, order)
+// An order is judged by the stock that it brings her to, in which old and new items are alike.
+spec fn cost_of(forecast: Forecast, on_hand: Int, order: Int) -> Int {
+  expected_cost(forecast.curve, forecast.costs, on_hand + order)
 }
 
+pub spec fn Offer.cost_with(self, order: Int) -> Int { cost_of(@forecast, @on_hand, order) }
+
 // She can place it. No other that she can place costs less, and every smaller one costs more.
-pub spec fn is_best_to_place(forecast: Forecast, terms: Terms, order: Int) -> Bool {
+pub spec fn is_best_to_place(forecast: Forecast, terms: Terms, on_hand: Int, order: Int) -> Bool {
+  cost = cost_of(forecast, on_hand, order)
   terms.can_place(order) and every other: Quantity {
     if terms.can_place(other) {
-      cost_of(forecast, order) <= cost_of(forecast, other)
-        and (other >= order or cost_of(forecast, order) < cost_of(forecast, other))
+      cost <= cost_of(forecast, on_hand, other)
+        and (other >= order or cost < cost_of(forecast, on_hand, other))
     }
   }
 }
 
-pub fn Offer.new(take forecast: Forecast, terms: Terms) -> Offer {
+pub fn Offer.new(take forecast: Forecast, terms: Terms, on_hand: Quantity = 0) -> Offer {
   claim never panics
-  claim identical(result.forecast, forecast) and result.terms == terms
+  claim identical(result.forecast, forecast) and result.terms == terms and result.on_hand == on_hand
 
-  // Terms that rule nothing out leave the order as it was before there were any.
-  claim if terms.can_place(forecast.best) { result.uncut == forecast.best }
+  // If the terms allow it, the order is the ideal less what she has.
+  claim if terms.can_place(forecast.best - on_hand) { result.uncut == forecast.best - on_hand }
 
-  Offer { uncut: best_to_place(forecast, terms), forecast: Frozen.of(forecast), terms }
+  uncut = best_to_place(forecast, terms, on_hand)
+  Offer { forecast: Frozen.of(forecast), terms, on_hand, uncut }
+}
+
+// How many more would bring her up to the ideal.
+pub fn Offer.shortfall(self) -> Int { max(@forecast.best - @on_hand, 0) }
+
+// What she can expect from this order together with what she has.
+pub fn Offer.outcome(self, order: Quantity) -> Outcome {
+  claim never panics
+  claim result == @forecast.outcome(@on_hand + order) and result.cost == @cost_with(order)
+
+  @forecast.outcome(@on_hand + order)
 }
 
 // The costs form a single valley, so only the nearest order on each side of the ideal can be best.
-fn best_to_place(forecast: Forecast, terms: Terms) -> Quantity {
-  claim is_best_to_place(forecast, terms, result)
+fn best_to_place(forecast: Forecast, terms: Terms, on_hand: Quantity) -> Quantity {
+  claim is_best_to_place(forecast, terms, on_hand, result)
 
-  cases = forecast.best / terms.per_case
+  cases = max(forecast.best - on_hand, 0) / terms.per_case
   below = if cases >= terms.fewest_cases() { cases * terms.per_case } else { 0 }
   next_cases = max(cases + 1, terms.fewest_cases())
   above = next_cases * terms.per_case
   prove every other: Quantity {
     if terms.can_place(other) {
+      cost = cost_of(forecast, on_hand, other)
       other == below
-        or (other < below and cost_of(forecast, below) < cost_of(forecast, other))
-        or (other >= above and cost_of(forecast, above) <= cost_of(forecast, other))
+        or (other < below and cost_of(forecast, on_hand, below) < cost)
+        or (other >= above and cost_of(forecast, on_hand, above) <= cost)
     }
   } by {
     placed_in_cases(terms, other)
-    nearer_is_cheaper(forecast.curve, forecast.costs, other, below)
-    nearer_is_cheaper(forecast.curve, forecast.costs, above, other)
+    nearer_is_cheaper(forecast.curve, forecast.costs, on_hand + other, on_hand + below)
+    nearer_is_cheaper(forecast.curve, forecast.costs, on_hand + above, on_hand + other)
   }
 
   if above > max_quantity { return below }
-  if forecast.outcome(above).cost < forecast.outcome(below).cost { above } else { below }
+  is_cheaper = forecast.outcome(on_hand + above).cost < forecast.outcome(on_hand + below).cost
+  if is_cheaper { above } else { below }
 }
 
 pub type Obstacle = cases | minimum | budget
 
-// What stands between the ideal and this order.
+// What keeps this order from making up her shortfall exactly.
 pub fn Offer.obstacles(self, order: Int) -> List<Obstacle> {
-  claim order == @forecast.best or not result.is_empty()
+  claim order == max(@forecast.best - @on_hand, 0) or not result.is_empty()
 
-  ideal = @forecast.best
+  shortfall = @shortfall()
   var found = List<Obstacle>()
-  if ideal % @terms.per_case != 0 { found.push(:cases) }
+  if shortfall % @terms.per_case != 0 { found.push(:cases) }
 
-  // A minimum that the ideal meets may still rule out the whole cases just below it.
-  if 0 < ideal < @terms.minimum
-      or @uncut != best_to_place(@forecast, Terms { ..@terms, minimum: 0 }) {
+  // A minimum that the shortfall meets may still rule out the whole cases just below it.
+  if 0 < shortfall < @terms.minimum
+      or @uncut != best_to_place(@forecast, Terms { ..@terms, minimum: 0 }, @on_hand) {
     found.push(:minimum)
   }
 

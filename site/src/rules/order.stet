@@ -105,7 +105,7 @@ pub proof fn later_items_add_more(
   larger: Size,
   extra: Size,
 ) {
-  require smaller <= larger <= 100_000 and extra <= 100_000
+  require smaller <= larger <= 200_000 and extra <= 100_000
   claim expected_cost(curve, costs, smaller + extra) - expected_cost(curve, costs, smaller)
     <= expected_cost(curve, costs, larger + extra) - expected_cost(curve, costs, larger)
 

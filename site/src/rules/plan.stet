@@ -2,7 +2,7 @@
 import ./budget/menu { Menu, is_matched }
 import ./budget/search { search }
 import ./budget/totals { is_choice, places, saved, saved_at, saves_at_most, spent, spent_at }
-import ./offer { Offer, cost_of }
+import ./offer { Offer }
 import ./order { Money }
 
 pub const max_budget_cents = 1_000_000_000
@@ -26,7 +26,7 @@ spec fn paid_for(offers: [Offer], orders: [Int], i: Int) -> Int {
 }
 
 spec fn lost_on(offers: [Offer], orders: [Int], i: Int) -> Int {
-  if 0 <= i < min(offers.size, orders.size) { cost_of(offers[i].forecast, orders[i]) } else { 0 }
+  if 0 <= i < min(offers.size, orders.size) { offers[i].cost_with(orders[i]) } else { 0 }
 }
 
 spec fn total_outlay(offers: [Offer], orders: [Int]) -> Int {
@@ -126,7 +126,7 @@ pub fn uncut_outlay(offers: [Offer]) -> Int {
 pub fn Plan.cost_of_cut(self, offers: [Offer]) -> i128 {
   var added = i128(0)
   for i, offer in offers {
-    added += offer.forecast.outcome(@orders[i]).cost - offer.forecast.outcome(offer.uncut).cost
+    added += offer.outcome(@orders[i]).cost - offer.outcome(offer.uncut).cost
   }
 
   added
@@ -139,8 +139,7 @@ spec fn are_menus_of(offers: [Offer], menus: [Menu]) -> Bool {
 }
 
 spec fn cost_of_nothing(offers: [Offer], count: Int) -> Int {
-  range_list(0, count)
-    .sum(i => if 0 <= i < offers.size { cost_of(offers[i].forecast, 0) } else { 0 })
+  range_list(0, count).sum(i => if 0 <= i < offers.size { offers[i].cost_with(0) } else { 0 })
 }
 
 proof fn cases_come_to_their_orders(
@@ -163,7 +162,7 @@ proof fn cases_come_to_their_orders(
   cases_come_to_their_orders(offers, menus, cases, orders, count - 1)
   prove spent_at(menus, cases, count - 1) == paid_for(offers, orders, count - 1)
   prove saved_at(menus, cases, count - 1)
-    == cost_of(offers[count - 1].forecast, 0) - lost_on(offers, orders, count - 1)
+    == offers[count - 1].cost_with(0) - lost_on(offers, orders, count - 1)
 }
 
 spec fn matches_for(menus: [Menu], orders: [Int]) -> [Int] {

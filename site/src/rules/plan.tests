@@ -87,7 +87,8 @@ fn slow_orders(offers: [Offer], budget: Int) -> List<Int> {
     var next: List<(Int, List<Int>)?> = List.filled(budget + 1, none)
     for order in 0..=curve.most() + terms.minimum + terms.per_case {
       if order > 0 and (order % terms.per_case != 0 or order < terms.minimum) { continue }
-      (cost, price) = (slow_cost(curve, offer.forecast.costs, order), outlay([offer], [order]))
+      cost = slow_cost(curve, offer.forecast.costs, offer.on_hand + order)
+      price = outlay([offer], [order])
       for spent in price..=budget {
         (so_far, orders) = by_outlay[spent - price] else continue
         if next[spent] is some(known) and known.0 < so_far + cost { continue }
@@ -107,6 +108,20 @@ test "the orders are those of a slow model, ties and all" (seed: u32) {
   var rng = random.new(seed)
   for products in 1..=7 {
     offers = List.filled_by(products, _ => small_offer(edit rng))
+    budget = rng.below(uncut_outlay(offers) + 3)
+    expect Plan(offers, Money.units(budget)) == best(slow_orders(offers, budget))
+  }
+}
+
+// She may have none of it, or anything up to a little more than the ideal.
+fn with_some_on_hand(offer: Offer, edit rng: random.Rng) -> Offer {
+  Offer(offer.forecast, offer.terms, on_hand: rng.below(offer.forecast.best + 3))
+}
+
+test "they're also the slow model's when she has some on hand" (seed: u32) {
+  var rng = random.new(seed)
+  for products in 1..=7 {
+    offers = List.filled_by(products, _ => with_some_on_hand(small_offer(edit rng), edit rng))
     budget = rng.below(uncut_outlay(offers) + 3)
     expect Plan(offers, Money.units(budget)) == best(slow_orders(offers, budget))
   }
@@ -149,8 +164,18 @@ test "ordinary shops are settled, whether their prices are round or not" {
   }
 }
 
+test "ordinary shops are settled when she has some on hand too" {
+  set_time_limit(120s)
+  var rng = random.new(each(0..3))
+  for percent in 5..100 by 10 {
+    bare = List.filled_by(20, _ => ordinary_offer(edit rng, 500 + rng.below(9000)))
+    offers = bare.map(offer => with_some_on_hand(offer, edit rng))
+    expect Plan(offers, Money.units(uncut_outlay(offers) * percent / 100)).is_best
+  }
+}
+
 fn cost_of_all(offers: [Offer], orders: [Int]) -> Int {
-  List.filled_by(offers.size, i => offers[i].forecast.outcome(orders[i]).cost).sum()
+  List.filled_by(offers.size, i => offers[i].outcome(orders[i]).cost).sum()
 }
 
 test "a search that's cut short says so, and its orders are within 1% of the best" {

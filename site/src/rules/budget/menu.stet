@@ -1,6 +1,6 @@
 // A product as the budget sees it: the numbers of cases that are worth ordering, what each takes
 // from the budget, and how much expected cost it saves beside ordering nothing.
-import ../offer { Offer, cost_of }
+import ../offer { Offer }
 import ../order { later_items_add_more }
 import ../sketch { Quantity }
 
@@ -15,7 +15,7 @@ pub type Menu {
   claim @most * @offer.terms.per_case == @offer.uncut
   claim @case_price == @offer.terms.per_case * @offer.terms.cents_each()
   claim @fewest == if @case_price == 0 { @most } else { min(@offer.terms.fewest_cases(), @most) }
-  claim @cost_of_nothing == cost_of(@offer.forecast, 0)
+  claim @cost_of_nothing == @offer.cost_with(0)
 
 // More than the uncut order saves no more, and less of what's free leaves no more to spend.
 pub fn Menu.new(take offer: Offer) -> Menu {
@@ -24,7 +24,7 @@ pub fn Menu.new(take offer: Offer) -> Menu {
   terms = offer.terms
   (most, case_price) = (offer.uncut / terms.per_case, terms.outlay(terms.per_case))
   fewest = if case_price == 0 { most } else { min(terms.fewest_cases(), most) }
-  Menu { cost_of_nothing: offer.forecast.outcome(0).cost, offer, fewest, most, case_price }
+  Menu { cost_of_nothing: offer.outcome(0).cost, offer, fewest, most, case_price }
 }
 
 pub spec fn Menu.has(self, cases: Int) -> Bool { cases == 0 or @fewest <= cases <= @most }
@@ -33,7 +33,7 @@ pub spec fn Menu.spent_on(self, cases: Int) -> Int { cases * @case_price }
 
 pub spec fn Menu.saved_by(self, cases: Int) -> Int {
   opaque
-  cost_of(@offer.forecast, 0) - cost_of(@offer.forecast, cases * @offer.terms.per_case)
+  @offer.cost_with(0) - @offer.cost_with(cases * @offer.terms.per_case)
 }
 
 pub fn Menu.order(self, cases: Int) -> Int { cases * @offer.terms.per_case }
@@ -44,7 +44,7 @@ pub fn Menu.outlay(self, cases: Int) -> Int { cases * @case_price }
 pub fn Menu.saving(self, cases: Int) -> Int {
   claim result == @saved_by(cases)
 
-  @cost_of_nothing - @offer.forecast.outcome(@order(cases)).cost
+  @cost_of_nothing - @offer.outcome(@order(cases)).cost
 }
 
 // What money is worth elsewhere in the shop: this much saving for this many cents.
@@ -119,7 +119,8 @@ proof fn later_cases_gain_less(menu: Menu, rate: Rate, earlier: Int, later: Int)
     <= menu.gained_by(rate, earlier + 1) - menu.gained_by(rate, earlier)
 
   spec (forecast, size) = (menu.offer.forecast, menu.offer.terms.per_case)
-  later_items_add_more(forecast.curve, forecast.costs, earlier * size, later * size, size)
+  spec (smaller, larger) = (menu.offer.on_hand + earlier * size, menu.offer.on_hand + later * size)
+  later_items_add_more(forecast.curve, forecast.costs, smaller, larger, size)
   mul_monotonic(
     menu.saved_by(later + 1) - menu.saved_by(later),
     menu.saved_by(earlier + 1) - menu.saved_by(earlier),
@@ -156,7 +157,7 @@ pub spec fn Menu.match_for(self, order: Int) -> Int {
 pub proof fn is_matched(menu: Menu, order: Quantity) {
   require menu.offer.terms.can_place(order)
 
-  spec (forecast, cases) = (menu.offer.forecast, menu.match_for(order))
+  spec cases = menu.match_for(order)
   claim menu.has(cases) and menu.spent_on(cases) <= order * menu.offer.terms.cents_each()
-  claim menu.saved_by(cases) >= cost_of(forecast, 0) - cost_of(forecast, order)
+  claim menu.saved_by(cases) >= menu.offer.cost_with(0) - menu.offer.cost_with(order)
 }
