@@ -1,6 +1,6 @@
 // What the page tests share: steps that a person takes, and ways to read back what's drawn.
 import json
-import test_tabs { BrowserTab, css, open_blank_tab, open_tab }
+import test_tabs { BrowserTab, css, open_blank_tab, open_tab, role }
 import ./rules/shop { Shop }
 
 const guess_labels: List<Text> = ["Fewest", "Low", "Middle", "High", "Most"]
@@ -39,6 +39,14 @@ pub fn open_shop(shop: Shop) -> BrowserTab {
 pub fn enter_costs(tab: BrowserTab, leftover: Str, missed: Str) {
   enter(tab, "Each leftover", leftover)
   enter(tab, "Each missed sale", missed)
+}
+
+// The sheet may have a column with this field's name.
+pub fn on_hand(tab: BrowserTab) -> Text { tab.value(role(:field, "On hand")) }
+
+pub fn enter_on_hand(tab: BrowserTab, text: Str) {
+  tab.type(role(:field, "On hand"), text)
+  tab.press("enter")
 }
 
 // Opens the supplier's terms first, if they're folded away.

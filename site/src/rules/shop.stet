@@ -3,7 +3,7 @@ import json { Json }
 import ./bets { Bet }
 import ./order { Costs }
 import ./plan { Budget }
-import ./sketch { Point, Sketch }
+import ./sketch { Point, Quantity, Sketch }
 import ./terms { Terms }
 
 pub data Product is Json {
@@ -13,6 +13,7 @@ pub data Product is Json {
   costs: Costs,
   accepted: List<Bet> = [],
   terms: Terms = Terms {},
+  on_hand: Quantity = 0,
 }
 
 pub fn Product.title(self) -> Text {

@@ -59,9 +59,10 @@ pub live plan = if @is_reshaping {
 }
 
 pub live order = @plan.orders[@place]
+pub live stock = @product.on_hand + @order
 
 fn offer_for(product: Product, sketch: Sketch) -> Offer {
-  Offer(Forecast(sketch, product.costs), product.terms)
+  Offer(Forecast(sketch, product.costs), product.terms, on_hand: product.on_hand)
 }
 
 fn with_others(offer: Offer) -> List<Offer> {

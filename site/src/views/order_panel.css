@@ -5,6 +5,11 @@
   gap: 0.75rem;
 }
 
+.on-hand, .on-hand :global(label) { display: flex; flex-flow: row wrap; align-items: center }
+.on-hand { gap: 0.15rem 0.75rem }
+.on-hand :global(input) { width: 6rem; margin-left: 0.5rem }
+small { color: var(--muted-foreground); font-size: 0.75rem }
+
 .verdict {
   display: flex;
   flex-wrap: wrap;

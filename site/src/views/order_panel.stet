@@ -1,4 +1,5 @@
 import locale
+import ./items_field { ItemsField }
 import ./money_field { MoneyField }
 import ./seasons { Seasons }
 import ./terms_fields { TermsFields }
@@ -9,7 +10,7 @@ import ../rules/order { Cost, cost_of_one_more, max_cost_cents }
 import ../state/desk
 
 pub view OrderPanel() {
-  live chosen = desk.forecast.outcome(desk.order)
+  live chosen = desk.offer.outcome(desk.order)
 
   <section class="panel">
     <h2 data-step="3">"What does a wrong guess cost?"</h2>
@@ -27,9 +28,18 @@ pub view OrderPanel() {
         on.change={desk.change(it => it.costs.missed = value)}
       />
     </div>
+    <div class="on-hand">
+      <ItemsField
+        label="On hand"
+        items={desk.product.on_hand}
+        fewest={0}
+        on.change={desk.change(it => it.on_hand = value)}
+      />
+      <small>"What you already have"</small>
+    </div>
     <TermsFields/>
     <div class="verdict">
-      <p class="order" role="status">"Order " <strong>{@chosen.stock.with_commas()}</strong></p>
+      <p class="order" role="status">"Order " <strong>{desk.order.with_commas()}</strong></p>
       <p class="reason">{reason(desk.offer, desk.order)}</p>
     </div>
     <dl class="outcome">

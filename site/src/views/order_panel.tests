@@ -1,5 +1,7 @@
-import test_tabs { css, open_tab }
-import ../reading { enter, enter_costs, enter_guesses, open_flat }
+import test_tabs { css, open_blank_tab, open_tab, role }
+import ../reading {
+  enter, enter_costs, enter_guesses, enter_on_hand, guesses, on_hand, open_flat, orders,
+}
 
 with test_tabs
 
@@ -50,4 +52,58 @@ test "a cost that isn't an amount changes nothing" {
   enter(tab, "Each leftover", each("", "-1", "cheap", "100000.01"))
   tab.focus("Low")
   expect tab.value("Each leftover") == "9.00" and tab.texts(css(".order")) == ["Order 70"]
+}
+
+test "what's on hand comes off the order, and the figures are about her whole stock" {
+  (had, order, figures) = each(
+    ("30", "120", "29.6% 33.7 12.5 $566.82"),
+    ("149", "1", "29.6% 33.7 12.5 $566.82"),
+    ("150", "0", "29.6% 33.7 12.5 $566.82"),
+    ("200", "0", "10% 74.4 3.2 $735.60"),
+  )
+  tab = open_tab("/")
+  bet = tab.texts(css(".ticket"))
+  enter_on_hand(tab, had)
+  expect tab.texts(css(".order")) == ["Order {order}"]
+  expect tab.texts(css(".outcome dd")).join(" ") == figures
+  expect guesses(tab) == "20 70 120 200 300" and bet.size == 2 and tab.texts(css(".ticket")) == bet
+  tab.click("Undo")
+  expect tab.texts(css(".order")) == ["Order 150"] and on_hand(tab) == "0"
+}
+
+test "she may have more on hand than her most" {
+  tab = open_tab("/")
+  tab.click(role(:tab, "Gift hampers"))
+  enter_on_hand(tab, "40")
+  expect tab.texts(css(".order")) == ["Order 0"]
+  expect tab.texts(css(".outcome dd")) == ["0%", "29.9", "0", "$1,795.78"]
+  tab.click("New product")
+  expect on_hand(tab) == "0"
+}
+
+test "On hand takes a whole number up to 100,000, and says so if it's given anything else" {
+  tab = open_tab("/")
+  enter_on_hand(tab, "1,000")
+  expect on_hand(tab) == "1000"
+  enter_on_hand(tab, "100,000")
+  expect tab.texts(css(".order")) == ["Order 0"]
+  expect tab.texts(css(".outcome dd"))[3] == "$898,840.76"
+  typed = each("-1", "2.5", "100,001")
+  enter_on_hand(tab, typed)
+  refusal = "On hand: “{typed}” isn't valid. Enter a whole number from 0 to 100,000."
+  expect tab.has_text(css(".toasts"), refusal) and on_hand(tab) == "100000"
+}
+
+test "a shop that was saved before she could have any on hand opens with the orders that it had" {
+  tab = open_blank_tab()
+  tab.store(
+    :local,
+    "shop",
+    `{"products":[{"id":1,"name":"Holly","sketch":{"points":[{"percent":0,"at_most":19},`
+      + `{"percent":10,"at_most":70},{"percent":50,"at_most":120},{"percent":90,"at_most":200},`
+      + `{"percent":100,"at_most":300}]},"costs":{"leftover":9.00,"missed":21.00},"accepted":[],`
+      + `"terms":{"price":12.00,"per_case":24,"minimum":0}}],"budget":1500.00}`,
+  )
+  tab.visit("/")
+  expect tab.value("Product name") == "Holly" and on_hand(tab) == "0" and orders(tab) == "120"
 }

@@ -13,7 +13,17 @@ import ../rules/shop { Product }
 import ../state/desk
 
 // There are no `cases` of single items, and no `outlay` without a price. That's in cents.
-data Line { id: Int, name: Text, outcome: Outcome, per_case: Int, cases: Int?, outlay: Int? }
+data Line {
+  id: Int,
+  name: Text,
+  on_hand: Int,
+  order: Int,
+  outcome: Outcome,
+  per_case: Int,
+  cases: Int?,
+  outlay: Int?,
+}
+
 Line is fields.Fields
 
 fn line_for(product: Product, offer: Offer, order: Int) -> Line {
@@ -21,7 +31,9 @@ fn line_for(product: Product, offer: Offer, order: Int) -> Line {
   Line {
     id: product.id,
     name: product.title(),
-    outcome: offer.forecast.outcome(order),
+    on_hand: offer.on_hand,
+    order,
+    outcome: offer.outcome(order),
     per_case: terms.per_case,
     cases: if terms.per_case > 1 { order / terms.per_case } else { none },
     outlay: terms.price.map(_ => terms.outlay(order)),
@@ -29,7 +41,7 @@ fn line_for(product: Product, offer: Offer, order: Int) -> Line {
 }
 
 fn Line.copied(self) -> Text {
-  order = "{@name}: {@outcome.stock}"
+  order = "{@name}: {@order}"
   match @cases {
     none | some(0) => order
     some(1) => "{order} (1 case of {@per_case})"
@@ -42,12 +54,14 @@ pub view OrderSheet() {
     line_for(desk.products[i], desk.offers[i], desk.plan.orders[i])
   })
 
-  // A shop that has no use for cases or prices doesn't see their columns.
+  // A shop that has nothing on hand, or no use for cases or prices, doesn't see their columns.
+  live has_any_on_hand = @lines.any(line => line.on_hand > 0)
   live has_cases = @lines.any(line => line.cases is not none)
   live has_prices = @lines.any(line => line.outlay is not none)
   live columns = [
     data_table.column("name", "Product"),
-    data_table.column("outcome.stock", "Order"),
+    data_table.column("on_hand", "On hand", hidden: not @has_any_on_hand),
+    data_table.column("order", "Order"),
     data_table.column("cases", "Cases", hidden: not @has_cases),
     data_table.column("outlay", "Outlay", hidden: not @has_prices),
     data_table.column("outcome.runs_short", "Risk of shortage"),
@@ -75,7 +89,8 @@ pub view OrderSheet() {
     <data_table.Table table={@table} label="Order sheet">
       view cell(line, field) {
         match field {
-          "outcome.stock" => <b>{line.outcome.stock.with_commas()}</b>
+          "on_hand" => "{line.on_hand.with_commas()}"
+          "order" => <b>{line.order.with_commas()}</b>
           "cases" => if line.cases is some(cases) {
             "{cases.with_noun("case")} of {line.per_case.with_commas()}"
           }

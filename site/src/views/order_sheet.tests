@@ -1,5 +1,8 @@
 import test_tabs { css, open_tab, role }
-import ../reading { enter, enter_costs, enter_term, guesses, move_to, open_flat, open_shop, orders }
+import ../reading {
+  enter, enter_costs, enter_on_hand, enter_term, guesses, move_to, on_hand, open_flat, open_shop,
+  orders,
+}
 import ../rules/order { Costs }
 import ../rules/samples { flat, near_twins, twenty_products }
 import ../rules/shop { Shop }
@@ -209,4 +212,61 @@ test "the totals and the budget take in the products on the sheet's other pages"
   enter(tab, "Budget", "36,000")
   expect tab.texts(css(".totals dd"))[1] == "$36,000.00"
     and tab.texts(css(".order")) == ["Order 100"]
+}
+
+test "the sheet has a column for what's on hand just while there's any, and counts only the order" {
+  tab = open_tab("/")
+  expect not tab.texts(css("th")).has("On hand")
+  enter_on_hand(tab, "30")
+  expect tab.texts(css("th button"))[..3] == ["Product", "On hand", "Order"]
+  expect tab.texts(css("tbody tr")) == [
+    "Wreaths 30 120 $1,440.00 29.6% 33.7 $566.82",
+    "Sleds 0 39 $780.00 53.1% 8 $558.19",
+    "Gift hampers 0 8 $520.00 59% 0.9 $159.78",
+  ]
+  expect tab.texts(css(".totals dd")) == ["$2,740.00", "$1,284.79"]
+  tab.click("Copy the orders")
+  expect tab.copied() == "Wreaths: 120\nSleds: 39\nGift hampers: 8"
+  tab.click(css("th button", text: "On hand"))
+  tab.click("Undo")
+  expect orders(tab) == "150 39 8" and not tab.texts(css("th")).has("On hand")
+}
+
+test "the cases, the sorting and the copy go by the order, and not by her stock" {
+  tab = open_tab("/")
+  enter_on_hand(tab, "126")
+  enter_term(tab, "Items per case", "24")
+  tab.click(role(:tab, "Gift hampers"))
+  enter_on_hand(tab, "40")
+  tab.click(css("th button", text: "Order"))
+  expect tab.texts(css("tbody tr"))[0] == "Gift hampers 40 0 $0.00 0% 29.9 $1,795.78"
+  tab.click("Copy the orders")
+  expect tab.copied() == "Gift hampers: 0\nWreaths: 24 (1 case of 24)\nSleds: 39"
+}
+
+test "what's on hand takes nothing from the budget, in any tab and after a reload" {
+  (tab, other) = (open_tab("/"), open_tab("/"))
+  enter_on_hand(tab, "30")
+  tab.click(role(:tab, "Sleds"))
+  enter_on_hand(tab, "9")
+  expect orders(tab) == "120 30 8" and tab.texts(css(".totals dd")) == ["$2,560.00", "$1,284.79"]
+  enter(tab, "Budget", "$3,000")
+  if each(false, true) { tab.reload() }
+  for it in [tab, other] {
+    expect orders(it) == "120 30 8" and it.count(css(".cut")) == 0
+    expect it.texts(css(".totals dd")) == ["$440.00", "$2,560.00", "$1,284.79"]
+  }
+
+  expect [tab, other].map(on_hand) == ["9", "30"]
+}
+
+// These 30 and 9 would cost $540, so her stocks are those that $2,000 buys with bare shelves.
+test "a budget that cuts counts on what's on hand" {
+  var shop = Shop { ..Shop.example(), budget: 1460.00 }
+  (shop.products[0].on_hand, shop.products[1].on_hand) = (30, 9)
+  tab = open_shop(shop)
+  expect orders(tab) == "92 8 3"
+  expect tab.texts(css(".totals dd")) == ["$1.00", "$1,459.00", "$1,528.26"]
+  expect tab.texts(css(".cut"))
+    == ["The uncut orders would need $2,560.00. The cut adds $243.47 of expected cost."]
 }

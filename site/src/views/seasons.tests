@@ -21,7 +21,7 @@ test "the seasons of a flat curve want 3, 8, 13 and so on, and each bar is as ta
 test "the keyboard can find out what happens in a season" {
   tab = open_flat()
   enter_costs(tab, "27", "73")
-  for _ in 0..2 { tab.press("tab") }  // The supplier's terms come first.
+  for _ in 0..3 { tab.press("tab") }  // What's on hand and the supplier's terms come first.
   wait(1s)
   expect tab.texts(role(:tooltip)) == ["People want 3, so you have 70 left over"]
 }

@@ -7,6 +7,3 @@ summary .muted { margin-left: 0.3rem; font-weight: 400 }
   gap: 0.5rem 0.75rem;
   margin-top: 0.5rem;
 }
-
-label { gap: 0.15rem }
-input { width: 100%; min-width: 0; font-weight: 600 }

@@ -1,9 +1,8 @@
 // The supplier's terms stay folded away until she wants them, with a line that says what they are.
-import ./entries
+import ./items_field { ItemsField }
 import ./money_field { MoneyField }
 import ./words
 import ../rules/order { max_cost_cents }
-import ../rules/sketch { max_quantity }
 import ../rules/terms { Terms }
 import ../state/desk
 
@@ -37,17 +36,6 @@ pub view TermsFields() {
       />
     </div>
   </details>
-}
-
-view ItemsField(label: Str, items: Int, fewest: Int, on.change: Int) {
-  <label>
-    {label}
-    <input
-      inputmode="numeric"
-      value="{items}"
-      on.change={on.change(entries.whole_number(label, value, fewest, max_quantity) else return)}
-    />
-  </label>
 }
 
 fn summary(terms: Terms) -> Text {
