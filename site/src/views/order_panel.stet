@@ -64,19 +64,36 @@ view CostField(label: Str, hint: Str, cost: Cost, on.change: Cost) {
 
 fn reason(offer: Offer, order: Int) -> Text {
   (forecast, terms) = (offer.forecast, offer.terms)
-  if order == forecast.best { return reason_for_ideal(forecast) }
+  (ideal, had) = (forecast.best.with_commas(), offer.on_hand.with_commas())
+  extra = words.money(offer.outcome(order).cost - forecast.outcome(forecast.best).cost)
+  if offer.on_hand > forecast.best {
+    return "The ideal stock is {ideal}, but you already have {had}."
+      + " Your expected cost is {extra} more than the ideal's."
+  }
+
+  shelves = "The ideal stock is {ideal}, and you have {had}."
+  if order == offer.shortfall() {
+    if offer.on_hand == 0 { return reason_for_ideal(forecast, "This") }
+    return "{shelves} {reason_for_ideal(forecast, "The ideal")}"
+  }
+
   obstacles = offer.obstacles(order).map(obstacle => match obstacle {
     :cases => "it comes in cases of {terms.per_case.with_commas()}"
     :minimum => "the minimum order is {terms.minimum.with_commas()}"
     :budget => "your budget doesn't cover everything"
   })
 
-  extra = words.money(forecast.outcome(order).cost - forecast.outcome(forecast.best).cost)
-  "The ideal is {forecast.best.with_commas()}, but {locale.list(obstacles)}."
-    + " This order's expected cost is {extra} more."
+  aim = if offer.on_hand == 0 {
+    "The ideal is {ideal}"
+  } else {
+    "{shelves} That calls for {offer.shortfall().with_commas()} more"
+  }
+
+  "{aim}, but {locale.list(obstacles)}. This order's expected cost is {extra} more."
 }
 
-fn reason_for_ideal(forecast: Forecast) -> Text {
+// `subject` is what to call the ideal, at the start of a sentence.
+fn reason_for_ideal(forecast: Forecast, subject: Str) -> Text {
   needed =
     forecast.break_even() else return "With no costs, every order ties, and the smallest wins."
   if forecast.costs.missed == 0.00 {
@@ -91,6 +108,6 @@ fn reason_for_ideal(forecast: Forecast) -> Text {
   if cost_of_one_more(forecast.curve, forecast.costs, forecast.best) == 0 {
     "{aim} One more would cost just the same, and a tie goes to the smaller order."
   } else {
-    "{aim} This is where your curve gets there."
+    "{aim} {subject} is where your curve gets there."
   }
 }

@@ -1,6 +1,6 @@
 import test_tabs { css, open_blank_tab, open_tab, role }
 import ../reading {
-  enter, enter_costs, enter_guesses, enter_on_hand, guesses, on_hand, open_flat, orders,
+  enter, enter_costs, enter_guesses, enter_on_hand, enter_term, guesses, on_hand, open_flat, orders,
 }
 
 with test_tabs
@@ -69,6 +69,37 @@ test "what's on hand comes off the order, and the figures are about her whole st
   expect guesses(tab) == "20 70 120 200 300" and bet.size == 2 and tab.texts(css(".ticket")) == bet
   tab.click("Undo")
   expect tab.texts(css(".order")) == ["Order 150"] and on_hand(tab) == "0"
+}
+
+test "the reason gives the ideal and what she has, and what it costs to have more" {
+  tab = open_tab("/")
+  for had in ["30", "150"] {
+    enter_on_hand(tab, had)
+    expect tab.texts(css(".reason")) == [
+      "The ideal stock is 150, and you have {had}. At these costs, your chance of having enough"
+        + " should reach 70%. The ideal is where your curve gets there.",
+    ]
+  }
+
+  enter_on_hand(tab, "200")
+  if each(false, true) { enter_term(tab, "Items per case", "24") }
+  expect tab.texts(css(".reason")) == [
+    "The ideal stock is 150, but you already have 200."
+      + " Your expected cost is $168.79 more than the ideal's.",
+  ]
+}
+
+test "the reason names what's in the way of the rest" {
+  tab = open_tab("/")
+  enter_on_hand(tab, "30")
+  enter_term(tab, "Items per case", "24")
+  expect tab.texts(css(".order")) == ["Order 120"] and not tab.has_text(css(".reason"), "cases")
+  enter_term(tab, "Items per case", "38")
+  expect tab.texts(css(".order")) == ["Order 114"]
+  expect tab.texts(css(".reason")) == [
+    "The ideal stock is 150, and you have 30. That calls for 120 more, but it comes in cases of 38."
+      + " This order's expected cost is $2.89 more.",
+  ]
 }
 
 test "she may have more on hand than her most" {

@@ -1,14 +1,21 @@
-// An average hides how differently a season can go, so this shows the order in twenty of them.
+// An average hides how differently a season can go, so this shows her stock in twenty of them.
 import widgets/list_keys
 import ../state/desk
 
 const season_count = 20
 
 pub view Seasons() {
-  live order = desk.order
+  live stock = desk.stock
+  live has_any_on_hand = desk.product.on_hand > 0
+  live subject = if @has_any_on_hand {
+    "Your stock of {@stock.with_commas()}"
+  } else {
+    "This order"
+  }
+
   live seasons = desk.forecast.curve.typical_seasons(season_count)
-  live most_left = max(@order - @seasons[0], 0)
-  live most_missed = max(@seasons[season_count - 1] - @order, 0)
+  live most_left = max(@stock - @seasons[0], 0)
+  live most_missed = max(@seasons[season_count - 1] - @stock, 0)
 
   // An item's height, as a percent of the picture's.
   live scale = 100.0 / F64(@most_left + @most_missed)
@@ -23,7 +30,7 @@ pub view Seasons() {
   }
 
   <figure>
-    <figcaption><h3>"This order, in {season_count} equally likely seasons"</h3></figcaption>
+    <figcaption><h3>"{@subject}, in {season_count} equally likely seasons"</h3></figcaption>
     <div class="seasons">
       for i, wanted in @seasons key i {
         <div
@@ -31,35 +38,35 @@ pub view Seasons() {
           class="season"
           role="img"
           tabindex={if i == 0 { 0 } else { -1 }}
-          aria-label={story(@order, wanted)}
-          data-tip={story(@order, wanted)}
+          aria-label={story(@stock, wanted, @has_any_on_hand)}
+          data-tip={story(@stock, wanted, @has_any_on_hand)}
           on.keydown={step_from(i, event)}
         >
           <div
             class="bar"
-            class.short={wanted > @order}
-            style.height="{F64((@order - wanted).abs()) * @scale}%"
-            style.bottom="{F64(@most_missed - max(wanted - @order, 0)) * @scale}%"
+            class.short={wanted > @stock}
+            style.height="{F64((@stock - wanted).abs()) * @scale}%"
+            style.bottom="{F64(@most_missed - max(wanted - @stock, 0)) * @scale}%"
           ></div>
         </div>
       }
     </div>
     <p class="key">
-      <span class="over">"Leftovers in {@seasons.count(wanted => wanted < @order)}"</span>
-      <span class="short">"Missed sales in {@seasons.count(wanted => wanted > @order)}"</span>
+      <span class="over">"Leftovers in {@seasons.count(wanted => wanted < @stock)}"</span>
+      <span class="short">"Missed sales in {@seasons.count(wanted => wanted > @stock)}"</span>
     </p>
   </figure>
 }
 
-fn story(order: Int, wanted: Int) -> Text {
+fn story(stock: Int, wanted: Int, has_any_on_hand: Bool) -> Text {
   opening = "People want {wanted.with_commas()}"
-  if wanted < order {
-    return "{opening}, so you have {(order - wanted).with_commas()} left over"
+  if wanted < stock {
+    return "{opening}, so you have {(stock - wanted).with_commas()} left over"
   }
 
-  if wanted > order {
-    return "{opening}, so you miss {(wanted - order).with_noun("sale", "sales")}"
+  if wanted > stock {
+    return "{opening}, so you miss {(wanted - stock).with_noun("sale", "sales")}"
   }
 
-  "{opening}, just what you ordered"
+  if has_any_on_hand { "{opening}, just what you have" } else { "{opening}, just what you ordered" }
 }
