@@ -1,5 +1,5 @@
 import test_tabs { BrowserTab, css, open_tab, role }
-import ./reading { enter, enter_term }
+import ./reading { enter, enter_on_hand, enter_term }
 
 with test_tabs
 
@@ -16,6 +16,12 @@ test "the page fits a phone, even with long names and large numbers" {
   }
 
   enter(tab, "Budget", "10000000")
+  for width in [360, 680] {
+    tab.resize(width, 740)
+    expect not tab.overflows_horizontally(css("html"))
+  }
+
+  enter_on_hand(tab, "100000")
   for width in [360, 680] {
     tab.resize(width, 740)
     expect not tab.overflows_horizontally(css("html"))

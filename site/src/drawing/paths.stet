@@ -2,8 +2,8 @@
 import ./axis { Axis, round_step }
 import ../rules/curve { Curve, certain, one_percent }
 import ../rules/forecast { Forecast }
-import ../rules/sketch { Sketch }
-import ../rules/terms { Terms }
+import ../rules/offer { Offer }
+import ../rules/sketch { Sketch, max_quantity }
 
 // A chart is at most about a thousand pixels wide, so more corners than this wouldn't show.
 const max_samples = 500
@@ -55,31 +55,33 @@ pub fn cost_ceiling(forecast: Forecast, axis: Axis) -> Int {
   max(highest.ceil_div(step), 1) * step
 }
 
-fn cost_corners(forecast: Forecast, axis: Axis, orders: [Int]) -> List<Corner> {
+fn cost_corners(forecast: Forecast, axis: Axis, stocks: [Int]) -> List<Corner> {
   scale = 100.0 / F64(cost_ceiling(forecast, axis))
-  orders.map(n => Corner { x: axis.center_of(n), height: F64(forecast.outcome(n).cost) * scale })
+  stocks.map(n => Corner { x: axis.center_of(n), height: F64(forecast.outcome(n).cost) * scale })
 }
 
-pub fn costs(forecast: Forecast, order: Int, axis: Axis) -> Trace {
-  orders = samples(axis, [forecast.best, order].filter(n => axis.has(n)))
-  trace_of(cost_corners(forecast, axis, orders))
+pub fn costs(forecast: Forecast, stock: Int, axis: Axis) -> Trace {
+  stocks = samples(axis, [forecast.best, stock].filter(n => axis.has(n)))
+  trace_of(cost_corners(forecast, axis, stocks))
 }
 
-// The orders that she can place, along the line of costs. Each has a dot, unless they're single
-// items or too many to tell apart. Then a line joins the first to the last.
+// The orders that she can place, along the line of costs at the stocks that they'd bring her to.
+// Each has a dot, unless they're single items or too many to tell apart. Then a line joins the
+// first to the last.
 pub data Placeable { dots: Text, line: Text }
 
-pub fn placeable(forecast: Forecast, terms: Terms, axis: Axis) -> Placeable {
-  size = terms.per_case
-  (fewest, most) = (max(terms.fewest_cases(), axis.from.ceil_div(size)), axis.to / size)
-  var dotted: List<Int> = if axis.has(0) { [0] } else { [] }
+pub fn placeable(offer: Offer, axis: Axis) -> Placeable {
+  (forecast, size, on_hand) = (offer.forecast, offer.terms.per_case, offer.on_hand)
+  fewest = max(offer.terms.fewest_cases(), (axis.from - on_hand).ceil_div(size))
+  most = min(axis.to - on_hand, max_quantity).floor_div(size)
+  var dotted: List<Int> = if axis.has(on_hand) { [on_hand] } else { [] }
   var joined = ""
   if fewest >= most or (size > 1 and most - fewest < max_samples) {
-    for cases in fewest..=most { dotted.push(cases * size) }
+    for cases in fewest..=most { dotted.push(on_hand + cases * size) }
   } else {
-    (first, last) = (fewest * size, most * size)
-    orders = samples(axis, [first, last, forecast.best]).filter(n => first <= n <= last)
-    joined = line(cost_corners(forecast, axis, orders))
+    (first, last) = (on_hand + fewest * size, on_hand + most * size)
+    stocks = samples(axis, [first, last, forecast.best]).filter(n => first <= n <= last)
+    joined = line(cost_corners(forecast, axis, stocks))
   }
 
   dots = cost_corners(forecast, axis, dotted).map(at => "{line([at])} h0")

@@ -15,10 +15,10 @@ pub spec fn Terms.can_place(self, order: Int) -> Bool {
 // The smallest order that isn't nothing.
 pub fn Terms.fewest_cases(self) -> Int { max(@minimum.ceil_div(@per_case), 1) }
 
-pub fn Terms.allows(self, order: Quantity) -> Bool {
+pub fn Terms.allows(self, order: Int) -> Bool {
   claim result == @can_place(order)
 
-  order == 0 or (order % @per_case == 0 and order >= @minimum)
+  order == 0 or (order % @per_case == 0 and order >= @minimum and order <= max_quantity)
 }
 
 // In cents. A product with no price adds nothing to what she pays.

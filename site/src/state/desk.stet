@@ -27,7 +27,7 @@ var is_hurried = false
 pub live products = @saved.value.products
 pub live budget = @saved.value.budget
 pub live product: Product = @products.first_where(it => it.id == @chosen_id.value) else @products[0]
-pub live axis = Axis.around(@product.sketch, @saved_order)  // It holds still during a drag.
+pub live axis = Axis.around(@product.sketch, @saved_stock)  // It holds still during a drag.
 pub live sketch = @held?.sketch(@axis) else @product.sketch
 pub live forecast = @offer.forecast
 pub live can_undo = @history.can_undo()
@@ -45,7 +45,7 @@ live saved_offers = with_others(@saved_offer)
 live saved_plan =
   Plan(@saved_offers, @budget, max_steps: if @is_hurried { quick_search } else { full_search })
 
-live saved_order = @saved_plan.orders[@place]
+live saved_stock = @product.on_hand + @saved_plan.orders[@place]
 live is_reshaping = @sketch != @product.sketch
 
 // Every part of the page takes its orders from these, so they all follow a drag together.

@@ -22,7 +22,7 @@ fn step_along(key: KeyEvent) {
   // A point on the curve has its own use for the arrows.
   if not key.target_is_self or key.ctrl or key.meta or key.alt { return }
   (from, to) = (desk.axis.from, desk.axis.to)
-  quantity = @probe else desk.order
+  quantity = @probe else desk.stock
   step = if key.shift { round_step(max((to - from) / 1000, 10)) } else { 1 }
   wanted = match key.key {
     "ArrowLeft" => quantity - step
@@ -38,13 +38,13 @@ fn step_along(key: KeyEvent) {
   key.prevent_default()
 }
 
-// `reading` says what the chart shows at a quantity, which is the order unless she points at
+// `reading` says what the chart shows at a quantity, which is her stock unless she points at
 // another.
 pub view Chart(title: Str, reading: view(Int), children: view(), ...figure) {
   <figure ...>
     <figcaption>
       <h3>{title}</h3>
-      <p class="reading" class.probing={@probe is not none}>reading(@probe else desk.order)</p>
+      <p class="reading" class.probing={@probe is not none}>reading(@probe else desk.stock)</p>
     </figcaption>
     <div
       class="plot"
@@ -62,8 +62,8 @@ pub view Chart(title: Str, reading: view(Int), children: view(), ...figure) {
           <span>{tick.with_commas()}</span>
         </div>
       }
-      if desk.axis.has(desk.order) {
-        <div class="order-line" style.left="{desk.axis.center_of(desk.order)}%"></div>
+      if desk.axis.has(desk.stock) {
+        <div class="order-line" style.left="{desk.axis.center_of(desk.stock)}%"></div>
       }
       if @probe is some(quantity) {
         <div class="probe-line" style.left="{desk.axis.center_of(quantity)}%"></div>

@@ -1,6 +1,7 @@
-import test_tabs { BrowserTab, css, open_tab }
+import test_tabs { BrowserTab, css, open_tab, role }
 import ../reading {
-  corners, enter, enter_costs, enter_guesses, enter_term, is_near, open_flat, passes_through,
+  corners, enter, enter_costs, enter_guesses, enter_on_hand, enter_term, is_near, open_flat,
+  passes_through,
 }
 
 with test_tabs
@@ -190,4 +191,94 @@ test "single items are drawn as a line from the minimum on" {
   line = corners(tab, ".placeable-line")
   expect is_near(line[0].0, 80.5 / 1.21) and is_near(line[line.size - 1].0, 120.5 / 1.21)
   expect corners(tab, ".placeable-dots").size == 1
+}
+
+// `slots` is how many quantities the axis has, from 0 on.
+fn all_mark(tab: BrowserTab, stock: Int, slots: Int) -> Bool {
+  x = 100.0 * (F64(stock) + 0.5) / F64(slots)
+  ["#curve", "#hump", "#cost"].all(chart => is_marked(tab, chart, ".order-line", x, 50.0))
+}
+
+test "the charts mark and read her stock, and the label gives the order and what's on hand" {
+  tab = open_tab("/")
+  enter_on_hand(tab, "30")
+  expect all_mark(tab, 150, 351) and is_marked(tab, "#cost", ".lowest", 150.5 / 3.51, 566.82 / 30.0)
+  expect tab.texts(css(".lowest")) == ["Order 120, with 30 on hand"]
+  expect tab.texts(css(".reading")) == [
+    "150 or fewer: 70.4%",
+    "Exactly 150: 1 in 180",
+    "Ordering 120: $566.82 on average, the lowest",
+  ]
+  tab.press_in(css("#cost .plot"), "right")
+  expect tab.has_text(css("#hump"), "Exactly 151:") and tab.has_text(css("#cost"), "Ordering 121:")
+}
+
+test "all three charts reach a stock that's above her most" {
+  tab = open_tab("/")
+  tab.click(role(:tab, "Gift hampers"))
+  enter_on_hand(tab, "40")
+  expect all_mark(tab, 40, 51) and tab.texts(css(".lowest")) == ["Order 0, with 40 on hand"]
+  expect tab.texts(css("#cost .reading"))
+    == ["Ordering 0: $1,795.78 on average, $1,636.00 above the lowest"]
+}
+
+test "the cost chart reads the order that would bring her to a quantity, unless she has more" {
+  tab = open_flat()
+  enter_costs(tab, "5", "5")
+  enter_on_hand(tab, "20")
+  expect tab.texts(css(".order")) == ["Order 30"] and tab.texts(css(".outcome dd"))[3] == "$125.00"
+
+  // A stock of 20 leaves (1 + … + 19) / 100 = 1.9, and misses (1 + … + 80) / 100 = 32.4.
+  for (quantity, reading) in [
+    (60.0, "Ordering 40: $129.50 on average, $4.50 above the lowest"),
+    (20.0, "Ordering 0: $171.50 on average, $46.50 above the lowest"),
+    (19.0, "You already have more than 19"),
+    (10.0, "You already have more than 10"),
+  ] {
+    plot = css("#cost .plot")
+    tab.point_at(plot, tab.bounding_box(plot).width * (quantity + 0.5) / 121.0, 10.0)
+    expect tab.texts(css("#cost .reading")) == [reading]
+  }
+}
+
+test "the orders that she can place are counted from what's on hand" {
+  tab = open_flat()
+  enter_costs(tab, "1", "3")
+  enter_on_hand(tab, "15")
+  expect is_near(corners(tab, ".placeable-line")[0].0, 16.5 / 1.21)
+  enter_term(tab, "Items per case", "50")
+  dots = corners(tab, ".placeable-dots")
+  expect dots.size == 3 and tab.texts(css(".lowest")) == ["Order 50, with 15 on hand"]
+  for i, stock in [15.0, 65.0, 115.0] { expect is_near(dots[i].0, (stock + 0.5) / 1.21) }
+  expect not tab.has_text(css("#cost"), "can't place")
+  for key in ["end", "pagedown"] { tab.press_in(css("#cost .plot"), key) }
+  expect tab.texts(css("#cost .reading"))
+    == ["Ordering 85: $49.50 on average, $12.00 above the lowest. You can't place this order."]
+}
+
+test "the charts reach a stock of over 100,000, but mark no order of over 100,000" {
+  tab = open_tab("/")
+  enter_guesses(tab, [1, 10_000, 50_000, 90_000, 100_000])
+  enter_costs(tab, "0", "1")
+  enter_term(tab, "Items per case", "35,000")
+  enter_on_hand(tab, "45,000")
+  expect tab.texts(css(".lowest")) == ["Order 70,000, with 45,000 on hand"]
+  expect all_mark(tab, 115_000, 140_001)
+  enter_term(tab, "Items per case", "15,000")
+  enter_on_hand(tab, "15,000")
+  expect all_mark(tab, 105_000, 120_001) and corners(tab, ".placeable-dots").size == 7
+  tab.press_in(css("#cost .plot"), "end")
+  expect tab.texts(css("#cost .reading"))
+    == ["Ordering 105,000: $0.00 on average, tied for the lowest. You can't place this order."]
+}
+
+test "the longer label stays on a phone's cost chart, wherever her stock is" {
+  tab = open_tab("/")
+  tab.resize(360, 740)
+  enter(tab, "Budget", "0")
+  for had in ["1", "45", "150", "305", "100,000"] {
+    enter_on_hand(tab, had)
+    (plot, label) = (tab.bounding_box(css("#cost .plot")), tab.bounding_box(css(".lowest span")))
+    expect label.x >= plot.x and label.x + label.width <= plot.x + plot.width and label.y >= plot.y
+  }
 }

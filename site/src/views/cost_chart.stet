@@ -1,16 +1,18 @@
 import ./chart { Chart, Level, Shapes }
 import ./words
 import ../drawing/paths
-import ../rules/forecast { Forecast }
+import ../rules/offer { Offer }
 import ../state/desk
 
 pub view CostChart() {
   live ceiling = paths.cost_ceiling(desk.forecast, desk.axis)
-  live shape = paths.costs(desk.forecast, desk.order, desk.axis)
-  live chosen = desk.forecast.outcome(desk.order)
+  live shape = paths.costs(desk.forecast, desk.stock, desk.axis)
+  live chosen = desk.offer.outcome(desk.order)
   live terms = desk.product.terms
-  live is_limited = @terms.per_case > 1 or @terms.minimum > 1
-  live placeable = paths.placeable(desk.forecast, @terms, desk.axis)
+  live on_hand = desk.product.on_hand
+  live is_limited = @terms.per_case > 1 or @terms.minimum > 1 or @on_hand > 0
+  live placeable = paths.placeable(desk.offer, desk.axis)
+  live measure = if @on_hand > 0 { "stock" } else { "order" }
 
   <Chart
     id="cost"
@@ -18,13 +20,10 @@ pub view CostChart() {
     class.limited={@is_limited}
     title="What each order would cost you"
   >
-    view reading(order) {
-      {comparison(desk.forecast, order)}
-      if not @terms.allows(order) { ". You can't place this order." }
-    }
+    view reading(stock) { {reading_at(desk.offer, stock)} }
     <Level height={0.0} label="$0"/>
     <Level height={100.0} label={words.round_money(@ceiling)}/>
-    <Shapes label="The expected cost of each order, which is lowest at {desk.forecast.best}">
+    <Shapes label="The expected cost of each {@measure}, which is lowest at {desk.forecast.best}">
       <path class="wash" d={@shape.area}/>
       <path class="line" d={@shape.line}/>
       if @is_limited {
@@ -41,19 +40,31 @@ pub view CostChart() {
         style.left="{desk.axis.center_of(@chosen.stock)}%"
         style.bottom="{100.0 * F64(@chosen.cost) / F64(@ceiling)}%"
       >
-        <span>"Order {@chosen.stock.with_commas()}"</span>
+        if @on_hand > 0 {
+          // It's too long to center, so it slides along itself to stay on the chart.
+          <span style.translate="{-desk.axis.center_of(@chosen.stock)}%">
+            "Order {desk.order.with_commas()}, with {@on_hand.with_commas()} on hand"
+          </span>
+        } else {
+          <span>"Order {desk.order.with_commas()}"</span>
+        }
       </div>
     }
   </Chart>
   if @is_limited {
-    <p class="key">"The solid marks are the orders that you can place."</p>
+    <p class="key">
+      if @on_hand > 0 { "The scale counts what's on hand too. " }
+      "The solid marks are the orders that you can place."
+    </p>
   }
 }
 
-fn comparison(forecast: Forecast, order: Int) -> Text {
-  cost = forecast.outcome(order).cost
+fn reading_at(offer: Offer, stock: Int) -> Text {
+  (forecast, order) = (offer.forecast, stock - offer.on_hand)
+  if order < 0 { return "You already have more than {stock.with_commas()}" }
+  cost = forecast.outcome(stock).cost
   extra = cost - forecast.outcome(forecast.best).cost
-  verdict = if order == forecast.best {
+  verdict = if stock == forecast.best {
     "the lowest"
   } else if extra == 0 {
     "tied for the lowest"
@@ -61,5 +72,6 @@ fn comparison(forecast: Forecast, order: Int) -> Text {
     "{words.money(extra)} above the lowest"
   }
 
-  "Ordering {order.with_commas()}: {words.money(cost)} on average, {verdict}"
+  reading = "Ordering {order.with_commas()}: {words.money(cost)} on average, {verdict}"
+  if offer.terms.allows(order) { reading } else { "{reading}. You can't place this order." }
 }
