@@ -1,7 +1,7 @@
 // A product's forecast beside its supplier's terms and what she has on hand, and the best order
 // that she can place.
 import ./forecast { Forecast, Outcome }
-import ./order { expected_cost, nearer_is_cheaper }
+import ./order { expected_cost, later_items_add_more, nearer_is_cheaper }
 import ./sketch { Quantity, max_quantity }
 import ./terms { Terms, placed_in_cases }
 
@@ -13,6 +13,7 @@ pub type Offer {
   pub readonly uncut: Quantity,
 }
   claim is_best_to_place(@forecast, @terms, @on_hand, @uncut)
+  claim @on_hand < @forecast.best or @uncut == 0
 
 // An order is judged by the stock that it brings her to, in which old and new items are alike.
 spec fn cost_of(forecast: Forecast, on_hand: Int, order: Int) -> Int {
@@ -40,7 +41,31 @@ pub fn Offer.new(take forecast: Forecast, terms: Terms, on_hand: Quantity = 0) -
   claim if terms.can_place(forecast.best - on_hand) { result.uncut == forecast.best - on_hand }
 
   uncut = best_to_place(forecast, terms, on_hand)
+  proof nearer_is_cheaper(forecast.curve, forecast.costs, on_hand, on_hand + uncut)
   Offer { forecast: Frozen.of(forecast), terms, on_hand, uncut }
+}
+
+// With nothing on hand, an order is judged as it was before she could have any.
+pub proof fn bare_shelves_change_nothing(offer: Offer, order: Quantity) {
+  require offer.on_hand == 0
+  claim offer.cost_with(order) == expected_cost(offer.forecast.curve, offer.forecast.costs, order)
+  claim offer.outcome(order) == offer.forecast.outcome(order)
+}
+
+// Whatever the terms, finding more on her shelves never has her buy more.
+pub proof fn having_more_orders_no_more(bare: Offer, stocked: Offer) {
+  require identical(bare.forecast, stocked.forecast) and bare.terms == stocked.terms
+  require bare.on_hand <= stocked.on_hand
+  claim stocked.uncut <= bare.uncut
+
+  if stocked.uncut <= bare.uncut { return }
+  later_items_add_more(
+    bare.forecast.curve,
+    bare.forecast.costs,
+    bare.on_hand + bare.uncut,
+    stocked.on_hand + bare.uncut,
+    stocked.uncut - bare.uncut,
+  )
 }
 
 // How many more would bring her up to the ideal.

@@ -57,6 +57,11 @@ pub fn Plan.new(offers: [Offer], budget: Budget?, max_steps: Int = full_search) 
   // She can place every order, and together they never cost more than her budget.
   claim can_place_all(offers, result.orders) and can_pay(offers, result.orders, budget)
 
+  // She's never told to order less than nothing, or any of what she has enough of already.
+  claim every i, order in result.orders {
+    order >= 0 and (offers[i].on_hand < offers[i].forecast.best or order == 0)
+  }
+
   // Unless it says otherwise, no other such orders have a lower total expected cost.
   claim if result.is_best { is_cheapest(offers, result.orders, budget) }
 
