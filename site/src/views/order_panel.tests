@@ -138,3 +138,20 @@ test "a shop that was saved before she could have any on hand opens with the ord
   tab.visit("/")
   expect tab.value("Product name") == "Holly" and on_hand(tab) == "0" and orders(tab) == "120"
 }
+
+test "the largest stock and costs are as worked out by hand" {
+  tab = open_tab("/")
+  enter_guesses(tab, [99_997, 99_997, 99_998, 99_999, 100_000])
+  enter_costs(tab, "0", "100000")
+  enter_term(tab, "Items per case", "100000")
+  enter_on_hand(tab, "99999")
+  expect tab.texts(css(".order")) == ["Order 100,000"]
+  expect tab.is_visible("Your stock of 199,999, in 20 equally likely seasons")
+  tab.press_in(css("#cost .plot"), "end")
+  expect tab.has_text(css("#cost"), "Ordering 100,001: $0.00 on average")
+
+  // With 99,999, she misses a sale in one season out of ten. The leftovers are 0.1 × 2 + 0.4 × 1.
+  enter(tab, "Each leftover", "100000")
+  expect tab.texts(css(".order")) == ["Order 0"]
+  expect tab.texts(css(".outcome dd")) == ["10%", "0.6", "0.1", "$70,000.00"]
+}

@@ -270,3 +270,17 @@ test "a budget that cuts counts on what's on hand" {
   expect tab.texts(css(".cut"))
     == ["The uncut orders would need $2,560.00. The cut adds $243.47 of expected cost."]
 }
+
+test "what's on hand comes off the order during a drag too, and stays as it was" {
+  tab = open_flat()
+  enter_costs(tab, "5", "5")
+  enter_on_hand(tab, "20")
+  move_to(tab, 50, 50)
+  tab.pointer_down()
+  move_to(tab, 15, 50)
+  expect orders(tab) == "0 39 8" and tab.has_text(css(".reason"), "15, but you already have 20.")
+  move_to(tab, 70, 50)
+  expect orders(tab) == "50 39 8" and tab.texts(css(".lowest")) == ["Order 50, with 20 on hand"]
+  tab.pointer_up()
+  expect orders(tab) == "50 39 8" and on_hand(tab) == "20"
+}
