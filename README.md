@@ -4,7 +4,7 @@ A page for a shopkeeper who has to order seasonal stock with no sales history. Y
 
 1. **Sketch.** Drag the low, middle and high guesses along the cumulative curve, or type them, and watch the hump follow. Press the curve to add a point. The arrow keys move a point, Delete removes an added one, and Escape takes back a drag.
 2. **Bet.** The page offers pairs of tickets that your curve calls even. If you'd rather hold one, pick it, and the curve leans that way. If you can't choose, accept the bet.
-3. **Order.** Enter what a leftover and a missed sale cost you. Point at any chart to see what another order would cost, or Tab to it and use the arrow keys. Shift, Page Up and Page Down take larger steps.
+3. **Order.** Enter what a leftover and a missed sale cost you, and any that you have on hand. Point at any chart to see what another order would cost, or Tab to it and use the arrow keys. Shift, Page Up and Page Down take larger steps.
 4. **Fit it to your supplier and your purse,** if you need to. "Supplier's terms" has each product's price, case and minimum order, and the order sheet has a budget for the whole shop.
 
 Each product has a tab and a line on the order sheet, and the first visit has three examples. There's no server, so your work is saved in the browser, which asks before you leave if a field is unfinished or a save has failed. Undo goes back up to 100,000 steps, as far as the last reload or the last change in another browser tab.
@@ -16,7 +16,7 @@ Each product has a tab and a line on the order sheet, and the first visit has th
 
 ## The rules that it keeps
 
-These are **proved**, for every sketch, pair of costs, set of terms and budget.
+These are **proved**, for every sketch, pair of costs, set of terms, number on hand and budget.
 
 The sketch:
 
@@ -26,20 +26,23 @@ The sketch:
 - A percent that you type is taken exactly, and moves no other point. It's refused just when another point has it, or its new neighbors have no free quantity between them.
 - A typed percent that stays between its neighbors keeps its quantity. One that passes other points takes the free quantity between its new neighbors where the curve had come nearest to it.
 
-The curve and the ideal, which is the order when no terms or budget are in its way:
+The curve and the ideal, which is the order when nothing is on hand and no terms or budget are in its way:
 
 - The cumulative curve never falls, and goes exactly through each of your points.
 - The chances of all quantities add up to exactly one, and nothing below your fewest or above your most has any.
 - The ideal comes from your own sketch and costs. No whole number has a lower expected cost, and every smaller one has a higher cost. So ties go to the smaller order.
 - The ideal is never more than your most, and never less than your fewest unless a missed sale is free. It's where the curve first reaches the chance that your costs call for.
-- Any order's leftovers, missed sales and cost are the exact averages over all seasons, and that cost is the one by which the order is chosen.
+- Any stock's leftovers, missed sales and cost are the exact averages over all seasons, and that cost is the one by which the order is chosen.
 
 The orders:
 
-- You can place every order. It's nothing, or whole cases that come to at least the minimum and at most 100,000 items.
-- Together they never cost more than your budget. A product with no price counts for nothing there.
+- You can place every order. It's nothing, or whole cases that come to at least the minimum and at most 100,000 items. It's never less than nothing.
+- An order's expected cost is that of what's on hand plus the order. With nothing on hand, it's that of the order alone.
+- If you have the ideal or more on hand, the order is nothing.
+- Together they never cost more than your budget. What's on hand counts for nothing there, and neither does a product with no price.
 - Unless the search reports that it was cut short, no other such orders have a lower total expected cost. That an ordinary shop isn't cut short, and that the sheet says so when one is, are only tested.
-- With no budget, or one that covers them, each order is the cheapest that you can place, and ties go to the smaller. So it's the ideal if you can place that.
+- With no budget, or one that covers them, each order is the cheapest that you can place, and ties go to the smaller. So it's the ideal less what's on hand, if you can place that.
+- With no budget, having more on hand never makes an order larger.
 - A budget never makes an order larger than it would be without one.
 
 The bets:
@@ -50,7 +53,7 @@ The bets:
 - If there's room between those two for your points and the ones that would make the bet 60 to 40, a correction is never refused.
 - No pick, on any curve, takes its bet past 70 to 30.
 
-It's also proved that adding or removing a product leaves the others alone, and that sliding, lifting, adding or removing one of your points, setting an added one's percent, finding the ideal and the best order that you can place, working out the figures for any order up to 100,000, and offering or correcting a bet never panic.
+It's also proved that adding or removing a product leaves the others alone, and that sliding, lifting, adding or removing one of your points, setting an added one's percent, finding the ideal and the best order that you can place, working out the figures for any stock up to 200,000, and offering or correcting a bet never panic.
 
 This is **checked each time** that the curve leans, and it's proved that no correction breaks it: the side that you picked ends up ahead, by more than it was, and the new curve doesn't offer the same bet.
 
@@ -65,6 +68,8 @@ These are **only tested**:
 - How ties are broken when the budget cuts, which is compared with a slow model.
 - That a search that's cut short gives a good set, and leaves a product with no price uncut.
 - Which of the cases, the minimum and the budget the reason names. It's proved to name at least one.
+- That the sheet's orders, outlays and copied lines leave out what's on hand, and that the figures, seasons and charts take it in.
+- That with nothing on hand, the page's words and the way it breaks a budget's ties are as they were before.
 - The sheet's totals, which orders the cost chart marks, and how typed numbers are read.
 - That nothing else panics, and that the search for the best set ends.
 - All of the drawing, dragging, saving and undoing.
@@ -85,8 +90,8 @@ These are **only tested**:
 
 - A price is blank or up to $100,000.00, a case has 1 to 100,000 items, and a minimum is 0 to 100,000. A budget is blank or up to $10,000,000.00. They're saved, undone and shared between browser tabs, and never change a sketch, a bet or your two costs.
 - If several sets of orders within the budget tie, the one with the least outlay wins, and then the one with the smaller order for the product whose tab comes first.
-- The whole page shows one order for each product, and the sheet follows a drag too. The charts reach far enough to show the order. They hold still during a drag, so an order that leaves them is only marked again when you let go.
-- Where the order isn't the ideal, the reason names the cases if the ideal isn't whole cases, the minimum if it rules out the ideal or the best whole cases, and the budget if that cuts this product.
+- The whole page shows one order for each product, and the sheet follows a drag too. The charts reach far enough to show the stock that it brings you to. They hold still during a drag, so a stock that leaves them is only marked again when you let go.
+- Where the order isn't just what you lack of the ideal, the reason names the cases if that isn't whole cases, the minimum if it rules out that or the best whole cases, and the budget if that cuts this product.
 - On the cost chart, an order that you "can't place" is one that the terms rule out, whatever the budget. "The lowest" is the ideal's cost.
 - The sheet's totals add its lines as they're rounded to cents. What an order costs above the ideal, and what the budget's cut adds, are exact differences that are then rounded, so they may be a few cents off the difference of two totals.
 - The sheet has no column of cases until some product comes in cases. With no prices and no budget, it has no outlays, and names nothing as left out.
@@ -98,7 +103,7 @@ These are **only tested**:
 - Your stock is what's on hand plus the order, and the ideal is the ideal stock. The figures, the twenty seasons and the charts' marks are about your stock, where an old leftover costs the same as a new one. The large number, the sheet's order, the outlay, the budget and the copied line count only the order.
 - Cases, the minimum and the limit of 100,000 items are about the order alone. So whole cases may bring your stock past 100,000, and the charts then reach that far.
 - With something on hand, the reason gives the ideal and how many you have. If that's more than the ideal, it gives the extra expected cost too.
-- The cost chart reads the order that would bring your stock to a quantity, or says that you already have more. Its line is dashed there. "The lowest" is still the ideal's cost, even if you have more than the ideal.
+- The cost chart reads the order that would bring your stock to a quantity, or says that you already have more. Its line is dashed below what's on hand. "The lowest" is still the ideal's cost, even if you have more than the ideal.
 - The sheet has an "On hand" column only if some product has any.
 
 ## Limits
@@ -108,6 +113,7 @@ These are **only tested**:
   - What reaches the limit is very many sets that nearly tie, as with twenty products that differ only by a cent in price. That sometimes happens too if twenty are alike and have a large minimum, or if every missed sale is the same share of an odd price. Twenty mosts near 100,000 may reach it, and so will a thousand products.
 - While you drag a point or hold a key down, the search stops after 20,000 steps, so that the page keeps up. If that isn't enough the sheet says so, and the orders may change when you let go.
 - "Near or far" can say "no room" where moving a point yourself would work, since its last resort is to make both tails 30%, or both 20%. With guesses of 1, 1, 4, 7 and 8, "far" is refused, though moving the middle to 3 would give it 60%.
+- With far more on hand than your most, the shared scale leaves the sketch narrow, so its points are easier to type than to drag.
 - A browser that's killed can lose the last minute of saves.
 - A saved shop that can't be read can't be recovered from the page. The page warns you, and your next change moves the old text to the browser's key "shop.unread".
 
@@ -115,7 +121,7 @@ These are **only tested**:
 
 | In site/src | |
 |-|-|
-| rules/ | The sketch, typed percents, the curve, the order, the terms, the shop's plan and the bets, with their claims. There are no vars or views here. |
+| rules/ | The sketch, typed percents, the curve, the order, the terms, what's on hand, the shop's plan and the bets, with their claims. There are no vars or views here. |
 | rules/budget/ | The search for the best set of orders, which starts in search.stet. The claims that matter to a user are in rules/plan.stet. |
 | drawing/ | The axis, the charts' paths and a drag's arithmetic, as plain functions |
 | state/ | What's saved, what's being dragged, and which bet is up |
