@@ -16,17 +16,18 @@ Each product has a tab and a line on the order sheet, and the first visit has th
 
 ## The rules that it keeps
 
-These are **proved**, for every sketch, pair of costs, set of terms, number on hand and budget.
+These are **proved**, for every sketch, pair of costs, set of terms, number on hand and budget. The proofs cover the calculations. That the page hands them what you meant, and shows their answers rightly, is only tested. REVIEWS.md has the faults that a review found.
 
 The sketch:
 
 - However the points are moved, they stay in order and the five guesses are all there.
 - A point slides to where you put it, unless the others wouldn't fit between 0 and 100,000. It moves another only if that's in the way, and no further than it must.
-- When you add a point, or move an added one up or down by the pointer or the arrow keys, it ends up as near to where you asked as its neighbors allow, and moves no other. Adding is refused only if its percent is taken, or there's no free quantity between its neighbors.
+- When you add a point, or move an added one up or down, it goes as near to where you asked as its neighbors allow, and moves no other.
+- A new point is refused only if its percent is taken, or there's no free quantity between its neighbors.
 - A percent that you type is taken exactly, and moves no other point. It's refused just when another point has it, or its new neighbors have no free quantity between them.
-- A typed percent that stays between its neighbors keeps its quantity. One that passes other points takes the free quantity between its new neighbors where the curve had come nearest to it.
+- When you type a point's percent, it keeps its quantity unless it passes another point. If it does, it goes between its new neighbors, to the free quantity where the curve was nearest to that percent.
 
-The curve and the ideal, which is the order when nothing is on hand and no terms or budget are in its way:
+The curve, and the ideal, which is the best number to have for the season if no terms or budget are in the way:
 
 - The cumulative curve never falls, and goes exactly through each of your points.
 - The chances of all quantities add up to exactly one, and nothing below your fewest or above your most has any.
@@ -39,40 +40,43 @@ The orders:
 - You can place every order. It's nothing, or whole cases that come to at least the minimum and at most 100,000 items. It's never less than nothing.
 - An order's expected cost is that of what's on hand plus the order. With nothing on hand, it's that of the order alone.
 - If you have the ideal or more on hand, the order is nothing.
-- Together they never cost more than your budget. What's on hand counts for nothing there, and neither does a product with no price.
-- Unless the search reports that it was cut short, no other such orders have a lower total expected cost. That an ordinary shop isn't cut short, and that the sheet says so when one is, are only tested.
-- With no budget, or one that covers them, each order is the cheapest that you can place, and ties go to the smaller. So it's the ideal less what's on hand, if you can place that.
+- What you pay for all the orders is never more than your budget. What's on hand takes nothing from it, and neither does a product with no price.
+- No other orders that you could place and pay for have a lower total expected cost, unless the search for them was cut short (see Limits). It's only tested that the search finishes for an ordinary shop, and that the sheet warns you when it doesn't.
+- With no budget, or one that covers them, each order has the lowest expected cost of any that you can place, and ties go to the smaller. So it's the ideal less what's on hand, if you can place that.
 - With no budget, having more on hand never makes an order larger.
 - A budget never makes an order larger than it would be without one.
 
 The bets:
 
 - A bet that's offered is within 55 to 45 of even, and no season wins both sides. Each ticket's chance is the sum over the seasons that win it.
-- A bet is left out only if no whole numbers make it that even, which for "Near or far" means no range between your low and high guesses. "Over or under" and "A surprise" are always offered, and exactly even.
-- Only a bet that your curve offers is ever corrected. A correction keeps your fewest and your most, and removes none of your points.
-- If there's room between those two for your points and the ones that would make the bet 60 to 40, a correction is never refused.
+- A bet is left out only if no whole numbers make it that even. For "Near or far", only ranges between your low and high guesses count. "Over or under" and "A surprise" are always offered, and exactly even.
+- A pick only counts for a bet that your curve offers. It keeps your fewest and your most. It may move your other points, but removes none.
+- A pick is never refused if there's room, between your fewest and your most, for your points and the ones that would make the bet 60 to 40.
 - No pick, on any curve, takes its bet past 70 to 30.
 
-It's also proved that adding or removing a product leaves the others alone, and that sliding, lifting, adding or removing one of your points, setting an added one's percent, finding the ideal and the best order that you can place, working out the figures for any stock up to 200,000, and offering or correcting a bet never panic.
+The rest:
 
-This is **checked each time** that the curve leans, and it's proved that no correction breaks it: the side that you picked ends up ahead, by more than it was, and the new curve doesn't offer the same bet.
+- Adding or removing a product changes nothing that you entered for the others. Under a budget, their orders may change.
+- These calculations never crash: changing your points, finding the ideal, finding the best order with no budget, working out the figures for a stock of up to 200,000, and offering a bet or leaning the curve for a pick.
+
+This is **checked each time** that the curve leans, and it's proved that a lean which fails the check isn't used: the ticket that you picked ends up ahead, by more than it was, and the new curve doesn't offer the same bet. The check doesn't say how far ahead, so the lead may be tiny.
 
 These are **only tested**:
 
-- That the page gives the rules the right product, point and ticket, and how it rounds and words their answers.
 - The curve's shape between your points, which gap "Add a point" chooses, and which bet is offered when several are even.
-- That a correction comes near 60 to 40, and where it leaves your other points. The step's halving is proved, but when the page halves it is only tested.
+- That a pick makes its bet about 60 to 40. That's tested on a few curves, and on some others it ends near 50 to 50.
+- Where a pick leaves your other points, and when the page halves its step.
 - That "Over or under" and "A surprise" lean whenever there's even one free quantity to move toward, unless that lean would pass 70 to 30.
 - That a refused percent leaves the sketch alone and gets its reason, and that Tab stays with a point whose row has changed places.
 - That an answer goes to the bet that you saw, and that a new product isn't taken for a removed one.
 - How ties are broken when the budget cuts, which is compared with a slow model.
-- That a search that's cut short gives a good set, and leaves a product with no price uncut.
+- That a search that's cut short still gives good orders, and leaves a product with no price uncut.
 - Which of the cases, the minimum and the budget the reason names. It's proved to name at least one.
 - That the sheet's orders, outlays and copied lines leave out what's on hand, and that the figures, seasons and charts take it in.
 - That with nothing on hand, the page's words and the way it breaks a budget's ties are as they were before.
 - The sheet's totals, which orders the cost chart marks, and how typed numbers are read.
-- That nothing else panics, and that the search for the best set ends.
-- All of the drawing, dragging, saving and undoing.
+- That nothing else crashes, including the search for the best orders within a budget, and that this search ends.
+- All of the drawing, saving, undoing and dragging, which also stops at the chart's edge.
 
 ## What the brief left open
 
