@@ -43,3 +43,36 @@ README.md gives the first three as limits, and you may have settled them already
 - The largest costs, prices, cases and stocks, and shops of 20, 200 and 1,000 products, and of 100 whose mosts are near 100,000. No edit took more than two seconds.
 - Thirty odd spellings of a number, decimal commas in German, and names that are blank, repeated, or have markup, emoji or Hebrew.
 - Two browser tabs, a product removed in one while it's edited in the other, a saved shop cut short, full storage, removing and undoing, held keys, and a phone's screen by touch.
+
+## 2027-01-08, a second look, of 3a79821
+
+I found two more bugs, each seen in the site that `stet build` makes, in Chromium, with nothing saved. The code hasn't changed since the review above, so its three are still open.
+
+### Bugs, worst first
+
+**4. When High is next to Most, or Low to Fewest, the curve takes a shape that she never gave it, and the order is far off.**
+
+- Input: on a first visit, type 300 in Wreaths' High, and press Enter. The guesses are now 20, 70, 120, 300 and 301. Dragging High up against Most does the same.
+- Right: an order well between Middle and High. Her costs call for 70%, which is halfway from Middle's 50% to High's 90%, so a straight line gives 210. With Most at 400, the page gives 165.
+- Did: "Order 296", with no warning. The curve gives 121 to 200, just above her middle guess, a chance of 1.1% in all, and 291 to 300 a chance of 28%. So lowering Most from 400 to 301, which says that people will want fewer, adds 131 wreaths and $1,572 to the order.
+- The bets hardly mend it. Three picks of the lower ticket in "A busy season" bring the order to 283.
+- At the other end, give Wreaths 0, 0, 150, 300 and 500, with a leftover at $10 and a missed sale at $5. The order is 7, where a straight line gives 88, and a Low of 20 gives 89. The curve has 34.8% for 7 or fewer, where she gave only 10% for none. This is the sketch of bug 3.
+- The order is the best one for the curve that's drawn, so no claim is broken, and README.md promises only a smooth spline. I count it as a bug because SPEC.md wants the order that her guesses imply, and one ordinary edit gets there.
+
+**5. A number that's typed for an added point is thrown away if she next presses the curve below that point.**
+
+- Input: on a first visit, at 1280 by 900, click Wreaths' curve at 70%, which adds "70% chance of 149 or fewer". Type 180 over the 149, and don't press Enter. Click the curve at 30%, to add another point.
+- Right: the first point is at 180, and the order is 180. That's what she gets if she presses Enter first. Leaving a field saves it everywhere else.
+- Did: the new point was added, the first went back to 149, and the order is 149. Nothing says so, and Undo doesn't bring the 180 back. Bug 2 loses the press and keeps the typing, and this is the other way round.
+- A typed percent is lost too, and so is either by touch. On a phone's screen, even scrolling does it, if her finger starts on that part of the curve. Type 40 over the 28 of Sleds' first added point, and swipe up from the curve at 22%. No point is added, the field is 28 again, and the order is 39 where it should be 43.
+
+### For the owner to decide
+
+- **Ctrl+Z in one field can take back another.** Enter 30 in Wreaths' "On hand", and then 12 in "Each leftover", each with Enter. Ctrl+Z does nothing. A second one keeps the 12, moves to "On hand" and makes it 0, which is saved at her next click. The order goes from 109 to 139. It's the browser's own undo, and the Undo button does put the 30 back.
+
+### What I tried, and found right
+
+- Picks on 792 sketches of round numbers. "Over or under" never moved the curve's 33%, 67% or 70% the wrong way. Turning back overshot by more than 52 to 48 only in "A surprise", nine times. Adding a point on those curves moved their 33% and 67% by under 7%, or by two items at most.
+- The budget's search on 1,500 shops made of the smallest and largest values, with no crash and none cut short. These and the picks were run by `stet eval`. On the page, one of 260 shops of two to eight products was cut short, of a kind that README.md names, and it said so.
+- Typing the five guesses quickly with Tab, on a slowed processor and during a long search. Undo and Remove with a field unfinished, Enter held on a ticket or a Remove button, and a right click during a drag.
+- Going Back to the page after another tab's change, storage that's blocked, sorting by a column that then goes away, and the sheet's last page when its only product is removed.
