@@ -318,3 +318,13 @@ test "a step is a full one, as after a reload, unless this very bet has just lea
 
   expect results[0] == results[1]
 }
+
+test "a pick doesn't leave its bet even, though Low is next to Fewest" {
+  tab = open_tab("/")
+  quantities = each([0, 0, 150, 300, 500], [137, 139, 488, 649, 1537])
+  enter_guesses(tab, quantities)
+  tab.click(css(".ticket.second"))
+  opening = "The chance of “{quantities[2] + 1} or more” is now "
+  reply = tab.texts(css(".news"))[0].strip_prefix(opening) else panic("it names her ticket first")
+  expect reply.cut('%').0.to_float() is some(percent) and 55.0 < percent <= 70.0
+}
