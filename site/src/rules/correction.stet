@@ -62,6 +62,15 @@ pub fn corrected(sketch: Sketch, bet: Bet, choice: Choice, strength: Strength) -
     (bet.first.chance(Curve(leaned)) > bet.second.chance(Curve(leaned))) == (choice == :first)
   }
 
+  // Until she turns back, her ticket ends past 55 to 45, wherever 60 to 40 would fit.
+  claim if strength == full_strength
+      and sixty_forty(bet, choice) is some((from, to))
+      and sketch.fits_around(from, to) {
+    result is some(leaned)
+      and 45 * choice.side_of(bet).chance(Curve(leaned))
+        > 55 * choice.other().side_of(bet).chance(Curve(leaned))
+  }
+
   // A preference isn't made into a certainty: it's at most 70 to 30.
   claim if result is some(leaned) {
     (first, second) = (bet.first.chance(Curve(leaned)), bet.second.chance(Curve(leaned)))
