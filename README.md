@@ -52,6 +52,7 @@ The bets:
 - A bet is left out only if no whole numbers make it that even. For "Near or far", only ranges between your low and high guesses count. "Over or under" and "A surprise" are always offered, and exactly even.
 - A pick only counts for a bet that your curve offers. It keeps your fewest and your most. It may move your other points, but removes none.
 - A pick is never refused if there's room, between your fewest and your most, for your points and the ones that would make the bet 60 to 40.
+- If there's that room, a full step leaves your ticket ahead by more than 55 to 45. It's only tested that each step is a full one until you turn back.
 - No pick, on any curve, takes its bet past 70 to 30.
 
 The rest:
@@ -59,12 +60,12 @@ The rest:
 - Adding or removing a product changes nothing that you entered for the others. Under a budget, their orders may change.
 - These calculations never crash: changing your points, finding the ideal, finding the best order with no budget, working out the figures for a stock of up to 200,000, and offering a bet or leaning the curve for a pick.
 
-This is **checked each time** that the curve leans, and it's proved that a lean which fails the check isn't used: the ticket that you picked ends up ahead, by more than it was, and the new curve doesn't offer the same bet. The check doesn't say how far ahead, so the lead may be tiny.
+This is **checked each time** that the curve leans, and it's proved that a lean which fails the check isn't used: the ticket that you picked ends up ahead, by more than it was, and the new curve doesn't offer the same bet. After you turn back, or with no room for 60 to 40, the lead may be tiny.
 
 These are **only tested**:
 
 - The curve's shape between your points, which gap "Add a point" chooses, and which bet is offered when several are even.
-- That a pick makes its bet about 60 to 40. That's tested on a few curves, and on some others it ends near 50 to 50.
+- That a pick on an ordinary curve makes its bet about 60 to 40.
 - Where a pick leaves your other points, and when the page halves its step.
 - That "Over or under" and "A surprise" lean whenever there's even one free quantity to move toward, unless that lean would pass 70 to 30.
 - That a refused percent leaves the sketch alone and gets its reason, and that Tab stays with a point whose row has changed places.
@@ -85,7 +86,7 @@ These are **only tested**:
 - A point that's dragged sideways past others, or whose quantity is typed past theirs, pushes them along. No two share a quantity, except that the fewest may equal the next.
 - A smooth spline joins the points, and its heights are rounded to millionths. The rules above are about that rounded curve, so sums and ties are exact. From your fewest to your most, a quantity whose chance rounds to nothing reads "under 1 in 1,000,000". Only those outside read 0%.
 - "Near or far" is about the range between the curve's quarters. If that isn't even, it's about another range between your low and high guesses.
-- Picking a ticket makes its bet about 60 to 40, and may add points. Turning back halves the step, up to twice. If the curve is too cramped to lean, or would lean past 70 to 30, points are put where they make the bet exactly 60 to 40. If those don't fit, the page says that there's no room, and the sketch stays as it was. If the bet can't be made even again, the page says so and leaves it out.
+- Picking a ticket makes its bet about 60 to 40, and may add points. Turning back halves the step, up to twice. If the curve is too cramped to lean, would lean past 70 to 30, or wouldn't pass 55 to 45 before you've turned back, points are put where they make the bet exactly 60 to 40. If those don't fit, a small lean is kept. Without one, the page says that there's no room, and the sketch stays as it was. If the bet can't be made even again, the page says so and leaves it out.
 - Whenever the curve leans, the reply gives both tickets' new chances, yours first.
 - An accepted bet is asked again if its numbers change. An answer isn't counted if they changed as you gave it.
 - Quantities go up to 100,000, and costs up to $100,000.00. The sign is always $, though any currency works. Either cost may be zero, and if both are, every order ties and the answer is 0.

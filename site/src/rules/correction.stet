@@ -1,6 +1,6 @@
 // If she'd rather have one side of an even bet, she thinks it likelier than her curve says. A
 // correction leans the curve that way.
-import ./bets { Bet, Kind, Side, even_bet }
+import ./bets { Bet, Kind, Side, are_even, even_bet }
 import ./curve { Curve, one_percent }
 import ./sketch { Percent, Point, Sketch, Threshold }
 
@@ -96,14 +96,19 @@ pub fn corrected(sketch: Sketch, bet: Bet, choice: Choice, strength: Strength) -
   if slid is none { slid = attempt(sketch, bet, choice, full_strength) }
 
   proof an_offered_bet_can_be_settled(Curve(sketch), bet, choice)
-  if slid is some(leaned) {
-    if not is_lopsided(Curve(leaned), bet) { return leaned }
+  leaned = slid else return forced(sketch, bet, choice)
+  after = Curve(leaned)
+  is_too_far = is_lopsided(after, bet)
+  falls_short =
+    strength == full_strength and are_even(bet.first.chance(after), bet.second.chance(after))
+  if not is_too_far and not falls_short { return leaned }
 
-    // Her points have slid out of the way already, so the new ones make no spike in the hump.
-    if forced(leaned, bet, choice) is some(reined_in) { return reined_in }
-  }
+  // Her points have slid out of the way already, so the new ones make no spike in the hump.
+  if forced(leaned, bet, choice) is some(settled) { return settled }
+  if forced(sketch, bet, choice) is some(settled) { return settled }
 
-  forced(sketch, bet, choice)
+  // With no room for 60 to 40, a small lead is better than none.
+  if is_too_far { none } else { leaned }
 }
 
 // Whether one side leads by more than 70 to 30.
