@@ -1,4 +1,5 @@
 import ./samples { Edit, WideEdit, edited, flat, wide, wreaths }
+import ./shop { Shop }
 
 test "points in a straight line make every quantity between them equally likely" {
   curve = Curve(flat())
@@ -16,6 +17,15 @@ test "ordinary guesses make one hump, which tapers at both ends" {
   for quantity in 0..peak { expect chances[quantity] <= chances[quantity + 1] }
   for quantity in peak..300 { expect chances[quantity] >= chances[quantity + 1] }
   expect 0 < chances[20] < 100 and 0 < chances[300] < 100
+}
+
+test "the examples' curves stay as they are, to the last millionth" {
+  checksums = Shop.example().products.map(product => {
+    curve = Curve(product.sketch)
+    List.filled_by(301, n => (n + 1) * curve.at_most(n)).sum()
+  })
+
+  expect checksums == [35_801_877_507, 41_811_412_056, 45_384_290_136]
 }
 
 test "the smallest sketch gives selling nothing a chance" {
