@@ -23,6 +23,14 @@ spec fn never_falls(chances: [Chance]) -> Bool {
   }
 }
 
+// Whether a height is within a quarter of two points' rise of the straight line between them. Both
+// sides are multiplied by the width, so that nothing is rounded.
+spec fn is_near_the_line(from: Point, to: Point, quantity: Int, height: Int) -> Bool {
+  (width, rise) = (to.at_most - from.at_most, (to.percent - from.percent) * 10_000)
+  4 * ((height - from.percent * 10_000) * width - rise * (quantity - from.at_most)).abs()
+    <= rise * width
+}
+
 pub fn Curve.new(sketch: Sketch) -> Curve {
   claim never panics
   claim terminates
@@ -37,6 +45,16 @@ pub fn Curve.new(sketch: Sketch) -> Curve {
     (from, to) = (sketch.points[i - 1], sketch.points[i])
     result.at_most(from.at_most + 1) > from.percent * one_percent
       and result.at_most(to.at_most - 1) < to.percent * one_percent
+  }
+
+  // From her low guess to her high, it keeps near the straight lines between her points.
+  claim every i in 1..sketch.points.size {
+    (from, to) = (sketch.points[i - 1], sketch.points[i])
+    if from.percent >= 10 and to.percent <= 90 {
+      every quantity in from.at_most..=to.at_most {
+        is_near_the_line(from, to, quantity, result.at_most(quantity))
+      }
+    }
   }
 
   claim result.most() == sketch.most()
