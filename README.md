@@ -30,6 +30,7 @@ The sketch:
 The curve, and the ideal, which is the best number to have for the season if no terms or budget are in the way:
 
 - The cumulative curve never falls, and goes exactly through each of your points.
+- From your low guess to your high, the curve is never above or below the straight line between two neighboring points by more than a quarter of their difference in percent. That's 10 points between two guesses.
 - The chances of all quantities add up to exactly one, and nothing below your fewest or above your most has any.
 - The ideal comes from your own sketch and costs. No whole number has a lower expected cost, and every smaller one has a higher cost. So ties go to the smaller order.
 - The ideal is never more than your most, and never less than your fewest unless a missed sale is free. It's where the curve first reaches the chance that your costs call for.
@@ -64,7 +65,8 @@ This is **checked each time** that the curve leans, and it's proved that a lean 
 
 These are **only tested**:
 
-- The curve's shape between your points, which gap "Add a point" chooses, and which bet is offered when several are even.
+- That the curve is smooth, that its tails taper, and that points in a straight line are joined by one.
+- Which gap "Add a point" chooses, and which bet is offered when several are even.
 - That a pick on an ordinary curve makes its bet about 60 to 40.
 - Where a pick leaves your other points, and when the page halves its step.
 - That "Over or under" and "A surprise" lean whenever there's even one free quantity to move toward, unless that lean would pass 70 to 30.
@@ -84,7 +86,7 @@ These are **only tested**:
 - A point says "this chance that people want this many or fewer". Low, middle and high stay at 10%, 50% and 90%, and fewest and most are hard limits. An added point can also move up and down. A drag or an arrow key stops at its neighbors, but a typed percent may pass them.
 - Added points are listed by percent. If a press on a point's Remove button ends your typing and so moves that row, nothing is removed.
 - A point that's dragged sideways past others, or whose quantity is typed past theirs, pushes them along. No two share a quantity, except that the fewest may equal the next.
-- A smooth spline joins the points, and its heights are rounded to millionths. The rules above are about that rounded curve, so sums and ties are exact. From your fewest to your most, a quantity whose chance rounds to nothing reads "under 1 in 1,000,000". Only those outside read 0%.
+- A smooth spline joins the points. From Low to High its slope at a point is eased if need be, to keep it near the straight lines, but the tails bend freely. Its heights are rounded to millionths. The rules above are about that rounded curve, so sums and ties are exact. From your fewest to your most, a quantity whose chance rounds to nothing reads "under 1 in 1,000,000". Only those outside read 0%.
 - "Near or far" is about the range between the curve's quarters. If that isn't even, it's about another range between your low and high guesses.
 - Picking a ticket makes its bet about 60 to 40, and may add points. Turning back halves the step, up to twice. If the curve is too cramped to lean, would lean past 70 to 30, or wouldn't pass 55 to 45 before you've turned back, points are put where they make the bet exactly 60 to 40. If those don't fit, a small lean is kept. Without one, the page says that there's no room, and the sketch stays as it was. If the bet can't be made even again, the page says so and leaves it out.
 - Whenever the curve leans, the reply gives both tickets' new chances, yours first.

@@ -17,10 +17,10 @@ test "a bet that whole numbers can't make even isn't offered" {
 }
 
 test "a range is offered beside the quarters, if theirs isn't even" {
-  // Between the quarters, 118 to 125 has a chance of 55.7%. But 120 to 125 has 51.7%.
-  curve = Curve(Sketch(21, 37, 123, 126, 286))
+  // Between the quarters, 122 to 125 has a chance of 62.7%. But 122 to 124 has 48.6%.
+  curve = Curve(Sketch(21, 120, 123, 126, 286))
   expect nearest_bet(curve, :spread).first.chance(curve) > 550_000
-  expect even_bet(curve, :spread)?.first == :within(120, 125)
+  expect even_bet(curve, :spread)?.first == :within(122, 124)
 }
 
 test "the bets on her own three guesses are always offered, and exactly even" (edits: List<Edit>) {

@@ -40,8 +40,8 @@ test "the side that she picks becomes about 60 against 40" {
 }
 
 test "a pick on a lopsided curve doesn't make its ticket all but certain" {
-  // The curve is so flat after Low that Low slides to 492, and leaves almost no chance behind.
-  sketch = Sketch(264, 287, 550, 553, 751)
+  // Sliding Low leaves almost no chance in its short tail, which would end at 88 against 12.
+  sketch = Sketch(0, 2, 300, 301, 500)
   (bet, curve) = (bet_on(sketch, :surprise), Curve(picking(sketch, :surprise, :second)))
   expect (bet.first.chance(curve), bet.second.chance(curve)) == (80_000, 120_000)
 }
@@ -84,13 +84,13 @@ test "a point that's up against her most doesn't stop the others from leaning" {
 
 test "a point that has been pushed along doesn't push back" {
   leaned = picking(Sketch(9, 21, 25, 26, 29), :halfway, :second)
-  expect listed(leaned) == "0%:9 10%:22 40%:25 50%:26 90%:27 100%:29"
+  expect listed(leaned) == "0%:9 10%:22 50%:26 90%:27 100%:29"
 }
 
 test "a bet on a single quantity is corrected by a point at its edge" {
   // The bet is 71 against 72 or more. Sliding the 75% point down an item would push the middle.
-  sketch = Sketch(8, 55, 70, 72, 146)
-  expect listed(picking(sketch, :busy, :first)) == "0%:8 10%:55 50%:70 80%:71 90%:72 100%:146"
+  sketch = Sketch(8, 66, 70, 72, 146)
+  expect listed(picking(sketch, :busy, :first)) == "0%:8 10%:66 50%:70 80%:71 90%:72 100%:146"
 }
 
 // Whether some quantity from `from` to `to` has no point on it.

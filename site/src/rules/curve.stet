@@ -78,34 +78,80 @@ pub fn Curve.new(sketch: Sketch) -> Curve {
         and below[points[j].at_most] < points[j].percent * one_percent
     }
 
-    items = points[i].at_most - points[i - 1].at_most
-    climb(edit below, items, points[i].percent * one_percent, stretches[i - 1])
+    invariant every j in 1..i {
+      if points[j - 1].percent >= 10 and points[j].percent <= 90 {
+        every quantity in points[j - 1].at_most..=points[j].at_most {
+          is_near_the_line(points[j - 1], points[j], quantity, below[quantity + 1])
+        }
+      }
+    }
+
+    climb(edit below, points[i - 1], points[i], stretches[i - 1])
   }
 
   Curve { below }
 }
 
-// Carries the curve on for some more items, so that it ends at `top`. The spline only proposes each
-// height, so none of its rounding can make the curve fall, or reach the top early.
-fn climb(edit below: List<Chance>, items: Int, top: Chance, stretch: spline.Stretch) {
-  proved require items >= 1 and below.size >= 1 and below[below.size - 1] + 1 < top
-  proved require never_falls(below) and below.size + items <= max_quantity + 2
+// Carries the curve on from one point to the next. The spline only proposes each height, so none of
+// its rounding can make the curve fall, reach the top early, or stray too far from the line.
+fn climb(edit below: List<Chance>, from: Point, to: Point, stretch: spline.Stretch) {
+  proved require from.is_before(to) and never_falls(below)
+  proved require below.size == from.at_most + 2
+    and below[below.size - 1] == from.percent * one_percent
   claim never_falls(below)
-  claim below.size == old below.size + items and below[below.size - 1] == top
+  claim below.size == to.at_most + 2 and below[below.size - 1] == to.percent * one_percent
   claim every i in 0..old below.size { below[i] == (old below)[i] }
-  claim below[old below.size] > below[old below.size - 1] and below[below.size - 2] < top
+  claim below[old below.size] > below[old below.size - 1]
+    and below[below.size - 2] < to.percent * one_percent
+  claim spline.is_in_tail(from, to) or every quantity in from.at_most..=to.at_most {
+    is_near_the_line(from, to, quantity, below[quantity + 1])
+  }
 
-  bottom = below[below.size - 1]
+  (bottom, top) = (from.percent * one_percent, to.percent * one_percent)
+  leeway = if spline.is_in_tail(from, to) { top - bottom } else { (top - bottom) / 4 }
   var height = bottom + 1
-  for item in 1..items {
-    invariant below.size == old below.size + item - 1
+  for quantity in from.at_most + 1..to.at_most {
+    invariant below.size == quantity + 1 and never_falls(below)
+    invariant below[quantity] <= height <= on_the_line(from, to, quantity - 1) + leeway
+    invariant spline.is_in_tail(from, to) or every passed in from.at_most..quantity {
+      is_near_the_line(from, to, passed, below[passed + 1])
+    }
 
-    proposed = F64(bottom) + F64(top - bottom) * stretch.share_risen(item)
-    height = proposed.round().to_int_clamped(height, top - 1)
+    line = on_the_line(from, to, quantity)
+    proof the_line_rises(from, to, quantity)
+    proposed = F64(bottom) + F64(top - bottom) * stretch.share_risen(quantity - from.at_most)
+    (lowest, highest) = (max(height, line + 1 - leeway), min(top - 1, line + leeway))
+    height = proposed.round().to_int_clamped(lowest, highest)
+    proof the_leeway_is_a_quarter(from, to, quantity, height)
     below.push(height)
   }
 
   below.push(top)
+}
+
+// The height of the straight line between two points, rounded down.
+fn on_the_line(from: Point, to: Point, quantity: Int) -> Int {
+  proved require from.is_before(to) and from.at_most <= quantity <= to.at_most
+
+  rise = (to.percent - from.percent) * one_percent
+  from.percent * one_percent + rise * (quantity - from.at_most) / (to.at_most - from.at_most)
+}
+
+proof fn the_line_rises(from: Point, to: Point, quantity: Int) {
+  require from.is_before(to) and from.at_most < quantity < to.at_most
+  claim from.percent * one_percent
+    <= on_the_line(from, to, quantity - 1)
+    <= on_the_line(from, to, quantity)
+    < to.percent * one_percent
+}
+
+proof fn the_leeway_is_a_quarter(from: Point, to: Point, quantity: Int, height: Int) {
+  require from.is_before(to) and from.at_most < quantity < to.at_most
+
+  spec leeway = (to.percent - from.percent) * one_percent / 4
+  claim if -leeway < height - on_the_line(from, to, quantity) <= leeway {
+    is_near_the_line(from, to, quantity, height)
+  }
 }
 
 // The largest quantity that has any chance.

@@ -28,6 +28,20 @@ test "the examples' curves stay as they are, to the last millionth" {
   expect checksums == [35_801_877_507, 41_811_412_056, 45_384_290_136]
 }
 
+test "a tail still tapers, though a guess at the other end is next to its neighbor" {
+  (left, right) = (Curve(Sketch(20, 70, 120, 300, 301)), Curve(Sketch(0, 0, 150, 300, 500)))
+  for quantity in 20..70 { expect left.exactly(quantity) < left.exactly(quantity + 1) }
+  for quantity in 301..500 { expect right.exactly(quantity) > right.exactly(quantity + 1) }
+  expect left.exactly(20) < 100 and right.exactly(500) < 100
+}
+
+test "the spline has no corner at any point" (scale: u8, edits: List<WideEdit>) {
+  stretches = spline.through(wide(scale, edits).points)
+  for i in 1..stretches.size {
+    expect stretches[i - 1].end_slope == stretches[i].start_slope
+  }
+}
+
 test "the smallest sketch gives selling nothing a chance" {
   curve = Curve(Sketch(0, 0, 1, 2, 3))
   expect List.filled_by(5, n => curve.exactly(n)) == [100_000, 400_000, 400_000, 100_000, 0]

@@ -1,13 +1,18 @@
 // A smooth line through a sketch's points: Delbourgo and Gregory's rational quadratic spline
 // (1983). Unlike a cubic spline, it can't overshoot, so it rises wherever the points do. Its slope
 // has no corners either, which matters because that slope is the hump.
-import ./sketch { Point }
+import ./sketch { Guess, Point }
 
 // The slopes have long stopped changing visibly by then.
 const settling_rounds = 40
 
 // The line between two neighboring points. Slopes are in percent for each item.
-pub data Stretch { width: F64, mean_slope: F64, start_slope: F64, end_slope: F64 }
+pub data Stretch { width: F64, mean_slope: F64, start_slope: F64, end_slope: F64, is_in_tail: Bool }
+
+// The tails are below her low guess and above her high. They may bend as far as they need to taper.
+pub fn is_in_tail(from: Point, to: Point) -> Bool {
+  from.percent < Guess.low.percent or to.percent > Guess.high.percent
+}
 
 // The share of its whole rise that the stretch has made, this many items from its start.
 pub fn Stretch.share_risen(self, items: Int) -> F64 {
@@ -41,7 +46,13 @@ pub fn through(points: [Point]) -> List<Stretch> {
 fn straight(from: Point, to: Point) -> Stretch {
   width = F64(to.at_most - from.at_most)
   slope = F64(to.percent - from.percent) / width
-  Stretch { width, mean_slope: slope, start_slope: slope, end_slope: slope }
+  Stretch {
+    width,
+    mean_slope: slope,
+    start_slope: slope,
+    end_slope: slope,
+    is_in_tail: is_in_tail(from, to),
+  }
 }
 
 // At each end of the line, the slope follows the trend of the two stretches there. So a hump tapers
@@ -51,9 +62,22 @@ fn outer_slope(outer: Stretch, inner: Stretch) -> F64 {
   max(outer.mean_slope + trend, 0.0)
 }
 
+// A steep neighbor would bend a stretch far from its straight line. So each side may ease the slope
+// that they share, which leaves no corner between them.
+fn joint_slope(left: Stretch, right: Stretch) -> F64 {
+  right.eased(left.eased(matching_slope(left, right), left.start_slope), right.end_slope)
+}
+
+// Lowers the slope at one end, so that the stretch stays within a quarter of its rise of the
+// straight line. If the far end is level, twice the mean slope takes it just that far. A slope at
+// the far end bends it back, and allows more.
+fn Stretch.eased(self, slope: F64, far_slope: F64) -> F64 {
+  if @is_in_tail { slope } else { min(slope, 2.0 * @mean_slope + min(far_slope, @mean_slope)) }
+}
+
 // The slope at which both stretches bend by the same amount where they meet. It's the positive root
 // of a·slope² - b·slope - c.
-fn joint_slope(left: Stretch, right: Stretch) -> F64 {
+fn matching_slope(left: Stretch, right: Stretch) -> F64 {
   (left_rise, right_rise) = (left.width * left.mean_slope, right.width * right.mean_slope)
   a = 1.0 / left_rise + 1.0 / right_rise
   b = (left.mean_slope - left.start_slope) / left_rise

@@ -117,9 +117,9 @@ test "a cramped curve says which bets it can't offer or correct" {
 
 test "a curve that's only cramped in one place still has an even range, and room to lean" {
   tab = open_tab("/")
-  enter_guesses(tab, [21, 37, 123, 126, 286])
+  enter_guesses(tab, [21, 120, 123, 126, 286])
   tab.click("Near or far")
-  expect tickets(tab) == ["120 to 125", "under 120 or over 125"]
+  expect tickets(tab) == ["122 to 124", "under 122 or over 124"]
   enter_guesses(tab, [1, 10, 50, 99, 100])
   tab.click("A surprise")
   tab.click(css(".ticket.second"))
@@ -207,7 +207,7 @@ test "the reply shows what a pick did, even if only the other ticket has changed
   tab.click("A surprise")
   tab.click(css(".ticket.second"))
   expect tab.texts(css(".news")) == [
-    "The chance of “100 or more” is now 10%, against 8.1% for “10 or fewer”, so the bet has moved. Is it fair now?",
+    "The chance of “100 or more” is now 10%, against 8.2% for “10 or fewer”, so the bet has moved. Is it fair now?",
   ]
 }
 
@@ -273,7 +273,7 @@ test "a pick that was refused doesn't halve the step of the next" {
   tab.click(css(".ticket.first"))
   expect tab.has_text(css(".news"), "no room")
   tab.click(css(".ticket.second"))
-  expect guesses(tab) == "0 0 2 713 1000"
+  expect guesses(tab) == "0 0 61 606 1000"
 }
 
 type Distraction = refused_pick | undone_pick | pick_on_another_bet | pick_on_a_twin
