@@ -101,7 +101,7 @@ pub fn even_bet(curve: Curve, kind: Kind) -> Bet? {
 }
 
 // Items are whole, so a bet can seldom be split exactly. Up to 55 against 45 counts as even.
-pub fn are_even(first: Int, second: Int) -> Bool {
+fn are_even(first: Int, second: Int) -> Bool {
   first > 0 and 10 * (first - second).abs() <= first + second
 }
 

@@ -1,6 +1,6 @@
 // If she'd rather have one side of an even bet, she thinks it likelier than her curve says. A
 // correction leans the curve that way.
-import ./bets { Bet, Kind, Side, are_even, even_bet }
+import ./bets { Bet, Kind, Side, even_bet }
 import ./curve { Curve, one_percent }
 import ./sketch { Percent, Point, Sketch, Threshold }
 
@@ -99,8 +99,7 @@ pub fn corrected(sketch: Sketch, bet: Bet, choice: Choice, strength: Strength) -
   leaned = slid else return forced(sketch, bet, choice)
   after = Curve(leaned)
   is_too_far = is_lopsided(after, bet)
-  falls_short =
-    strength == full_strength and are_even(bet.first.chance(after), bet.second.chance(after))
+  falls_short = strength == full_strength and not is_clear(after, bet)
   if not is_too_far and not falls_short { return leaned }
 
   // Her points have slid out of the way already, so the new ones make no spike in the hump.
@@ -109,6 +108,13 @@ pub fn corrected(sketch: Sketch, bet: Bet, choice: Choice, strength: Strength) -
 
   // With no room for 60 to 40, a small lead is better than none.
   if is_too_far { none } else { leaned }
+}
+
+// Whether one side leads by 56 to 44 or more. The reply rounds its chances, so a lead that's only
+// just past 55 to 45 could still read as even.
+fn is_clear(curve: Curve, bet: Bet) -> Bool {
+  (first, second) = (bet.first.chance(curve), bet.second.chance(curve))
+  100 * (first - second).abs() >= 12 * (first + second)
 }
 
 // Whether one side leads by more than 70 to 30.

@@ -46,6 +46,21 @@ test "a pick on a lopsided curve doesn't make its ticket all but certain" {
   expect (bet.first.chance(curve), bet.second.chance(curve)) == (80_000, 120_000)
 }
 
+test "a full step that would fall short is made 60 against 40" {
+  // Sliding alone would end at 50.3%, and at 55.0%, which the reply couldn't tell from even.
+  expect listed(picking(Sketch(0, 0, 2, 300, 500), :halfway, :first))
+    == "0%:0 10%:0 50%:1 60%:2 90%:248 100%:500"
+  expect listed(picking(Sketch(0, 7, 12, 33, 45), :halfway, :first))
+    == "0%:0 10%:6 50%:11 60%:12 90%:29 100%:45"
+}
+
+test "a small lead is kept after she turns back, or if there's no room for 60 against 40" {
+  expect listed(picking(Sketch(0, 0, 2, 300, 500), :halfway, :first, strength: 10))
+    == "0%:0 10%:0 50%:1 90%:274 100%:500"
+  expect listed(picking(Sketch(0, 0, 2, 20, 500), :surprise, :first))
+    == "0%:0 10%:0 50%:2 90%:18 100%:500"
+}
+
 test "a pick that would end at about 82 against 18 is refused" {
   (sketch, choice) = (Sketch(1, 1, 4, 7, 8), each(Choice.first, Choice.second))
   expect corrected(sketch, bet_on(sketch, :surprise), choice, full_strength) is none
