@@ -47,3 +47,72 @@ test "a product is added, though a long name moves the button" {
   expect tab.texts(role(:tab))[3..] == ["Hand-dipped beeswax candles", "Unnamed"]
   expect tab.is_focused("Product name")
 }
+
+table Entry | field: Str                 | text: Str {
+  name      | "Product name"             | "Hand-painted wooden sleds with red ropes"
+  on_hand   | "On hand"                  | "30"
+  percent   | "Percent of added point 1" | "95"
+  nonsense  | "Middle"                   | "lots"
+}
+
+// The browser can't scroll this to make up for a shift, and a long name wraps the row of tabs.
+fn open_tall() -> BrowserTab { open_window(740, 2400) }
+
+// Puts the examples back, and types in one of Sleds' fields.
+fn start_typing(tab: BrowserTab, entry: Entry) {
+  tab.store(:local, "shop", none)
+  tab.store(:tab, "open product", "2")
+  tab.set_clipboard("")
+  tab.reload()
+  tab.type(role(:field, entry.field), entry.text)
+}
+
+// All that she could notice, then and after an Undo.
+fn outcome(tab: BrowserTab) -> List<Text> {
+  tab.hover(css("h1"))
+  focused = if tab.count(css(":focus")) == 1 { tab.name_of(css(":focus")) } else { "" }
+  seen: List<Text> = [tab.screen(), tab.copied() else "", focused]
+  if tab.is_enabled("Undo") { tab.click("Undo") }
+  seen + [tab.screen()]
+}
+
+fn acts_as_after_enter(tab: BrowserTab, entry: Entry, control: Str) {
+  start_typing(tab, entry)
+  tab.press("enter")
+  tab.click(control)
+  expected = outcome(tab)
+  for is_touch in [false, true] {
+    start_typing(tab, entry)
+    if is_touch { tab.tap(control) } else { click_slowly(tab, control) }
+    expect (control, is_touch, outcome(tab)) == (control, is_touch, expected)
+  }
+}
+
+test "a click or a tap on any kind of control does what it would after Enter, though all have moved" {
+  set_time_limit(5m)
+  tab = open_tall()
+  for control in [
+    role(:tab, "Gift hampers"),
+    role(:button, "New product"),
+    role(:button, "Undo"),
+    role(:button, "Remove this product"),
+    role(:button, "Add a point"),
+    role(:button, "Remove added point 2"),
+    role(:button, "Near or far"),
+    css(".ticket.second"),
+    css("summary"),
+    css("label small", text: "The profit you'd have made"),
+    role(:field, "Budget"),
+    role(:button, "Copy the orders"),
+  ] {
+    acts_as_after_enter(tab, :name, control)
+  }
+}
+
+test "so it does if her entry adds a column, changes the points or is refused" {
+  set_time_limit(120s)
+  tab = open_window(1280, 1600)
+  acts_as_after_enter(tab, :on_hand, css("th button", text: "Order"))
+  acts_as_after_enter(tab, :percent, role(:button, "Add a point"))
+  acts_as_after_enter(tab, :nonsense, role(:button, "Copy the orders"))
+}
