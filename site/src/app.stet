@@ -8,6 +8,7 @@ import ./state/desk
 import ./views/bet_panel { BetPanel }
 import ./views/order_panel { OrderPanel }
 import ./views/order_sheet { OrderSheet }
+import ./views/presses
 import ./views/product_bar { ProductBar }
 import ./views/sketch_panel { SketchPanel }
 
@@ -22,11 +23,10 @@ const commands = [
 
 view Page() {
   var listener = shortcuts.Listener()
-  var is_typing = false
 
   // Saving a field as she leaves could do harm, since half of a number may push her other guesses.
   task guard_unsaved_work {
-    run while @is_typing or desk.has_failed_to_save
+    run while presses.is_typing or desk.has_failed_to_save
 
     await router.ask_before_leaving("Leave without saving?")
   }
@@ -42,11 +42,12 @@ view Page() {
 
   <main
     class="page"
+    on.mount={presses.listen()}
     on.keydown={press(event)}
     on.keyup={desk.let_go_of_keys()}
-    on.input={@is_typing = true}
-    on.change={@is_typing = false}
-    on.focusout={@is_typing = false}
+    on.input={presses.set_typing(true)}
+    on.change={presses.set_typing(false)}
+    on.focusout={presses.set_typing(false)}
   >
     <header>
       <h1>"Sketch Your Uncertainty"</h1>

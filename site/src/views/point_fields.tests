@@ -98,10 +98,10 @@ test "a click that ends her typing goes to the point that she saw, though its ro
   expect tab.is_focused("Quantity of added point {3 - row}")
 }
 
-test "a press that ends her typing doesn't remove the point whose row has moved under it" {
-  (tab, typed) = (open_sleds(), each(1, 2))
+test "a press that ends her typing removes the point that she pressed, though its row has moved" {
+  (tab, typed, pressed) = (open_sleds(), each(1, 2), each(1, 2))
   type_past_the_other(tab, typed)
-  button = "Remove added point {each(1, 2)}"
+  button = "Remove added point {pressed}"
   if each(true, false) {
     tab.hover(button)
     tab.pointer_down()
@@ -111,8 +111,8 @@ test "a press that ends her typing doesn't remove the point whose row has moved 
     tab.finger_up()
   }
 
-  expect added(tab).map(it => it.first_bytes(3)).join(" ")
-    == if typed == 1 { "65% 95%" } else { "20% 35%" }
+  percents = if typed == 1 { ["95%", "65%"] } else { ["35%", "20%"] }
+  expect added(tab).map(it => it.first_bytes(3)).join(" ") == percents[2 - pressed]
 }
 
 test "a plain click in an added point's quantity leaves its digits to be edited" {

@@ -1,6 +1,7 @@
 import icons { Icon }
 import widgets/tabs
 import widgets/toasts
+import ./presses
 import ../state/desk
 
 pub view ProductBar() {
@@ -24,7 +25,8 @@ pub view ProductBar() {
     </tabs.Tabs>
     <button class="ghost" on.click={add_product()}><Icon name={icons.plus}/>"New product"</button>
     <div class="history">
-      <button class="ghost" disabled={not desk.can_undo} on.click={desk.go_back()}>
+      // The click saves what she's typing, and then takes that back.
+      <button class="ghost" disabled={not desk.can_undo and not presses.is_typing} on.click={desk.go_back()}>
         <Icon name={icons.undo_2}/>"Undo"
       </button>
       <button class="ghost" disabled={not desk.can_redo} on.click={desk.go_forward()}>
