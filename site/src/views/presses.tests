@@ -1,6 +1,9 @@
 // Going straight from typing to a click or a drag.
+import json
 import test_tabs { BrowserTab, css, open_blank_tab, open_tab, role, wait }
 import ../reading { added, corners, enter, guesses, orders }
+import ../rules/curve { Curve }
+import ../rules/shop { Shop }
 
 with test_tabs
 
@@ -53,6 +56,7 @@ table Entry | field: Str                 | text: Str {
   name      | "Product name"             | "Hand-painted wooden sleds with red ropes"
   on_hand   | "On hand"                  | "30"
   percent   | "Percent of added point 1" | "95"
+  most      | "Most"                     | "400"
   nonsense  | "Middle"                   | "lots"
 }
 
@@ -194,4 +198,42 @@ test "so does her first drag after typing a cost" {
   tab.type("Each leftover", "12")
   drag(tab, on_point(tab, "Middle"), 60.0)
   expect tab.value("Each leftover") == "12.00" and guesses(tab) == "20 70 152 200 300"
+}
+
+// The entries move the chart, change its scale, and reorder its points.
+test "a drag of a point, by mouse or by touch, does what it would after Enter" {
+  set_time_limit(5m)
+  tab = open_tall()
+  for entry in Entry.all {
+    for name in ["35%", "Middle"] {
+      start_typing(tab, entry)
+      tab.press("enter")
+      drag(tab, on_point(tab, if (entry, name) == (:percent, "35%") { "95%" } else { name }), 30.0)
+      expected = outcome(tab)
+      for is_touch in [false, true] {
+        start_typing(tab, entry)
+        drag(tab, on_point(tab, name), 30.0, is_touch)
+        expect (entry, name, is_touch, outcome(tab)) == (entry, name, is_touch, expected)
+      }
+    }
+  }
+}
+
+test "a press on the curve adds a point at the percent that she pressed, as its own step" {
+  set_time_limit(5m)
+  tab = open_tall()
+  for entry in Entry.all {
+    start_typing(tab, entry)
+    tab.press("enter")
+    entered = tab.stored(:local, "shop") else json.encode(Shop.example())
+    curve = Curve(json.decode<Shop>(entered).products[1].sketch)
+    for is_touch in [false, true] {
+      start_typing(tab, entry)
+      drag(tab, on_curve(tab, 75), 0.0, is_touch)
+      expect added(tab).has("75% {curve.nearest_to(750_000)}") and added(tab).size == 3
+      expect tab.has_text(css(".toasts"), "isn't valid") == (entry == :nonsense)
+      tab.click("Undo")
+      expect tab.stored(:local, "shop") == entered
+    }
+  }
 }
