@@ -85,7 +85,8 @@ These are **only tested**:
 
 - A point says "this chance that people want this many or fewer". Low, middle and high stay at 10%, 50% and 90%, and fewest and most are hard limits. An added point can also move up and down. A drag or an arrow key stops at its neighbors, but a typed percent may pass them.
 - Added points are listed by percent.
-- If you go straight from typing to a click, by mouse or by touch, what you typed is saved or refused first, as if you'd pressed Enter. The click then acts on what you pressed, even if that has moved, and each is its own step to undo. So Undo is offered while you type, and takes back what you typed.
+- If you go straight from typing to a click or a drag, by mouse or by touch, what you typed is saved or refused first, as if you'd pressed Enter. The click or drag then acts on what you pressed, even if that has moved, and each is its own step to undo. So Undo is offered while you type, and takes back what you typed.
+- If the saving moves a point that you've pressed, the drag goes on from its new place. If it moves the curve, the new point goes on that curve, at the percent that you pressed.
 - A point that's dragged sideways past others, or whose quantity is typed past theirs, pushes them along. No two share a quantity, except that the fewest may equal the next.
 - A smooth spline joins the points. From Low to High its slope at a point is eased if need be, to keep it near the straight lines, but the tails bend freely. Its heights are rounded to millionths. The rules above are about that rounded curve, so sums and ties are exact. From your fewest to your most, a quantity whose chance rounds to nothing reads "under 1 in 1,000,000". Only those outside read 0%.
 - "Near or far" is about the range between the curve's quarters. If that isn't even, it's about another range between your low and high guesses.

@@ -2,7 +2,7 @@
 // points that were pushed aside spring back.
 import ./axis { Axis }
 import ../rules/curve { Curve, one_percent }
-import ../rules/sketch { Point, Sketch }
+import ../rules/sketch { Percent, Point, Sketch }
 
 // A press on the curve may miss it by this many percent of the chart's height.
 const aiming_error = 5.0
@@ -10,14 +10,19 @@ const aiming_error = 5.0
 // A place on the curve's chart, in percents from its left and its bottom.
 pub data Spot { x: F64, height: F64 }
 
-// The point that a press on the curve means. It lies on the curve, so adding it changes little.
-pub fn Spot.point_on(self, curve: Curve, axis: Axis) -> Point {
+// The percent that a press on the curve means.
+pub fn Spot.percent_on(self, curve: Curve, axis: Axis) -> Percent {
   above = F64(curve.at_most(axis.nearest_right_edge(@x))) / F64(one_percent)
 
   // Where the curve is steep, the height of the press says more than its quantity does.
-  percent =
-    above.clamp(@height - aiming_error, @height + aiming_error).round().to_int_clamped(1, 99)
-  curve.point_at(percent)
+  above.clamp(@height - aiming_error, @height + aiming_error).round().to_int_clamped(1, 99)
+}
+
+// Finds the point that she pressed, once what she was typing has been saved. If its percent has
+// gone, that's what she typed over, so it's the point whose percent is new.
+pub fn find_again(pressed: Point, before: Sketch, after: Sketch) -> Size? {
+  after.points.find_where(point => point.percent == pressed.percent)
+    else after.points.find_where(point => before.points.all(it => it.percent != point.percent))
 }
 
 pub data Drag { pointer: Int, index: Size, from: Spot, to: Spot, start: Sketch }

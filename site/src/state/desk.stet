@@ -189,11 +189,11 @@ pub fn grab(pointer: Int, index: Size, spot: Spot) {
   }
 }
 
-// A press on the curve takes hold of a new point there.
-pub fn grab_curve(pointer: Int, spot: Spot) {
+// A press on the curve takes hold of a new point. It lies on the curve, so adding it changes little.
+pub fn grab_curve(pointer: Int, percent: Percent, spot: Spot) {
   if @held is not none { return }
   var start = copy @product.sketch
-  index = start.add(spot.point_on(@forecast.curve, @axis)) else return
+  index = start.add(@forecast.curve.point_at(percent)) else return
   @held = Drag { pointer, index, from: spot, to: spot, start }
 }
 

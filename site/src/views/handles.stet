@@ -1,7 +1,8 @@
 // The points on the curve, which move by the pointer or by the arrow keys.
 import page
 import ./chart { Shapes }
-import ../drawing/drag { Spot }
+import ./presses
+import ../drawing/drag { Spot, find_again }
 import ../rules/sketch { Point, max_quantity }
 import ../state/desk
 
@@ -11,6 +12,34 @@ fn spot_of(pointer: PointerEvent) -> Spot {
     x: 100.0 * (pointer.client_x - box.x) / box.width,
     height: 100.0 - 100.0 * (pointer.client_y - box.y) / box.height,
   }
+}
+
+// Saves what she's typing, before a drag can redraw its field or be ended by it. That may move the
+// chart, so the press is measured afterward. Returns none if another tab had removed the product.
+fn spot_after_typing(pointer: PointerEvent) -> Spot? {
+  id = desk.product.id
+  presses.finish_typing()
+
+  // The field's handler only runs during the first wait, and what it changes is drawn in the second.
+  await next_draw()
+  await next_draw()
+  if desk.product.id == id { spot_of(pointer) } else { none }
+}
+
+action grab_point(point: Point, pointer: PointerEvent) {
+  overlap if running
+
+  before = copy desk.sketch
+  spot = await spot_after_typing(pointer) else return
+  desk.grab(pointer.id, find_again(point, before, desk.sketch) else return, spot)
+}
+
+action grab_curve(pointer: PointerEvent) {
+  overlap if running
+
+  percent = spot_of(pointer).percent_on(desk.forecast.curve, desk.axis)
+  spot = await spot_after_typing(pointer) else return
+  desk.grab_curve(pointer.id, percent, spot)
 }
 
 // `line` is the curve's path.
@@ -28,7 +57,7 @@ pub view Handles(line: Str) {
       <path
         class="grip"
         d={line}
-        on.pointerdown={if event.button == 0 { desk.grab_curve(event.id, spot_of(event)) }}
+        on.pointerdown={if event.button == 0 { grab_curve(event) }}
       />
     </Shapes>
     for index, point in desk.sketch.points key index { <Handle index={index} point={point}/> }
@@ -60,7 +89,7 @@ view Handle(index: Size, point: Point) {
     aria-valuemin="0"
     aria-valuemax={max_quantity}
     aria-valuenow={point.quantity()}
-    on.pointerdown={if event.button == 0 { desk.grab(event.id, index, spot_of(event)) }}
+    on.pointerdown={if event.button == 0 { grab_point(point, event) }}
     on.keydown={nudge(point, event)}
   >
     <span class="tag">

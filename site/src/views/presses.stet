@@ -15,7 +15,8 @@ pub fn listen() {
   document.on_click(pass_focus, capture: true)
 }
 
-// Leaving a field saves it, or says why it's refused, just as Enter does.
+// A drag calls this as it begins. Leaving a field saves it, or says why it's refused, just as Enter
+// does.
 pub fn finish_typing() {
   if document.query_selector("input:focus") is some(field) { field.blur() }
 }
