@@ -16,7 +16,7 @@ Each product has a tab and a line on the order sheet, and the first visit has th
 
 ## The rules that it keeps
 
-These are **proved**, for every sketch, pair of costs, set of terms, number on hand and budget. The proofs cover the calculations. That the page hands them what you meant, and shows their answers rightly, is only tested. REVIEWS.md has the faults that a review found.
+These are **proved**, for every sketch, pair of costs, set of terms, number on hand and budget. The proofs cover the calculations. That the page hands them what you meant, and shows their answers rightly, is only tested. REVIEWS.md has past reviews, whose bugs are mended.
 
 The sketch:
 
@@ -71,6 +71,7 @@ These are **only tested**:
 - Where a pick leaves your other points, and when the page halves its step.
 - That "Over or under" and "A surprise" lean whenever there's even one free quantity to move toward, unless that lean would pass 70 to 30.
 - That a refused percent leaves the sketch alone and gets its reason, and that Tab stays with a point whose row has changed places.
+- That going straight from typing to a click or a drag loses neither.
 - That an answer goes to the bet that you saw, and that a new product isn't taken for a removed one.
 - How ties are broken when the budget cuts, which is compared with a slow model.
 - That a search that's cut short still gives good orders, and leaves a product with no price uncut.
@@ -121,8 +122,10 @@ These are **only tested**:
   - Twenty products with mosts in the hundreds usually need a few hundredths of a second, and two hundred of them a few tenths.
   - What reaches the limit is very many sets that nearly tie, as with twenty products that differ only by a cent in price. That sometimes happens too if twenty are alike and have a large minimum, or if every missed sale is the same share of an odd price. Twenty mosts near 100,000 may reach it, and so will a thousand products.
 - While you drag a point or hold a key down, the search stops after 20,000 steps, so that the page keeps up. If that isn't enough the sheet says so, and the orders may change when you let go.
+- The copied orders carry no warning that a search was cut short, since they go to your supplier.
 - "Near or far" can say "no room" where moving a point yourself would work, since its last resort is to make both tails 30%, or both 20%. With guesses of 1, 1, 4, 7 and 8, "far" is refused, though moving the middle to 3 would give it 60%.
 - With far more on hand than your most, the shared scale leaves the sketch narrow, so its points are easier to type than to drag.
+- Ctrl+Z inside a field is the browser's own undo, and may reach a field that you typed in earlier. The Undo button is the page's.
 - A browser that's killed can lose the last minute of saves.
 - A saved shop that can't be read can't be recovered from the page. The page warns you, and your next change moves the old text to the browser's key "shop.unread".
 
