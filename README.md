@@ -53,7 +53,7 @@ The bets:
 - A bet is left out only if no whole numbers make it that even. For "Near or far", only ranges between your low and high guesses count. "Over or under" and "A surprise" are always offered, and exactly even.
 - A pick only counts for a bet that your curve offers. It keeps your fewest and your most. It may move your other points, but removes none.
 - A pick is never refused if there's room, between your fewest and your most, for your points and the ones that would make the bet 60 to 40.
-- If there's that room, a full step leaves your ticket ahead by more than 55 to 45. It's only tested that each step is a full one until you turn back.
+- Until you turn back, a pick with that room leaves your ticket ahead by more than 55 to 45. Knowing whether you've turned back is only tested.
 - No pick, on any curve, takes its bet past 70 to 30.
 
 The rest:

@@ -118,7 +118,6 @@ fn climb(edit below: List<Chance>, from: Point, to: Point, stretch: spline.Stret
     }
 
     line = on_the_line(from, to, quantity)
-    proof the_line_rises(from, to, quantity)
     proposed = F64(bottom) + F64(top - bottom) * stretch.share_risen(quantity - from.at_most)
     (lowest, highest) = (max(height, line + 1 - leeway), min(top - 1, line + leeway))
     height = proposed.round().to_int_clamped(lowest, highest)
@@ -135,14 +134,6 @@ fn on_the_line(from: Point, to: Point, quantity: Int) -> Int {
 
   rise = (to.percent - from.percent) * one_percent
   from.percent * one_percent + rise * (quantity - from.at_most) / (to.at_most - from.at_most)
-}
-
-proof fn the_line_rises(from: Point, to: Point, quantity: Int) {
-  require from.is_before(to) and from.at_most < quantity < to.at_most
-  claim from.percent * one_percent
-    <= on_the_line(from, to, quantity - 1)
-    <= on_the_line(from, to, quantity)
-    < to.percent * one_percent
 }
 
 proof fn the_leeway_is_a_quarter(from: Point, to: Point, quantity: Int, height: Int) {

@@ -189,7 +189,8 @@ pub fn grab(pointer: Int, index: Size, spot: Spot) {
   }
 }
 
-// A press on the curve takes hold of a new point. It lies on the curve, so adding it changes little.
+// A press on the curve takes hold of a new point. It lies on the curve, so adding it changes
+// little.
 pub fn grab_curve(pointer: Int, percent: Percent, spot: Spot) {
   if @held is not none { return }
   var start = copy @product.sketch

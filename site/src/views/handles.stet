@@ -20,7 +20,8 @@ fn spot_after_typing(pointer: PointerEvent) -> Spot? {
   id = desk.product.id
   presses.finish_typing()
 
-  // The field's handler only runs during the first wait, and what it changes is drawn in the second.
+  // The field's handler only runs during the first wait, and what it changes is drawn in the
+  // second.
   await next_draw()
   await next_draw()
   if desk.product.id == id { spot_of(pointer) } else { none }
@@ -54,11 +55,7 @@ pub view Handles(line: Str) {
     on.pointercancel={if desk.held?.pointer == event.id { desk.cancel_drag() }}
   >
     <Shapes>
-      <path
-        class="grip"
-        d={line}
-        on.pointerdown={if event.button == 0 { grab_curve(event) }}
-      />
+      <path class="grip" d={line} on.pointerdown={if event.button == 0 { grab_curve(event) }}/>
     </Shapes>
     for index, point in desk.sketch.points key index { <Handle index={index} point={point}/> }
   </div>

@@ -26,7 +26,11 @@ pub view ProductBar() {
     <button class="ghost" on.click={add_product()}><Icon name={icons.plus}/>"New product"</button>
     <div class="history">
       // The click saves what she's typing, and then takes that back.
-      <button class="ghost" disabled={not desk.can_undo and not presses.is_typing} on.click={desk.go_back()}>
+      <button
+        class="ghost"
+        disabled={not desk.can_undo and not presses.is_typing}
+        on.click={desk.go_back()}
+      >
         <Icon name={icons.undo_2}/>"Undo"
       </button>
       <button class="ghost" disabled={not desk.can_redo} on.click={desk.go_forward()}>
