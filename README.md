@@ -91,7 +91,7 @@ These are **only tested**:
 - A point that's dragged sideways past others, or whose quantity is typed past theirs, pushes them along. No two share a quantity, except that the fewest may equal the next.
 - A smooth spline joins the points. From Low to High its slope at a point is eased if need be, to keep it near the straight lines, but the tails bend freely. Its heights are rounded to millionths. The rules above are about that rounded curve, so sums and ties are exact. From your fewest to your most, a quantity whose chance rounds to nothing reads "under 1 in 1,000,000". Only those outside read 0%.
 - "Near or far" is about the range between the curve's quarters. If that isn't even, it's about another range between your low and high guesses.
-- Picking a ticket makes its bet about 60 to 40, and may add points. Turning back halves the step, up to twice. If the curve is too cramped to lean, would lean past 70 to 30, or wouldn't reach 56 to 44 before you've turned back, points are put where they make the bet exactly 60 to 40. If those don't fit, a lean that's too small is kept. Otherwise the page says that there's no room, and the sketch stays as it was. If the bet can't be made even again, the page says so and leaves it out.
+- Picking a ticket makes its bet about 60 to 40, and may add points. Turning back halves the step, up to twice. If the curve is too cramped to lean, would lean past 70 to 30, or wouldn't reach 56 to 44 before you've turned back, points are put where they make the bet exactly 60 to 40. If those don't fit, a small lean is kept if there is one. If not, the page says that there's no room, and the sketch stays as it was. If the bet can't be made even again, the page says so and leaves it out.
 - Whenever the curve leans, the reply gives both tickets' new chances, yours first.
 - An accepted bet is asked again if its numbers change. An answer isn't counted if they changed as you gave it, even if it was your own typing that changed them.
 - Quantities go up to 100,000, and costs up to $100,000.00. The sign is always $, though any currency works. Either cost may be zero, and if both are, every order ties and the answer is 0.
