@@ -1,5 +1,5 @@
 import test_tabs { css, open_blank_tab, open_tab, role, wait }
-import ../reading { enter, guesses }
+import ../reading { enter, guesses, orders }
 
 with test_tabs
 
@@ -153,6 +153,19 @@ test "she's told when what she saved can't be read" {
   expect tab.has_text(css("main"), "Your saved products couldn't be read")
 }
 
+test "text that can't be read is left alone until her first change, which sets it aside" {
+  tab = open_blank_tab()
+  tab.store(:local, "shop", "nonsense")
+  tab.visit("/")
+  expect tab.stored(:local, "shop") == "nonsense" and tab.stored(:local, "shop.unread") is none
+  expect tab.has_text(css("main"), "couldn't be read")
+  enter(tab, "Low", "60")
+  expect tab.stored(:local, "shop.unread") == "nonsense"
+  expect not tab.has_text(css("main"), "couldn't be read")
+  tab.reload()
+  expect guesses(tab) == "20 60 120 200 300"
+}
+
 test "the browser asks before she leaves just when a field shows what a reload would lose" {
   set_time_limit(120s)
   tab = open_tab("/")
@@ -176,5 +189,20 @@ test "the browser asks before she leaves just when a field shows what a reload w
     expect tab.value(field).starts_with(text)
     tab.reload()
     expect (tab.browser_messages().size > asked) != tab.value(field).starts_with(text)
+  }
+}
+
+test "each repeat of a held arrow key is a step to undo, and Ctrl or Alt with it moves nothing" {
+  tab = open_tab("/")
+  enter(tab, "Budget", "2,000")
+  tab.focus("Middle point")
+  tab.key_down("right")
+  for _ in 0..9 { tab.key_repeat("right") }
+  tab.key_up("right")
+  expect guesses(tab) == "20 70 130 200 300" and orders(tab) == "132 11 3"
+  for key in ["ctrl+z", "ctrl+right", "alt+right"] {
+    tab.press(key)
+    expect guesses(tab) == "20 70 129 200 300" and orders(tab) == "127 14 3"
+    expect tab.is_focused("Middle point")
   }
 }

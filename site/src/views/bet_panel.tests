@@ -1,6 +1,6 @@
 import json
 import test_tabs { BrowserTab, css, open_tab, role }
-import ../reading { enter, enter_costs, enter_guesses, guesses, open_flat }
+import ../reading { added, enter, enter_costs, enter_guesses, guesses, open_flat }
 import ../rules/bets { even_bet }
 import ../rules/curve { Curve }
 import ../rules/shop { Shop }
@@ -327,4 +327,16 @@ test "a pick doesn't leave its bet even, though Low is next to Fewest" {
   opening = "The chance of “{quantities[2] + 1} or more” is now "
   reply = tab.texts(css(".news"))[0].strip_prefix(opening) else panic("it names her ticket first")
   expect reply.cut('%').0.to_float() is some(percent) and 55.0 < percent <= 70.0
+}
+
+test "a curve with two humps leans toward near, and then half as far back" {
+  tab = open_tab("/")
+  tab.click(role(:tab, "Sleds"))
+  tab.click("Near or far")
+  tab.click(css(".ticket strong", text: "23 to 119"))
+  expect tab.has_text(css(".news"), "“23 to 119” is now 59.8%, against 40.2%")
+  tab.click(css(".ticket strong", text: "under 26 or over 113"))
+  expect tab.has_text(css(".news"), "“under 26 or over 113” is now 54.5%, against 45.5%")
+  expect guesses(tab) == "0 15 44 136 170" and tab.texts(css(".order")) == ["Order 40"]
+  expect added(tab) == ["25% 24", "35% 30", "65% 97", "75% 117"]
 }

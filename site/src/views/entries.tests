@@ -68,3 +68,14 @@ test "so does each field of the sketch" with test_tabs {
   enter(tab, "Most", "1,000")
   expect guesses(tab) == "0 14 44 138 1000"
 }
+
+test "a guess may be grouped in lakhs, and a blank or a long text isn't quoted" with test_tabs {
+  tab = open_tab("/")
+  enter(tab, "Most", "1,00,000")
+  expect guesses(tab) == "20 70 120 200 100000"
+  for (typed, called) in [("", "A blank"), ("about seventy or maybe eighty", "That")] {
+    enter(tab, "Low", typed)
+    notice = "Low: {called} isn't valid. Enter a whole number from 0 to 100,000."
+    expect tab.has_text(css(".toasts"), notice) and tab.value("Low") == "70"
+  }
+}

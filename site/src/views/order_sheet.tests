@@ -284,3 +284,24 @@ test "what's on hand comes off the order during a drag too, and stays as it was"
   tab.pointer_up()
   expect orders(tab) == "50 39 8" and on_hand(tab) == "20"
 }
+
+test "a budget, cases, a minimum and what's on hand all count together" {
+  tab = open_tab("/")
+  enter_on_hand(tab, "30")
+  enter_term(tab, "Items per case", "24")
+  tab.click(role(:tab, "Sleds"))
+  enter_term(tab, "Minimum order", "30")
+  tab.click(role(:tab, "Gift hampers"))
+  enter_on_hand(tab, "2")
+  enter(tab, "Budget", "2,000")
+  expect orders(tab) == "96 32 3"
+  expect tab.texts(css("tbody td:last-child")) == ["$619.67", "$563.17", "$197.53"]
+  expect tab.texts(css(".totals dd"))[..2] == ["$13.00", "$1,987.00"]
+  expect tab.texts(css(".cut"))
+    == ["The uncut orders would need $2,610.00. The cut adds $95.59 of expected cost."]
+  tab.click(role(:tab, "Wreaths"))
+  expect tab.texts(css(".reason")) == [
+    "The ideal stock is 150, and you have 30. That calls for 120 more, but your budget doesn't"
+      + " cover everything. This order's expected cost is $52.86 more.",
+  ]
+}

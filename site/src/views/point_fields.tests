@@ -154,3 +154,15 @@ test "on the widest and fullest sketch, the first point can be typed to the last
   tab.press("tab")
   expect added(tab) == before[1..] + ["99% 99000"] and tab.is_focused("Quantity of added point 95")
 }
+
+test "the order and its figures follow a point that's typed past Middle, and then moved" {
+  tab = open_tab("/")
+  enter(tab, "Middle", "74")
+  tab.click("Add a point")
+  expect added(tab) == ["30% 72"]
+  enter(tab, "Percent of added point 1", "80")
+  expect added(tab) == ["80% 145"]
+  enter(tab, "Quantity of added point 1", "195")
+  expect tab.texts(css(".order")) == ["Order 169"]
+  expect tab.texts(css(".outcome dd")) == ["29.9%", "60.8", "8.9", "$733.66"]
+}

@@ -52,6 +52,20 @@ test "a product is added, though a long name moves the button" {
   expect tab.is_focused("Product name")
 }
 
+test "what she's typing is saved before Redo or Undo, so one has nothing to do and one takes it back" {
+  tab = open_window()
+  enter(tab, "High", "250")
+  tab.click("Undo")
+  tab.type("Middle", "130")
+  click_slowly(tab, "Redo")
+  expect guesses(tab) == "20 70 130 200 300" and tab.is_disabled("Redo")
+  tab.type("Low", "60")
+  click_slowly(tab, "Undo")
+  expect guesses(tab) == "20 70 130 200 300"
+  tab.click("Redo")
+  expect guesses(tab) == "20 60 130 200 300"
+}
+
 table Entry | field: Str                 | text: Str {
   name      | "Product name"             | "Hand-painted wooden sleds with red ropes"
   on_hand   | "On hand"                  | "30"
