@@ -61,7 +61,7 @@ fn cost_corners(forecast: Forecast, axis: Axis, stocks: [Int]) -> List<Corner> {
 }
 
 pub fn costs(forecast: Forecast, stock: Int, axis: Axis) -> Trace {
-  stocks = samples(axis, [forecast.best, stock].filter(n => axis.has(n)))
+  stocks = samples(axis, [forecast.ideal, stock].filter(n => axis.has(n)))
   trace_of(cost_corners(forecast, axis, stocks))
 }
 
@@ -80,7 +80,7 @@ pub fn placeable(offer: Offer, axis: Axis) -> Placeable {
     for cases in fewest..=most { dotted.push(on_hand + cases * size) }
   } else {
     (first, last) = (on_hand + fewest * size, on_hand + most * size)
-    stocks = samples(axis, [first, last, forecast.best]).filter(n => first <= n <= last)
+    stocks = samples(axis, [first, last, forecast.ideal]).filter(n => first <= n <= last)
     joined = line(cost_corners(forecast, axis, stocks))
   }
 

@@ -1,7 +1,6 @@
 // What she can expect from any stock, worked out once so that a chart can ask about hundreds.
-// As in order.stet, an `order` here is her whole stock.
+import ./costs { Costs, expected_cost, ideal_stock, weighted_cost }
 import ./curve { Chance, Curve, certain }
-import ./order { Costs, best_order, expected_cost, weighted_cost }
 import ./sketch { Sketch, max_quantity }
 
 // Her stock for the season is what she has on hand plus what she orders, and each is a Quantity.
@@ -13,55 +12,55 @@ pub type Stock = Int where 0 <= it <= max_stock
 // millionths of an item, and `cost` is in millionths of a cent.
 pub data Outcome { stock: Int, leftovers: Int, missed: Int, cost: Int, runs_short: Chance }
 
-// leftovers[n] is what an order of n leaves over on average.
+// leftovers[n] is what a stock of n leaves over on average.
 pub type Forecast {
   pub readonly curve: Curve,
   pub readonly costs: Costs,
-  pub readonly best: Int,
+  pub readonly ideal: Int,
   leftovers: List<Int>,
 }
-  claim @best == best_order(@curve, @costs)
+  claim @ideal == ideal_stock(@curve, @costs)
   claim @leftovers.size == @curve.most() + 1
-  claim every order, items in @leftovers { items == expected_leftovers(@curve, order) }
-  claim every order, items in @leftovers { 0 <= items <= order * certain }
+  claim every stock, items in @leftovers { items == expected_leftovers(@curve, stock) }
+  claim every stock, items in @leftovers { 0 <= items <= stock * certain }
 
 // These two define the averages, by weighing every season by its chance.
-spec fn expected_leftovers(curve: Curve, order: Int) -> Int {
-  weighted_leftovers(curve, order, curve.most() + 1)
+spec fn expected_leftovers(curve: Curve, stock: Int) -> Int {
+  weighted_leftovers(curve, stock, curve.most() + 1)
 }
 
-spec fn expected_missed(curve: Curve, order: Int) -> Int {
-  weighted_missed(curve, order, curve.most() + 1)
+spec fn expected_missed(curve: Curve, stock: Int) -> Int {
+  weighted_missed(curve, stock, curve.most() + 1)
 }
 
-spec fn weighted_leftovers(curve: Curve, order: Int, count: Int) -> Int {
-  range_list(0, count).sum(wanted => curve.chance_of(wanted) * max(order - wanted, 0))
+spec fn weighted_leftovers(curve: Curve, stock: Int, count: Int) -> Int {
+  range_list(0, count).sum(wanted => curve.chance_of(wanted) * max(stock - wanted, 0))
 }
 
-spec fn weighted_missed(curve: Curve, order: Int, count: Int) -> Int {
-  range_list(0, count).sum(wanted => curve.chance_of(wanted) * max(wanted - order, 0))
+spec fn weighted_missed(curve: Curve, stock: Int, count: Int) -> Int {
+  range_list(0, count).sum(wanted => curve.chance_of(wanted) * max(wanted - stock, 0))
 }
 
 pub fn Forecast.new(sketch: Sketch, costs: Costs) -> Forecast {
   claim never panics
   claim terminates
 
-  // The order comes from her own sketch and her own costs.
+  // The ideal comes from her own sketch and her own costs.
   claim identical(result.curve, Curve(sketch)) and result.costs == costs
-  claim result.best == best_order(Curve(sketch), costs)
+  claim result.ideal == ideal_stock(Curve(sketch), costs)
 
-  // She's never told to buy what she's sure she can't sell, or to pass up a sure profit.
-  claim result.best <= sketch.most()
-  claim if costs.missed.units > 0 { result.best >= sketch.fewest() }
+  // She's never told to stock what she's sure she can't sell, or to pass up a sure profit.
+  claim result.ideal <= sketch.most()
+  claim if costs.missed.units > 0 { result.ideal >= sketch.fewest() }
 
   curve = Curve(sketch)
   var leftovers: List<Int> = [0]
-  for order in 0..curve.most() {
-    proof one_more_leaves(curve, order, curve.most() + 1)
-    leftovers.push(leftovers[order] + curve.at_most(order))
+  for stock in 0..curve.most() {
+    proof one_more_leaves(curve, stock, curve.most() + 1)
+    leftovers.push(leftovers[stock] + curve.at_most(stock))
   }
 
-  Forecast { best: best_order(curve, costs), curve, costs, leftovers }
+  Forecast { ideal: ideal_stock(curve, costs), curve, costs, leftovers }
 }
 
 pub fn Forecast.outcome(self, stock: Int) -> Outcome {
@@ -86,14 +85,14 @@ pub fn Forecast.outcome(self, stock: Int) -> Outcome {
   Outcome { stock, leftovers, missed, cost, runs_short: certain - @curve.at_most(stock) }
 }
 
-fn Forecast.sales(self, order: Int) -> Int { order * certain - @leftovers[order] }
+fn Forecast.sales(self, stock: Int) -> Int { stock * certain - @leftovers[stock] }
 
-// The chance of having enough at which one more item stops paying for itself. The best order is
-// where the curve first reaches it. There's none if both mistakes are free.
+// The chance of having enough at which one more item stops paying for itself. The ideal is where
+// the curve first reaches it. There's none if both mistakes are free.
 pub fn Forecast.break_even(self) -> Chance? {
   claim (result is none) == (@costs.leftover.units == 0 and @costs.missed.units == 0)
   claim if result is some(needed) {
-    @curve.at_most(@best) >= needed and (@best == 0 or @curve.at_most(@best - 1) < needed)
+    @curve.at_most(@ideal) >= needed and (@ideal == 0 or @curve.at_most(@ideal - 1) < needed)
   }
 
   both = @costs.leftover.units + @costs.missed.units
@@ -102,48 +101,48 @@ pub fn Forecast.break_even(self) -> Chance? {
 }
 
 // Each of these holds season by season, so it's proved for the first `count` of them.
-proof fn enough_misses_nothing(curve: Curve, order: Int, count: Size) {
-  require count <= order + 1
-  claim weighted_missed(curve, order, count) == 0
+proof fn enough_misses_nothing(curve: Curve, stock: Int, count: Size) {
+  require count <= stock + 1
+  claim weighted_missed(curve, stock, count) == 0
 }
 
-proof fn one_more_leaves(curve: Curve, order: Size, count: Size) {
-  claim weighted_leftovers(curve, order + 1, count) - weighted_leftovers(curve, order, count)
-    == curve.at_most(min(order, count - 1))
+proof fn one_more_leaves(curve: Curve, stock: Size, count: Size) {
+  claim weighted_leftovers(curve, stock + 1, count) - weighted_leftovers(curve, stock, count)
+    == curve.at_most(min(stock, count - 1))
 
-  if count > 0 { one_more_leaves(curve, order, count - 1) }
+  if count > 0 { one_more_leaves(curve, stock, count - 1) }
 }
 
-// Beside an order of the most, each item fewer is one leftover fewer or one missed sale more.
-proof fn each_item_is_left_or_sold(curve: Curve, order: Int, count: Size) {
+// Beside a stock of the most, each item fewer is one leftover fewer or one missed sale more.
+proof fn each_item_is_left_or_sold(curve: Curve, stock: Int, count: Size) {
   require count <= curve.most() + 1
 
   spec saved =
-    weighted_leftovers(curve, curve.most(), count) - weighted_leftovers(curve, order, count)
-  claim saved + weighted_missed(curve, order, count)
-    == (curve.most() - order) * curve.at_most(count - 1)
+    weighted_leftovers(curve, curve.most(), count) - weighted_leftovers(curve, stock, count)
+  claim saved + weighted_missed(curve, stock, count)
+    == (curve.most() - stock) * curve.at_most(count - 1)
 
   if count == 0 { return }
   spec (wanted, most) = (count - 1, curve.most())
   spec chance = curve.chance_of(wanted)
-  each_item_is_left_or_sold(curve, order, wanted)
+  each_item_is_left_or_sold(curve, stock, wanted)
   prove curve.at_most(wanted) == curve.at_most(wanted - 1) + chance
-  prove chance * (most - wanted) - chance * max(order - wanted, 0) + chance * max(wanted - order, 0)
-    == (most - order) * chance
+  prove chance * (most - wanted) - chance * max(stock - wanted, 0) + chance * max(wanted - stock, 0)
+    == (most - stock) * chance
 }
 
-proof fn the_cost_is_of_both(curve: Curve, costs: Costs, order: Int, count: Size) {
-  claim weighted_cost(curve, costs, order, count)
-    == costs.leftover.units * weighted_leftovers(curve, order, count)
-      + costs.missed.units * weighted_missed(curve, order, count)
+proof fn the_cost_is_of_both(curve: Curve, costs: Costs, stock: Int, count: Size) {
+  claim weighted_cost(curve, costs, stock, count)
+    == costs.leftover.units * weighted_leftovers(curve, stock, count)
+      + costs.missed.units * weighted_missed(curve, stock, count)
 
   if count == 0 { return }
   spec wanted = count - 1
-  spec (left, short) = (max(order - wanted, 0), max(wanted - order, 0))
+  spec (left, short) = (max(stock - wanted, 0), max(wanted - stock, 0))
   spec chance = curve.chance_of(wanted)
-  the_cost_is_of_both(curve, costs, order, wanted)
-  prove weighted_cost(curve, costs, order, count)
-    == weighted_cost(curve, costs, order, wanted)
+  the_cost_is_of_both(curve, costs, stock, wanted)
+  prove weighted_cost(curve, costs, stock, count)
+    == weighted_cost(curve, costs, stock, wanted)
       + costs.leftover.units * (chance * left)
       + costs.missed.units * (chance * short)
 }

@@ -1,7 +1,7 @@
 // A product's forecast beside its supplier's terms and what she has on hand, and the best order
-// that she can place.
+// that she can place. An order is what she buys, and with what's on hand it makes her stock.
+import ./costs { expected_cost, later_items_add_more, nearer_is_cheaper }
 import ./forecast { Forecast, Outcome }
-import ./order { expected_cost, later_items_add_more, nearer_is_cheaper }
 import ./sketch { Quantity, max_quantity }
 import ./terms { Terms, placed_in_cases }
 
@@ -13,7 +13,7 @@ pub type Offer {
   pub readonly uncut: Quantity,
 }
   claim is_best_to_place(@forecast, @terms, @on_hand, @uncut)
-  claim @on_hand < @forecast.best or @uncut == 0
+  claim @on_hand < @forecast.ideal or @uncut == 0
 
 // An order is judged by the stock that it brings her to, in which old and new items are alike.
 spec fn cost_of(forecast: Forecast, on_hand: Int, order: Int) -> Int {
@@ -38,15 +38,15 @@ pub fn Offer.new(take forecast: Forecast, terms: Terms, on_hand: Quantity = 0) -
   claim identical(result.forecast, forecast) and result.terms == terms and result.on_hand == on_hand
 
   // If the terms allow it, the order is the ideal less what she has.
-  claim if terms.can_place(forecast.best - on_hand) { result.uncut == forecast.best - on_hand }
+  claim if terms.can_place(forecast.ideal - on_hand) { result.uncut == forecast.ideal - on_hand }
 
   uncut = best_to_place(forecast, terms, on_hand)
   proof nearer_is_cheaper(forecast.curve, forecast.costs, on_hand, on_hand + uncut)
   Offer { forecast: Frozen.of(forecast), terms, on_hand, uncut }
 }
 
-// With nothing on hand, an order is judged as it was before she could have any.
-pub proof fn bare_shelves_change_nothing(offer: Offer, order: Quantity) {
+// With nothing on hand, an order has the cost and the outcome of a stock of the same size.
+pub proof fn with_nothing_on_hand_the_order_is_the_stock(offer: Offer, order: Quantity) {
   require offer.on_hand == 0
   claim offer.cost_with(order) == expected_cost(offer.forecast.curve, offer.forecast.costs, order)
   claim offer.outcome(order) == offer.forecast.outcome(order)
@@ -69,7 +69,7 @@ pub proof fn having_more_orders_no_more(bare: Offer, stocked: Offer) {
 }
 
 // How many more would bring her up to the ideal.
-pub fn Offer.shortfall(self) -> Int { max(@forecast.best - @on_hand, 0) }
+pub fn Offer.shortfall(self) -> Int { max(@forecast.ideal - @on_hand, 0) }
 
 // What she can expect from this order together with what she has.
 pub fn Offer.outcome(self, order: Quantity) -> Outcome {
@@ -83,7 +83,7 @@ pub fn Offer.outcome(self, order: Quantity) -> Outcome {
 fn best_to_place(forecast: Forecast, terms: Terms, on_hand: Quantity) -> Quantity {
   claim is_best_to_place(forecast, terms, on_hand, result)
 
-  cases = max(forecast.best - on_hand, 0) / terms.per_case
+  cases = max(forecast.ideal - on_hand, 0) / terms.per_case
   below = if cases >= terms.fewest_cases() { cases * terms.per_case } else { 0 }
   next_cases = max(cases + 1, terms.fewest_cases())
   above = next_cases * terms.per_case
@@ -109,7 +109,7 @@ pub type Obstacle = cases | minimum | budget
 
 // What keeps this order from making up her shortfall exactly.
 pub fn Offer.obstacles(self, order: Int) -> List<Obstacle> {
-  claim order == max(@forecast.best - @on_hand, 0) or not result.is_empty()
+  claim order == max(@forecast.ideal - @on_hand, 0) or not result.is_empty()
 
   shortfall = @shortfall()
   var found = List<Obstacle>()

@@ -1,4 +1,4 @@
-import ./order { Costs }
+import ./costs { Costs }
 import ./samples { Edit, edited, flat, slow_cost, wreaths }
 import ./sketch { Sketch }
 
@@ -19,7 +19,7 @@ test "a minimum that's too large makes the order nothing" {
 
 test "one case may be more than her most" {
   forecast = Forecast(Sketch(0, 8, 19, 25, 40), Costs { leftover: 2.28, missed: 9.08 })
-  expect forecast.best == 23 and Offer(forecast, Terms { per_case: 48 }).uncut == 48
+  expect forecast.ideal == 23 and Offer(forecast, Terms { per_case: 48 }).uncut == 48
 }
 
 test "a tie between nothing and one case goes to nothing" {

@@ -2,8 +2,8 @@
 import ./budget/menu { Menu, is_matched }
 import ./budget/search { search }
 import ./budget/totals { is_choice, places, saved, saved_at, saves_at_most, spent, spent_at }
+import ./costs { Money }
 import ./offer { Offer }
-import ./order { Money }
 
 pub const max_budget_cents = 1_000_000_000
 
@@ -59,7 +59,7 @@ pub fn Plan.new(offers: [Offer], budget: Budget?, max_steps: Int = full_search) 
 
   // She's never told to order less than nothing, or any of what she has enough of already.
   claim every i, order in result.orders {
-    order >= 0 and (offers[i].on_hand < offers[i].forecast.best or order == 0)
+    order >= 0 and (offers[i].on_hand < offers[i].forecast.ideal or order == 0)
   }
 
   // Unless it says otherwise, no other such orders have a lower total expected cost.

@@ -1,6 +1,6 @@
 import random
+import ./costs { Costs }
 import ./forecast { Forecast }
-import ./order { Costs }
 import ./samples { flat, slow_cost, twenty_products, wreaths }
 import ./shop { Product, Shop }
 import ./sketch { Sketch }
@@ -115,7 +115,7 @@ test "the orders are those of a slow model, ties and all" (seed: u32) {
 
 // She may have none of it, or anything up to a little more than the ideal.
 fn with_some_on_hand(offer: Offer, edit rng: random.Rng) -> Offer {
-  Offer(offer.forecast, offer.terms, on_hand: rng.below(offer.forecast.best + 3))
+  Offer(offer.forecast, offer.terms, on_hand: rng.below(offer.forecast.ideal + 3))
 }
 
 test "they're also the slow model's when she has some on hand" (seed: u32) {

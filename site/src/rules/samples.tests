@@ -1,6 +1,6 @@
 // Sketches and shops for the tests of the rules, and a slow model of the cost.
+import ./costs { Costs, Money }
 import ./curve { Curve }
-import ./order { Costs, Money }
 import ./shop { Product }
 import ./sketch { Percent, Point, Quantity, Sketch }
 import ./terms { Terms }
@@ -42,11 +42,11 @@ pub fn wide(scale: u8, edits: [WideEdit]) -> Sketch {
 }
 
 // Adds up every season's cost, one at a time.
-pub fn slow_cost(curve: Curve, costs: Costs, order: Int) -> Int {
+pub fn slow_cost(curve: Curve, costs: Costs, stock: Int) -> Int {
   var total = 0
   for wanted in 0..=curve.most() {
     cents =
-      max(order - wanted, 0) * costs.leftover.units + max(wanted - order, 0) * costs.missed.units
+      max(stock - wanted, 0) * costs.leftover.units + max(wanted - stock, 0) * costs.missed.units
     total += curve.exactly(wanted) * cents
   }
 

@@ -1,7 +1,7 @@
 // All that's saved: the products that she's planning for.
 import json { Json }
 import ./bets { Bet }
-import ./order { Costs }
+import ./costs { Costs }
 import ./plan { Budget }
 import ./sketch { Point, Quantity, Sketch }
 import ./terms { Terms }

@@ -1,6 +1,6 @@
 // What a supplier charges for a product, and which orders they'll take.
 import json { Json }
-import ./order { Cost }
+import ./costs { Cost }
 import ./sketch { Quantity, max_quantity }
 
 pub type CaseSize = Int where 1 <= it <= max_quantity

@@ -73,14 +73,14 @@ svg :global(path) {
 
 .probing { color: var(--foreground) }
 
-.order-line, .probe-line {
+.stock-line, .probe-line {
   position: absolute;
   inset-block: 0;
   translate: -50%;
   pointer-events: none;
 }
 
-.order-line { border-left: 2px dashed var(--order) }
+.stock-line { border-left: 2px dashed var(--order) }
 .probe-line { border-left: 1px solid var(--ink) }
 
 /* A reading that wrapped only now and then would move the chart under the pointer. */

@@ -63,7 +63,7 @@ pub view Chart(title: Str, reading: view(Int), children: view(), ...figure) {
         </div>
       }
       if desk.axis.has(desk.stock) {
-        <div class="order-line" style.left="{desk.axis.center_of(desk.stock)}%"></div>
+        <div class="stock-line" style.left="{desk.axis.center_of(desk.stock)}%"></div>
       }
       if @probe is some(quantity) {
         <div class="probe-line" style.left="{desk.axis.center_of(quantity)}%"></div>

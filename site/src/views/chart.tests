@@ -14,7 +14,7 @@ fn is_marked(tab: BrowserTab, chart: Str, mark: Str, x: F64, height: F64) -> Boo
   across.abs() < 1.0 and down.abs() < 1.0
 }
 
-test "the costs are drawn as worked out by hand, and the order is marked on each chart" {
+test "the costs are drawn as worked out by hand, and her stock is marked on each chart" {
   tab = open_flat()
   enter_costs(tab, "1", "3")
 
@@ -23,17 +23,17 @@ test "the costs are drawn as worked out by hand, and the order is marked on each
   expect passes_through(tab, "#cost .line", 0.5 / 1.21, 151.5 / 1.6)
   expect passes_through(tab, "#cost .line", 75.5 / 1.21, 37.5 / 1.6)
   expect passes_through(tab, "#cost .line", 120.5 / 1.21, 69.5 / 1.6)
-  expect is_marked(tab, "#cost", ".lowest", 75.5 / 1.21, 37.5 / 1.6)
-  expect is_marked(tab, "#hump", ".order-line", 75.5 / 1.21, 50.0)
+  expect is_marked(tab, "#cost", ".stock-dot", 75.5 / 1.21, 37.5 / 1.6)
+  expect is_marked(tab, "#hump", ".stock-line", 75.5 / 1.21, 50.0)
   expect is_marked(tab, "#curve", ".needed", 50.0, 75.0)
-  expect tab.texts(css(".needed, .lowest")) == ["Your costs call for 75%", "Order 75"]
+  expect tab.texts(css(".needed, .stock-dot")) == ["Your costs call for 75%", "Order 75"]
 }
 
-test "pointing at a quantity reads all three charts there, and leaving goes back to the order" {
+test "pointing at a quantity reads all three charts there, and leaving goes back to her stock" {
   tab = open_flat()
   enter_costs(tab, "1", "3")
 
-  // An order of 41 leaves (1 + … + 40) / 100 = 8.2, and misses (1 + … + 59) / 100 = 17.7.
+  // A stock of 41 leaves (1 + … + 40) / 100 = 8.2, and misses (1 + … + 59) / 100 = 17.7.
   plot = tab.bounding_box(css("#hump .plot"))
   tab.point_at(css("#hump .plot"), plot.width * 41.5 / 121.0, 10.0)
   expect tab.texts(css(".reading")) == [
@@ -47,13 +47,13 @@ test "pointing at a quantity reads all three charts there, and leaving goes back
   expect tab.has_text(css("#cost"), "Ordering 75: $37.50 on average, the lowest")
 }
 
-test "an axis that would start above an order of none reaches down to it" {
+test "an axis that would start above a stock of none reaches down to it" {
   tab = open_flat()
   enter(tab, "Fewest", "5000")
-  expect tab.count(css(".order-line, .lowest")) == 4
+  expect tab.count(css(".stock-line, .stock-dot")) == 4
   expect tab.texts(css("#cost .tick")).first() != "0"
   enter_costs(tab, "0", "0")
-  expect tab.count(css(".order-line, .lowest")) == 4
+  expect tab.count(css(".stock-line, .stock-dot")) == 4
   expect tab.texts(css("#cost .tick")).first() == "0"
 }
 
@@ -63,11 +63,11 @@ test "all three charts reach an order that's above her most" {
   enter_costs(tab, "2.28", "9.08")
   enter_term(tab, "Items per case", "48")
   expect tab.has_text(css(".reason"), "The ideal is 23,")
-    and tab.texts(css(".lowest")) == ["Order 48"]
+    and tab.texts(css(".stock-dot")) == ["Order 48"]
 
   // The axis has the 51 slots from 0 to 50.
   for chart in ["#curve", "#hump", "#cost"] {
-    expect is_marked(tab, chart, ".order-line", 48.5 / 0.51, 50.0)
+    expect is_marked(tab, chart, ".stock-line", 48.5 / 0.51, 50.0)
   }
 
   expect tab.texts(css(".reading"))[..2] == ["48 or fewer: 100%", "Exactly 48: 0%"]
@@ -76,7 +76,7 @@ test "all three charts reach an order that's above her most" {
   enter(tab, "Each leftover", "0.01")
   enter_term(tab, "Items per case", "100")
   for chart in ["#curve", "#hump", "#cost"] {
-    expect is_marked(tab, chart, ".order-line", 100.5 / 1.21, 50.0)
+    expect is_marked(tab, chart, ".stock-line", 100.5 / 1.21, 50.0)
   }
 }
 
@@ -84,8 +84,8 @@ test "the order's label stays on the cost chart, even in its top corner" {
   tab = open_tab("/")
   tab.resize(360, 740)
   enter(tab, "Budget", "0")
-  (plot, label) = (tab.bounding_box(css("#cost .plot")), tab.bounding_box(css(".lowest span")))
-  expect tab.texts(css(".lowest")) == ["Order 0"] and label.x >= plot.x and label.y >= plot.y
+  (plot, label) = (tab.bounding_box(css("#cost .plot")), tab.bounding_box(css(".stock-dot span")))
+  expect tab.texts(css(".stock-dot")) == ["Order 0"] and label.x >= plot.x and label.y >= plot.y
 }
 
 test "the hump's reading for the last possible quantity isn't zero" {
@@ -138,11 +138,11 @@ test "the keyboard can find out what another order would cost" {
   expect tab.has_text(css("#cost"), "Ordering 76: $37.50 on average, tied for the lowest")
 }
 
-test "the keys read each chart wherever the pointer can, and leaving goes back to the order" {
+test "the keys read each chart wherever the pointer can, and leaving goes back to her stock" {
   tab = open_flat()
   tab.resize(1280, 1500)  // Scrolling would bring a chart under the resting pointer.
   plot = css("#{each("curve", "hump", "cost")} .plot")
-  at_order = tab.texts(css(".reading"))
+  at_stock = tab.texts(css(".reading"))
   moves: List<(Text, Int)> = [
     ("left", 69), ("shift+right", 79), ("end", 120), ("right", 120), ("pagedown", 100), ("home", 0),
     ("shift+left", 0), ("pageup", 20),
@@ -159,7 +159,7 @@ test "the keys read each chart wherever the pointer can, and leaving goes back t
   }
 
   tab.press("tab")
-  expect tab.texts(css(".reading")) == at_order
+  expect tab.texts(css(".reading")) == at_stock
 }
 
 test "the cost chart has a dot for each order that she can place, and reads when she can't" {
@@ -175,7 +175,7 @@ test "the cost chart has a dot for each order that she can place, and reads when
     expect passes_through(tab, ".placeable-dots", (order + 0.5) / 1.21, cost / 1.6)
   }
 
-  expect is_marked(tab, "#cost", ".lowest", 80.5 / 1.21, 37.9 / 1.6)
+  expect is_marked(tab, "#cost", ".stock-dot", 80.5 / 1.21, 37.9 / 1.6)
   expect tab.texts(css("#cost .reading"))
     == ["Ordering 80: $37.90 on average, $0.40 above the lowest"]
   top = tab.bounding_box(css("#cost .plot")).y - tab.bounding_box(css("#cost")).y
@@ -196,14 +196,15 @@ test "single items are drawn as a line from the minimum on" {
 // `slots` is how many quantities the axis has, from 0 on.
 fn all_mark(tab: BrowserTab, stock: Int, slots: Int) -> Bool {
   x = 100.0 * (F64(stock) + 0.5) / F64(slots)
-  ["#curve", "#hump", "#cost"].all(chart => is_marked(tab, chart, ".order-line", x, 50.0))
+  ["#curve", "#hump", "#cost"].all(chart => is_marked(tab, chart, ".stock-line", x, 50.0))
 }
 
 test "the charts mark and read her stock, and the label gives the order and what's on hand" {
   tab = open_tab("/")
   enter_on_hand(tab, "30")
-  expect all_mark(tab, 150, 351) and is_marked(tab, "#cost", ".lowest", 150.5 / 3.51, 566.82 / 30.0)
-  expect tab.texts(css(".lowest")) == ["Order 120, with 30 on hand"]
+  expect all_mark(tab, 150, 351)
+    and is_marked(tab, "#cost", ".stock-dot", 150.5 / 3.51, 566.82 / 30.0)
+  expect tab.texts(css(".stock-dot")) == ["Order 120, with 30 on hand"]
   expect tab.texts(css(".reading")) == [
     "150 or fewer: 70.4%",
     "Exactly 150: 1 in 180",
@@ -217,7 +218,7 @@ test "all three charts reach a stock that's above her most" {
   tab = open_tab("/")
   tab.click(role(:tab, "Gift hampers"))
   enter_on_hand(tab, "40")
-  expect all_mark(tab, 40, 51) and tab.texts(css(".lowest")) == ["Order 0, with 40 on hand"]
+  expect all_mark(tab, 40, 51) and tab.texts(css(".stock-dot")) == ["Order 0, with 40 on hand"]
   expect tab.texts(css("#cost .reading"))
     == ["Ordering 0: $1,795.78 on average, $1,636.00 above the lowest"]
 }
@@ -248,7 +249,7 @@ test "the orders that she can place are counted from what's on hand" {
   expect is_near(corners(tab, ".placeable-line")[0].0, 16.5 / 1.21)
   enter_term(tab, "Items per case", "50")
   dots = corners(tab, ".placeable-dots")
-  expect dots.size == 3 and tab.texts(css(".lowest")) == ["Order 50, with 15 on hand"]
+  expect dots.size == 3 and tab.texts(css(".stock-dot")) == ["Order 50, with 15 on hand"]
   for i, stock in [15.0, 65.0, 115.0] { expect is_near(dots[i].0, (stock + 0.5) / 1.21) }
   expect not tab.has_text(css("#cost"), "can't place")
   for key in ["end", "pagedown"] { tab.press_in(css("#cost .plot"), key) }
@@ -262,7 +263,7 @@ test "the charts reach a stock of over 100,000, but mark no order of over 100,00
   enter_costs(tab, "0", "1")
   enter_term(tab, "Items per case", "35,000")
   enter_on_hand(tab, "45,000")
-  expect tab.texts(css(".lowest")) == ["Order 70,000, with 45,000 on hand"]
+  expect tab.texts(css(".stock-dot")) == ["Order 70,000, with 45,000 on hand"]
   expect all_mark(tab, 115_000, 140_001)
   enter_term(tab, "Items per case", "15,000")
   enter_on_hand(tab, "15,000")
@@ -278,7 +279,7 @@ test "the longer label stays on a phone's cost chart, wherever her stock is" {
   enter(tab, "Budget", "0")
   for had in ["1", "45", "150", "305", "100,000"] {
     enter_on_hand(tab, had)
-    (plot, label) = (tab.bounding_box(css("#cost .plot")), tab.bounding_box(css(".lowest span")))
+    (plot, label) = (tab.bounding_box(css("#cost .plot")), tab.bounding_box(css(".stock-dot span")))
     expect label.x >= plot.x and label.x + label.width <= plot.x + plot.width and label.y >= plot.y
   }
 }

@@ -20,7 +20,7 @@
   .limited :global(.reading) { min-height: 2lh }
 }
 
-.lowest {
+.stock-dot {
   position: absolute;
   width: 0.65rem;
   height: 0.65rem;
@@ -30,7 +30,7 @@
   pointer-events: none;
 }
 
-.lowest span {
+.stock-dot span {
   position: absolute;
   bottom: 1rem;
   left: 50%;

@@ -23,7 +23,7 @@ pub view CostChart() {
     view reading(stock) { {reading_at(desk.offer, stock)} }
     <Level height={0.0} label="$0"/>
     <Level height={100.0} label={words.round_money(@ceiling)}/>
-    <Shapes label="The expected cost of each {@measure}, which is lowest at {desk.forecast.best}">
+    <Shapes label="The expected cost of each {@measure}, which is lowest at {desk.forecast.ideal}">
       <path class="wash" d={@shape.area}/>
       <path class="line" d={@shape.line}/>
       if @is_limited {
@@ -33,7 +33,7 @@ pub view CostChart() {
     </Shapes>
     if desk.axis.has(@chosen.stock) {
       <div
-        class="lowest"
+        class="stock-dot"
         class.near-edge={desk.axis.center_of(@chosen.stock) > 90.0}
         class.near-start={desk.axis.center_of(@chosen.stock) < 10.0}
         class.near-top={@chosen.cost > @ceiling / 3 * 2}
@@ -63,8 +63,8 @@ fn reading_at(offer: Offer, stock: Int) -> Text {
   (forecast, order) = (offer.forecast, stock - offer.on_hand)
   if order < 0 { return "You already have more than {stock.with_commas()}" }
   cost = forecast.outcome(stock).cost
-  extra = cost - forecast.outcome(forecast.best).cost
-  verdict = if stock == forecast.best {
+  extra = cost - forecast.outcome(forecast.ideal).cost
+  verdict = if stock == forecast.ideal {
     "the lowest"
   } else if extra == 0 {
     "tied for the lowest"

@@ -20,7 +20,7 @@ pub view CurveChart() {
       <div
         class="needed"
         class.low={needed < certain / 2}
-        class.room-on-right={desk.axis.center_of(desk.forecast.best) < 50.0}
+        class.room-on-right={desk.axis.center_of(desk.forecast.ideal) < 50.0}
         style.bottom="{paths.height_of(needed)}%"
       >
         <span>"Your costs call for {words.percent(needed)}"</span>

@@ -3,7 +3,7 @@
 import browser
 import unicode
 import widgets/toasts
-import ../rules/order { Money }
+import ../rules/costs { Money }
 
 // These two return none, and tell her what the field takes, if they refuse her text.
 pub fn whole_number(label: Str, typed: Str, from: Int, to: Int) -> Int? {

@@ -1,5 +1,5 @@
 import ./entries
-import ../rules/order { Money }
+import ../rules/costs { Money }
 
 // It may only be left blank if it has a `blank`, which says what that means.
 pub view MoneyField(

@@ -4,9 +4,9 @@ import ./money_field { MoneyField }
 import ./seasons { Seasons }
 import ./terms_fields { TermsFields }
 import ./words
+import ../rules/costs { Cost, cost_of_one_more, max_cost_cents }
 import ../rules/forecast { Forecast }
 import ../rules/offer { Offer }
-import ../rules/order { Cost, cost_of_one_more, max_cost_cents }
 import ../state/desk
 
 pub view OrderPanel() {
@@ -64,9 +64,9 @@ view CostField(label: Str, hint: Str, cost: Cost, on.change: Cost) {
 
 fn reason(offer: Offer, order: Int) -> Text {
   (forecast, terms) = (offer.forecast, offer.terms)
-  (ideal, had) = (forecast.best.with_commas(), offer.on_hand.with_commas())
-  extra = words.money(offer.outcome(order).cost - forecast.outcome(forecast.best).cost)
-  if offer.on_hand > forecast.best {
+  (ideal, had) = (forecast.ideal.with_commas(), offer.on_hand.with_commas())
+  extra = words.money(offer.outcome(order).cost - forecast.outcome(forecast.ideal).cost)
+  if offer.on_hand > forecast.ideal {
     return "The ideal stock is {ideal}, but you already have {had}."
       + " Your expected cost is {extra} more than the ideal's."
   }
@@ -105,7 +105,7 @@ fn reason_for_ideal(forecast: Forecast, subject: Str) -> Text {
   }
 
   aim = "At these costs, your chance of having enough should reach {words.percent(needed)}."
-  if cost_of_one_more(forecast.curve, forecast.costs, forecast.best) == 0 {
+  if cost_of_one_more(forecast.curve, forecast.costs, forecast.ideal) == 0 {
     "{aim} One more would cost just the same, and a tie goes to the smaller order."
   } else {
     "{aim} {subject} is where your curve gets there."

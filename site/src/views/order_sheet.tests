@@ -3,7 +3,7 @@ import ../reading {
   enter, enter_costs, enter_on_hand, enter_term, guesses, move_to, on_hand, open_flat, open_shop,
   orders,
 }
-import ../rules/order { Costs }
+import ../rules/costs { Costs }
 import ../rules/samples { flat, near_twins, twenty_products }
 import ../rules/shop { Shop }
 import ../rules/terms { Terms }
@@ -87,7 +87,7 @@ test "a budget's cut is shown on the whole page and in other tabs, and one Undo 
   expect tab.texts(css(".totals dd")) == ["$1.00", "$1,999.00", "$1,528.26"]
   expect tab.texts(css(".cut"))
     == ["The uncut orders would need $3,100.00. The cut adds $243.47 of expected cost."]
-  expect tab.texts(css(".order, .lowest")) == ["Order 122", "Order 122"]
+  expect tab.texts(css(".order, .stock-dot")) == ["Order 122", "Order 122"]
   expect tab.texts(css(".reason")) == [
     "The ideal is 150, but your budget doesn't cover everything."
       + " This order's expected cost is $73.48 more.",
@@ -280,7 +280,7 @@ test "what's on hand comes off the order during a drag too, and stays as it was"
   move_to(tab, 15, 50)
   expect orders(tab) == "0 39 8" and tab.has_text(css(".reason"), "15, but you already have 20.")
   move_to(tab, 70, 50)
-  expect orders(tab) == "50 39 8" and tab.texts(css(".lowest")) == ["Order 50, with 20 on hand"]
+  expect orders(tab) == "50 39 8" and tab.texts(css(".stock-dot")) == ["Order 50, with 20 on hand"]
   tab.pointer_up()
   expect orders(tab) == "50 39 8" and on_hand(tab) == "20"
 }

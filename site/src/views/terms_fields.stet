@@ -2,7 +2,7 @@
 import ./items_field { ItemsField }
 import ./money_field { MoneyField }
 import ./words
-import ../rules/order { max_cost_cents }
+import ../rules/costs { max_cost_cents }
 import ../rules/terms { Terms }
 import ../state/desk
 

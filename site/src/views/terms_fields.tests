@@ -21,7 +21,7 @@ test "with cases of 24, the whole page is about an order of 144" {
   tab = open_tab("/")
   bet = tab.texts(css(".ticket"))
   enter_term(tab, "Items per case", "24")
-  expect tab.texts(css(".order, .lowest")) == ["Order 144", "Order 144"]
+  expect tab.texts(css(".order, .stock-dot")) == ["Order 144", "Order 144"]
     and orders(tab) == "144 39 8"
   expect tab.texts(css(".outcome dd")) == ["33.1%", "29.6", "14.4", "$569.70"]
   expect tab.texts(css(".reason"))

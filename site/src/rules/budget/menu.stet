@@ -1,7 +1,7 @@
 // A product as the budget sees it: the numbers of cases that are worth ordering, what each takes
 // from the budget, and how much expected cost it saves beside ordering nothing.
+import ../costs { later_items_add_more }
 import ../offer { Offer }
-import ../order { later_items_add_more }
 import ../sketch { Quantity }
 
 // She may order no cases, or any number from the fewest to the most. `case_price` is in cents.
