@@ -1,5 +1,6 @@
 // If she'd rather have one side of an even bet, she thinks it likelier than her curve says. A
-// correction leans the curve that way.
+// correction leans the curve that way. It can slide her points, which keeps the hump's shape, or
+// pin new ones where they make the bet exactly 60 to 40.
 import ./bets { Bet, Kind, Side, even_bet }
 import ./curve { Curve, one_percent }
 import ./sketch { Percent, Point, Sketch, Threshold }
@@ -91,62 +92,70 @@ pub fn corrected(sketch: Sketch, bet: Bet, choice: Choice, strength: Strength) -
     sixty_forty(bet, choice) is some((from, to)) and not sketch.fits_around(from, to)
   }
 
-  // A cramped curve may not answer to a gentle push, or to any.
-  var slid = attempt(sketch, bet, choice, strength)
-  if slid is none { slid = attempt(sketch, bet, choice, full_strength) }
-
   proof an_offered_bet_can_be_settled(Curve(sketch), bet, choice)
-  leaned = slid else return forced(sketch, bet, choice)
-  after = Curve(leaned)
-  is_too_far = is_lopsided(after, bet)
-  falls_short = strength == full_strength and not is_clear(after, bet)
-  if not is_too_far and not falls_short { return leaned }
 
-  // Her points have slid out of the way already, so the new ones make no spike in the hump.
-  if forced(leaned, bet, choice) is some(settled) { return settled }
-  if forced(sketch, bet, choice) is some(settled) { return settled }
-
-  // With no room for 60 to 40, a small lead is better than none.
-  if is_too_far { none } else { leaned }
+  // The first of these that works is used: a slide that's enough, points at 60 to 40, and a slide
+  // that's too little. A slide that goes too far never is.
+  slide = slide_for(sketch, bet, choice, strength)
+  if slide.reach == :enough { return slide.sketch }
+  if pinned_for(sketch, slide.sketch, bet, choice) is some(pinned) { return pinned }
+  if slide.reach == :too_little { slide.sketch } else { none }
 }
 
-// Whether one side leads by 56 to 44 or more. The reply rounds its chances, so a lead that's only
-// just past 55 to 45 could still read as even.
-fn is_clear(curve: Curve, bet: Bet) -> Bool {
-  (first, second) = (bet.first.chance(curve), bet.second.chance(curve))
-  100 * (first - second).abs() >= 12 * (first + second)
+// The chances of the ticket that she picked, and of the other.
+data Odds { hers: Int, other: Int }
+
+fn Odds.new(curve: Curve, bet: Bet, choice: Choice) -> Odds {
+  Odds { hers: choice.side_of(bet).chance(curve), other: choice.other().side_of(bet).chance(curve) }
 }
 
-// Whether one side leads by more than 70 to 30.
-fn is_lopsided(curve: Curve, bet: Bet) -> Bool {
-  (first, second) = (bet.first.chance(curve), bet.second.chance(curve))
-  10 * (first - second).abs() > 4 * (first + second)
+fn Odds.lead(self) -> Int { @hers - @other }
+fn Odds.are_at_least(self, hers: Int, other: Int) -> Bool { @hers * other >= @other * hers }
+fn Odds.are_past(self, hers: Int, other: Int) -> Bool { @hers * other > @other * hers }
+
+type Reach = nowhere | too_little | enough | too_far
+
+// Her sketch once its points have slid, and how far that took her ticket. If that's nowhere, the
+// sketch is as it was.
+data Slide { sketch: Sketch, reach: Reach }
+
+fn slide_for(sketch: Sketch, bet: Bet, choice: Choice, strength: Strength) -> Slide {
+  // A cramped curve may not answer to a gentle push, or to any.
+  (slid, odds) = attempt(sketch, bet, choice, strength)
+    else attempt(sketch, bet, choice, full_strength)
+    else return Slide { sketch, reach: :nowhere }
+  Slide { sketch: slid, reach: reach_of(odds, strength) }
 }
 
-// Leans the sketch, and keeps the result only if it does what she asked for.
-fn attempt(sketch: Sketch, bet: Bet, choice: Choice, strength: Strength) -> Sketch? {
-  claim if result is some(kept) { is_as_asked(sketch, kept, bet, choice) }
+fn reach_of(odds: Odds, strength: Strength) -> Reach {
+  if odds.are_past(70, 30) { return :too_far }
 
-  before = Curve(sketch)
-  var leaned = copy sketch
-  for zone in zones_for_first(bet.kind) {
-    direction = if choice == :first { zone.direction } else { -zone.direction }
-    lean(edit leaned, before, Zone { ..zone, direction }, strength)
+  // Once she has turned back, any lead will do. Until then it has to be clear of 55 to 45, since
+  // the reply rounds its chances.
+  if strength < full_strength or odds.are_at_least(56, 44) { :enough } else { :too_little }
+}
+
+// Slides her points, and keeps the result only if it does what she asked for.
+fn attempt(sketch: Sketch, bet: Bet, choice: Choice, strength: Strength) -> (Sketch, Odds)? {
+  claim if result is some((slid, odds)) {
+    is_as_asked(sketch, slid, bet, choice) and odds == Odds(Curve(slid), bet, choice)
   }
 
-  after = Curve(leaned)
-  if lead(after, bet, choice) <= max(lead(before, bet, choice), 0) { return none }
+  before = Curve(sketch)
+  var slid = copy sketch
+  for zone in zones_for_first(bet.kind) {
+    direction = if choice == :first { zone.direction } else { -zone.direction }
+    slide_zone(edit slid, before, Zone { ..zone, direction }, strength)
+  }
+
+  after = Curve(slid)
+  odds = Odds(after, bet, choice)
+  if odds.lead() <= max(Odds(before, bet, choice).lead(), 0) { return none }
   if even_bet(after, bet.kind) == bet { return none }
-  leaned
+  (slid, odds)
 }
 
-// How much likelier the chosen side is than the other.
-fn lead(curve: Curve, bet: Bet, choice: Choice) -> Int {
-  (first, second) = (bet.first.chance(curve), bet.second.chance(curve))
-  if choice == :first { first - second } else { second - first }
-}
-
-fn lean(edit sketch: Sketch, before: Curve, zone: Zone, strength: Strength) {
+fn slide_zone(edit sketch: Sketch, before: Curve, zone: Zone, strength: Strength) {
   claim sketch.fewest() == old sketch.fewest() and sketch.most() == old sketch.most()
   claim sketch.has_percents_of(old sketch)
 
@@ -177,19 +186,21 @@ fn lean(edit sketch: Sketch, before: Curve, zone: Zone, strength: Strength) {
   }
 }
 
-// The last resort is to put points right where the bet divides its sides.
-fn forced(sketch: Sketch, bet: Bet, choice: Choice) -> Sketch? {
+// Puts points right where the bet divides its sides. `slid` is her sketch after a slide.
+fn pinned_for(sketch: Sketch, slid: Sketch, bet: Bet, choice: Choice) -> Sketch? {
+  proved require keeps_ends_and_points(sketch, slid)
   claim match result {
-    some(leaned) => is_settled(Curve(leaned), bet, choice)
-      and leaned.fewest() == sketch.fewest()
-      and leaned.most() == sketch.most()
-      and leaned.has_percents_of(sketch)
+    some(leaned) => is_settled(Curve(leaned), bet, choice) and keeps_ends_and_points(sketch, leaned)
     none => if sixty_forty(bet, choice) is some((from, to)) { not sketch.fits_around(from, to) }
   }
 
   (lower, upper) = try sixty_forty(bet, choice)
-  if not sketch.fits_around(lower, upper) { return none }
-  pinned = sketch.pinned(lower, upper)
+
+  // Points that have slid are out of the way already, so the new ones make no spike in the hump.
+  // But a slide may add a point, which can take the last of the room.
+  start = if slid.fits_around(lower, upper) { slid } else { sketch }
+  if not start.fits_around(lower, upper) { return none }
+  pinned = start.pinned(lower, upper)
   prove Curve(pinned).at_most(lower.at_most) == lower.percent * one_percent
   prove Curve(pinned).at_most(upper.at_most) == upper.percent * one_percent
   proof the_points_settle_it(Curve(pinned), bet, choice)
@@ -226,11 +237,22 @@ fn point(percent: Percent, at_most: Int) -> Point? {
   Point { percent, at_most: try Threshold.of(at_most) }
 }
 
-spec fn is_as_asked(sketch: Sketch, leaned: Sketch, bet: Bet, choice: Choice) -> Bool {
-  lead(Curve(leaned), bet, choice) > max(lead(Curve(sketch), bet, choice), 0)
-    and leaned.fewest() == sketch.fewest()
+// How much likelier the chosen side is than the other. The claims don't go by the code's `Odds`, so
+// that one slip can't change both.
+spec fn lead(curve: Curve, bet: Bet, choice: Choice) -> Int {
+  (first, second) = (bet.first.chance(curve), bet.second.chance(curve))
+  if choice == :first { first - second } else { second - first }
+}
+
+spec fn keeps_ends_and_points(sketch: Sketch, leaned: Sketch) -> Bool {
+  leaned.fewest() == sketch.fewest()
     and leaned.most() == sketch.most()
     and leaned.has_percents_of(sketch)
+}
+
+spec fn is_as_asked(sketch: Sketch, leaned: Sketch, bet: Bet, choice: Choice) -> Bool {
+  lead(Curve(leaned), bet, choice) > max(lead(Curve(sketch), bet, choice), 0)
+    and keeps_ends_and_points(sketch, leaned)
     and even_bet(Curve(leaned), bet.kind) != bet
 }
 

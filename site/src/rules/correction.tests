@@ -61,6 +61,13 @@ test "a small lead is kept after she turns back, or if there's no room for 60 ag
     == "0%:0 10%:0 50%:2 90%:18 100%:500"
 }
 
+test "a slide is enough from 56 to 44 up to 70 to 30, or with any less once she has turned back" {
+  odds =
+    [(5599, 4401), (56, 44), (70, 30), (7001, 2999)].map(((hers, other)) => Odds { hers, other })
+  expect odds.map(it => reach_of(it, full_strength)) == [:too_little, :enough, :enough, :too_far]
+  expect odds.map(it => reach_of(it, 10)) == [:enough, :enough, :enough, :too_far]
+}
+
 test "a pick that would end at about 82 against 18 is refused" {
   (sketch, choice) = (Sketch(1, 1, 4, 7, 8), each(Choice.first, Choice.second))
   expect corrected(sketch, bet_on(sketch, :surprise), choice, full_strength) is none
@@ -115,7 +122,7 @@ fn has_free_quantity(sketch: Sketch, from: Int, to: Int) -> Bool {
 
 fn leans_or_would_overshoot(sketch: Sketch, bet: Bet, choice: Choice, strength: Strength) -> Bool {
   if corrected(sketch, bet, choice, strength) is not none { return true }
-  slid = attempt(sketch, bet, choice, strength)
+  (slid, _) = attempt(sketch, bet, choice, strength)
     else attempt(sketch, bet, choice, full_strength)
     else return false
   (first, second) = (bet.first.chance(Curve(slid)), bet.second.chance(Curve(slid)))
