@@ -1,7 +1,7 @@
 // The cumulative curve that a sketch stands for, with a chance for every whole quantity. Chances
 // are whole millionths, so sums and ties are exact.
 import ./sketch { Guess, Percent, Point, Sketch, max_quantity }
-import ./spline
+import ./spline { Stretch }
 
 pub const one_percent = 10_000
 pub const certain = 100 * one_percent
@@ -86,15 +86,17 @@ pub fn Curve.new(sketch: Sketch) -> Curve {
       }
     }
 
-    climb(edit below, points[i - 1], points[i], stretches[i - 1])
+    climb(edit below, stretches[i - 1])
   }
 
   Curve { below }
 }
 
 // Carries the curve on from one point to the next. The spline only proposes each height, so none of
-// its rounding can make the curve fall, reach the top early, or stray too far from the line.
-fn climb(edit below: List<Chance>, from: Point, to: Point, stretch: spline.Stretch) {
+// its rounding can make the curve fall, or leave its band.
+fn climb(edit below: List<Chance>, stretch: Stretch) {
+  spec from = stretch.from
+  spec to = stretch.to
   proved require from.is_before(to) and never_falls(below)
   proved require below.size == from.at_most + 2
     and below[below.size - 1] == from.percent * one_percent
@@ -103,44 +105,63 @@ fn climb(edit below: List<Chance>, from: Point, to: Point, stretch: spline.Stret
   claim every i in 0..old below.size { below[i] == (old below)[i] }
   claim below[old below.size] > below[old below.size - 1]
     and below[below.size - 2] < to.percent * one_percent
-  claim spline.is_in_tail(from, to) or every quantity in from.at_most..=to.at_most {
+  claim stretch.is_tail() or every quantity in from.at_most..=to.at_most {
     is_near_the_line(from, to, quantity, below[quantity + 1])
   }
 
-  (bottom, top) = (from.percent * one_percent, to.percent * one_percent)
-  leeway = if spline.is_in_tail(from, to) { top - bottom } else { (top - bottom) / 4 }
+  (first, last) = (stretch.from.at_most, stretch.to.at_most)
+  (bottom, top) = (stretch.from.percent * one_percent, stretch.to.percent * one_percent)
   var height = bottom + 1
-  for quantity in from.at_most + 1..to.at_most {
+  for quantity in first + 1..last {
     invariant below.size == quantity + 1 and never_falls(below)
-    invariant below[quantity] <= height <= on_the_line(from, to, quantity - 1) + leeway
-    invariant spline.is_in_tail(from, to) or every passed in from.at_most..quantity {
-      is_near_the_line(from, to, passed, below[passed + 1])
-    }
+    invariant below[quantity] <= height <= band_at(stretch, quantity - 1).highest
+    invariant stretch.is_tail()
+      or every passed in first..quantity { is_near_the_line(from, to, passed, below[passed + 1]) }
 
-    line = on_the_line(from, to, quantity)
-    proposed = F64(bottom) + F64(top - bottom) * stretch.share_risen(quantity - from.at_most)
-    (lowest, highest) = (max(height, line + 1 - leeway), min(top - 1, line + leeway))
-    height = proposed.round().to_int_clamped(lowest, highest)
-    proof the_leeway_is_a_quarter(from, to, quantity, height)
+    proposed = F64(bottom) + F64(top - bottom) * stretch.share_risen(quantity - first)
+    band = band_at(stretch, quantity)
+    prove under_the_line(from, to, quantity - 1) <= under_the_line(from, to, quantity) < top
+    height = proposed.round().to_int_clamped(max(height, band.lowest), band.highest)
+    proof the_band_is_near_the_line(from, to, quantity, height)
     below.push(height)
   }
 
   below.push(top)
 }
 
+// The heights that the curve may have at a quantity between two points.
+data Band { lowest: Int, highest: Int }
+
+// It's always between the points' own heights. Outside the tails, it's also within a quarter of
+// their rise of the straight line.
+fn band_at(stretch: Stretch, quantity: Int) -> Band {
+  proved require stretch.from.is_before(stretch.to)
+  proved require stretch.from.at_most <= quantity <= stretch.to.at_most
+
+  (from, to) = (stretch.from, stretch.to)
+  (bottom, top) = (from.percent * one_percent, to.percent * one_percent)
+  if stretch.is_tail() { return Band { lowest: bottom + 1, highest: top - 1 } }
+
+  // The true line is somewhere from `under` to `over`, so each edge is measured from the further.
+  under = under_the_line(from, to, quantity)
+  (over, quarter) = (under + 1, (top - bottom) / 4)
+  Band { lowest: max(bottom + 1, over - quarter), highest: min(top - 1, under + quarter) }
+}
+
 // The height of the straight line between two points, rounded down.
-fn on_the_line(from: Point, to: Point, quantity: Int) -> Int {
+fn under_the_line(from: Point, to: Point, quantity: Int) -> Int {
   proved require from.is_before(to) and from.at_most <= quantity <= to.at_most
 
   rise = (to.percent - from.percent) * one_percent
   from.percent * one_percent + rise * (quantity - from.at_most) / (to.at_most - from.at_most)
 }
 
-proof fn the_leeway_is_a_quarter(from: Point, to: Point, quantity: Int, height: Int) {
+proof fn the_band_is_near_the_line(from: Point, to: Point, quantity: Int, height: Int) {
   require from.is_before(to) and from.at_most < quantity < to.at_most
 
-  spec leeway = (to.percent - from.percent) * one_percent / 4
-  claim if -leeway < height - on_the_line(from, to, quantity) <= leeway {
+  spec under = under_the_line(from, to, quantity)
+  spec quarter = (to.percent - from.percent) * one_percent / 4
+  claim if under + 1 - quarter <= height <= under + quarter {
     is_near_the_line(from, to, quantity, height)
   }
 }

@@ -7,11 +7,19 @@ import ./sketch { Guess, Point }
 const settling_rounds = 40
 
 // The line between two neighboring points. Slopes are in percent for each item.
-pub data Stretch { width: F64, mean_slope: F64, start_slope: F64, end_slope: F64, is_in_tail: Bool }
+pub data Stretch {
+  from: Point,
+  to: Point,
+  width: F64,
+  mean_slope: F64,
+  start_slope: F64,
+  end_slope: F64,
+}
 
-// The tails are below her low guess and above her high. They may bend as far as they need to taper.
-pub fn is_in_tail(from: Point, to: Point) -> Bool {
-  from.percent < Guess.low.percent or to.percent > Guess.high.percent
+// A tail is below her low guess or above her high, and may bend as far as it needs to taper. Every
+// other stretch stays within a quarter of its rise of the straight line.
+pub fn Stretch.is_tail(self) -> Bool {
+  @from.percent < Guess.low.percent or @to.percent > Guess.high.percent
 }
 
 // The share of its whole rise that the stretch has made, this many items from its start.
@@ -25,6 +33,8 @@ pub fn Stretch.share_risen(self, items: Int) -> F64 {
 // Returns the stretch that follows each point but the last.
 pub fn through(points: [Point]) -> List<Stretch> {
   require points.size >= 3
+  claim result.size == points.size - 1
+  claim every i, stretch in result { stretch.from == points[i] and stretch.to == points[i + 1] }
 
   var stretches = List.filled_by(points.size - 1, i => straight(points[i], points[i + 1]))
   last = stretches.size - 1
@@ -46,13 +56,7 @@ pub fn through(points: [Point]) -> List<Stretch> {
 fn straight(from: Point, to: Point) -> Stretch {
   width = F64(to.at_most - from.at_most)
   slope = F64(to.percent - from.percent) / width
-  Stretch {
-    width,
-    mean_slope: slope,
-    start_slope: slope,
-    end_slope: slope,
-    is_in_tail: is_in_tail(from, to),
-  }
+  Stretch { from, to, width, mean_slope: slope, start_slope: slope, end_slope: slope }
 }
 
 // At each end of the line, the slope follows the trend of the two stretches there. So a hump tapers
@@ -72,7 +76,7 @@ fn joint_slope(left: Stretch, right: Stretch) -> F64 {
 // straight line. If the far end is level, twice the mean slope takes it just that far. A slope at
 // the far end bends it back, and allows more.
 fn Stretch.eased(self, slope: F64, far_slope: F64) -> F64 {
-  if @is_in_tail { slope } else { min(slope, 2.0 * @mean_slope + min(far_slope, @mean_slope)) }
+  if @is_tail() { slope } else { min(slope, 2.0 * @mean_slope + min(far_slope, @mean_slope)) }
 }
 
 // The slope at which both stretches bend by the same amount where they meet. It's the positive root
