@@ -1,7 +1,7 @@
 // What each stock would cost under a curve. Her stock is all that she has for the season, and the
 // ideal is the stock whose expected cost is lowest.
 import json { Json }
-import ./curve { Chance, Curve, certain }
+import ./curve { Curve, certain }
 
 pub const max_cost_cents = 10_000_000
 

@@ -1,7 +1,7 @@
 // The whole shop's orders, which have to fit her budget together.
 import ./budget/menu { Menu, is_matched }
 import ./budget/search { search }
-import ./budget/totals { is_choice, places, saved, saved_at, saves_at_most, spent, spent_at }
+import ./budget/totals { is_choice, places, saved, saved_at, spent, spent_at }
 import ./costs { Money }
 import ./offer { Offer }
 

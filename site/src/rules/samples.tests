@@ -64,20 +64,14 @@ pub fn near_twins() -> List<Product> {
   })
 }
 
-// An ordinary shop, unless its guesses are scaled up.
-pub fn twenty_products(scale: Int = 1) -> List<Product> {
+// An ordinary shop.
+pub fn twenty_products() -> List<Product> {
   List.filled_by(20, i => {
     k = i + 1
     Product {
       id: k,
       name: "Product {k}",
-      sketch: Sketch(
-        0,
-        (20 + 2 * k) * scale,
-        (50 + 5 * k) * scale,
-        (90 + 9 * k) * scale,
-        (150 + 15 * k) * scale,
-      ),
+      sketch: Sketch(0, 20 + 2 * k, 50 + 5 * k, 90 + 9 * k, 150 + 15 * k),
       costs: Costs { leftover: Money.units(100 * (3 + k)), missed: Money.units(100 * (30 - k)) },
       terms: Terms {
         price: Money.units(500 + 125 * k),

@@ -1,5 +1,5 @@
 import test_tabs { BrowserTab, css, open_blank_tab, open_tab, role }
-import ../reading { enter, enter_costs, enter_term, guesses, open_flat, orders }
+import ../reading { enter_costs, enter_term, guesses, open_flat, orders }
 
 with test_tabs
 

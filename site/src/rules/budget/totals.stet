@@ -8,10 +8,6 @@ pub spec fn is_choice(menus: [Menu], cases: [Int]) -> Bool {
 
 pub spec fn places(menus: [Menu]) -> [Int] { range_list(0, menus.size) }
 
-pub spec fn are_places(menus: [Menu], which: [Int]) -> Bool {
-  every i in which { 0 <= i < menus.size }
-}
-
 pub spec fn spent_at(menus: [Menu], cases: [Int], i: Int) -> Int {
   if 0 <= i < min(menus.size, cases.size) { menus[i].spent_on(cases[i]) } else { 0 }
 }
@@ -44,25 +40,6 @@ pub proof fn first_and_rest(menus: [Menu], cases: [Int], which: [Int]) {
     == spent_at(menus, cases, which[0]) + spent(menus, cases, which[1..])
   claim saved(menus, cases, which)
     == saved_at(menus, cases, which[0]) + saved(menus, cases, which[1..])
-}
-
-pub proof fn a_debt_saves_nothing(menus: [Menu], which: [Int], room: Int, limit: Int) {
-  about saves_at_most(menus, which, room, limit)
-  claim if room < 0 { saves_at_most(menus, which, room, limit) }
-}
-
-pub proof fn less_saves_no_more(
-  menus: [Menu],
-  which: [Int],
-  room: Int,
-  limit: Int,
-  less: Int,
-  higher: Int,
-) {
-  about saves_at_most(menus, which, room, limit), saves_at_most(menus, which, less, higher)
-  claim if saves_at_most(menus, which, room, limit) and less <= room and higher >= limit {
-    saves_at_most(menus, which, less, higher)
-  }
 }
 
 // A limit holds if it holds for every way of ordering the first product.
