@@ -5,6 +5,9 @@ import widgets/tabs
 import widgets/toasts
 import widgets/tooltips
 import ./state/desk
+import ./state/dragging
+import ./state/held_keys
+import ./state/saving
 import ./views/bet_panel { BetPanel }
 import ./views/order_panel { OrderPanel }
 import ./views/order_sheet { OrderSheet }
@@ -26,14 +29,14 @@ view Page() {
 
   // Saving a field as she leaves could do harm, since half of a number may push her other guesses.
   task guard_unsaved_work {
-    run while presses.is_typing or desk.has_failed_to_save
+    run while presses.is_typing or saving.has_failed
 
     await router.ask_before_leaving("Leave without saving?")
   }
 
   fn press(key: KeyEvent) {
-    if key.repeat { desk.repeat_key() }
-    if key.key == "Escape" { desk.cancel_drag() }
+    if key.repeat { held_keys.note_repeat() }
+    if key.key == "Escape" { dragging.cancel() }
     match @listener.press(key, commands) else return {
       :undo => desk.go_back()
       :redo => desk.go_forward()
@@ -44,7 +47,7 @@ view Page() {
     class="page"
     on.mount={presses.listen()}
     on.keydown={press(event)}
-    on.keyup={desk.let_go_of_keys()}
+    on.keyup={held_keys.let_go()}
     on.input={presses.set_typing(true)}
     on.change={presses.set_typing(false)}
     on.focusout={presses.set_typing(false)}
@@ -53,7 +56,7 @@ view Page() {
       <h1>"Sketch Your Uncertainty"</h1>
       <p>"No sales history? Drag the dots to draw what feels likely, and see how many to order."</p>
     </header>
-    if desk.is_unreadable {
+    if saving.is_unreadable {
       <p class="alert warning" role="alert">
         "Your saved products couldn't be read, so these are the examples. A change here will take their place."
       </p>

@@ -1,5 +1,6 @@
 // Which bet she's looking at, and what she has said about it.
 import ./desk
+import ./shown
 import ../rules/bets { Bet, Kind, even_bet }
 import ../rules/correction { Choice, Strength, corrected, full_strength, turned_back }
 import ../rules/curve { Curve }
@@ -22,7 +23,7 @@ pub data Pick {
 var turned_to: (Int, Kind)? = none
 var latest_pick: Pick? = none
 
-pub live offered = Kind.all.filter_map(kind => even_bet(desk.forecast.curve, kind))
+pub live offered = Kind.all.filter_map(kind => even_bet(shown.forecast.curve, kind))
 
 // It's none once she has accepted them all.
 pub live current: Bet? = @offered.first_where(bet => @turned_to == (desk.product.id, bet.kind))
@@ -32,7 +33,7 @@ pub live current: Bet? = @offered.first_where(bet => @turned_to == (desk.product
 pub live fresh_pick: Pick? = match @latest_pick {
   some(pick)
     if pick.product_id == desk.product.id
-      and pick.sketch == desk.sketch
+      and pick.sketch == shown.sketch
       and @turned_to == (pick.product_id, pick.bet.kind) => pick
   else => none
 }
@@ -86,7 +87,7 @@ pub fn prefer(bet: Bet, choice: Choice) -> Bool {
     bet,
     choice,
     had_room,
-    sketch: desk.sketch,
+    sketch: shown.sketch,
     latest_step,
   }
 

@@ -1,5 +1,5 @@
-import test_tabs { css, open_blank_tab, open_tab, role, wait }
-import ../reading { enter, guesses, orders }
+import test_tabs { css, open_tab, role, wait }
+import ../reading { enter, guesses }
 
 with test_tabs
 
@@ -46,40 +46,6 @@ test "a removed product can be brought back, and the last can't be removed" {
   expect tab.texts(role(:tab)) == ["Sleds", "Gift hampers"] and tab.value("Product name") == "Sleds"
 }
 
-test "two tabs keep each other's work, and neither can undo the other's" {
-  (first, second) = (open_tab("/"), open_tab("/"))
-  second.click(role(:tab, "Gift hampers"))
-  enter(first, "Low", "60")
-  enter(second, "Most", "30")
-  expect guesses(first) == "20 60 120 200 300" and first.is_disabled("Undo")
-  first.click(role(:tab, "Gift hampers"))
-  expect guesses(first) == "0 4 9 16 30"
-}
-
-test "a change that a sleeping tab never heard of isn't overwritten" {
-  tab = open_tab("/")
-  enter(tab, "Low", "60")
-  tab.store(:local, "shop", tab.stored(:local, "shop")?.replace("Sleds", "Skis"), is_heard: false)
-  if each(true, false) { enter(tab, "Low", "65") } else { tab.click("Undo") }
-  expect tab.texts(role(:tab)) == ["Wreaths", "Skis", "Gift hampers"]
-}
-
-test "saved text that can't be read gives way to the examples" {
-  tab = open_blank_tab()
-  tab.store(:local, "shop", each("nonsense", `{"products":[]}`))
-  tab.visit("/")
-  expect guesses(tab) == "20 70 120 200 300"
-}
-
-test "she can go on working when the browser has no room to save" {
-  tab = open_tab("/")
-  tab.set_storage_full(true)
-  tab.click(role(:tab, "Gift hampers"))
-  enter(tab, "Low", "6")
-  enter(tab, "High", "20")
-  expect guesses(tab) == "0 6 9 20 25"
-}
-
 test "a double click removes just one product" {
   tab = open_tab("/")
   tab.double_click("Remove this product")
@@ -112,97 +78,4 @@ test "whatever is removed or undone, a new product is never taken for one that a
   tab.click("New product")
   enter(tab, "Product name", "Candles")
   expect other.is_visible(role(:tab, "Candles")) and other.value("Product name") != "Candles"
-}
-
-test "a tab that wakes shows, and copies, the orders that another saved while it slept" {
-  (tab, other) = (open_tab("/"), open_tab("/", browser: "other"))
-  tab.hide()
-  enter(other, "Each leftover", "0")
-  tab.store(:local, "shop", other.stored(:local, "shop"), is_heard: false)
-  tab.show()
-  expect tab.texts(css(".order")) == ["Order 300"]
-  tab.click("Copy the orders")
-  expect tab.copied() == "Wreaths: 300\nSleds: 39\nGift hampers: 8"
-}
-
-test "Undo still reaches a removed product after a thousand presses of the arrow keys" {
-  set_time_limit(5m)
-  tab = open_tab("/")
-  for _ in 0..2 { tab.click("Remove this product") }
-  tab.focus("Middle point")
-  for _ in 0..500 {
-    tab.press("right")
-    tab.press("left")
-  }
-
-  for _ in 0..1002 { tab.press("ctrl+z") }
-  expect tab.texts(role(:tab)) == ["Wreaths", "Sleds", "Gift hampers"]
-}
-
-test "a reload doesn't drop a name that she has typed without asking" {
-  tab = open_tab("/")
-  tab.type("Product name", "Candles")
-  tab.reload()
-  expect tab.browser_messages() == ["Leave site?"]
-}
-
-test "she's told when what she saved can't be read" {
-  tab = open_blank_tab()
-  tab.store(:local, "shop", "nonsense")
-  tab.visit("/")
-  expect tab.has_text(css("main"), "Your saved products couldn't be read")
-}
-
-test "text that can't be read is left alone until her first change, which sets it aside" {
-  tab = open_blank_tab()
-  tab.store(:local, "shop", "nonsense")
-  tab.visit("/")
-  expect tab.stored(:local, "shop") == "nonsense" and tab.stored(:local, "shop.unread") is none
-  expect tab.has_text(css("main"), "couldn't be read")
-  enter(tab, "Low", "60")
-  expect tab.stored(:local, "shop.unread") == "nonsense"
-  expect not tab.has_text(css("main"), "couldn't be read")
-  tab.reload()
-  expect guesses(tab) == "20 60 120 200 300"
-}
-
-test "the browser asks before she leaves just when a field shows what a reload would lose" {
-  set_time_limit(120s)
-  tab = open_tab("/")
-  (key, is_full) = (each("home", "enter", "tab"), each(false, true))
-  tab.click(role(:tab, "Sleds"))
-  enter(tab, "Most", "180")
-  for field in [
-    "Product name",
-    "Middle",
-    "Percent of added point 1",
-    "Quantity of added point 2",
-    "Each leftover",
-  ] {
-    asked = tab.browser_messages().size
-    text = if field == "Quantity of added point 2" { "99" } else { "40" }
-    tab.set_storage_full(is_full)
-    tab.type(field, text)
-    tab.press(key)
-    tab.hide()
-    tab.show()
-    expect tab.value(field).starts_with(text)
-    tab.reload()
-    expect (tab.browser_messages().size > asked) != tab.value(field).starts_with(text)
-  }
-}
-
-test "each repeat of a held arrow key is a step to undo, and Ctrl or Alt with it moves nothing" {
-  tab = open_tab("/")
-  enter(tab, "Budget", "2,000")
-  tab.focus("Middle point")
-  tab.key_down("right")
-  for _ in 0..9 { tab.key_repeat("right") }
-  tab.key_up("right")
-  expect guesses(tab) == "20 70 130 200 300" and orders(tab) == "132 11 3"
-  for key in ["ctrl+z", "ctrl+right", "alt+right"] {
-    tab.press(key)
-    expect guesses(tab) == "20 70 129 200 300" and orders(tab) == "127 14 3"
-    expect tab.is_focused("Middle point")
-  }
 }

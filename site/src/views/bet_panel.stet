@@ -4,7 +4,7 @@ import ./words
 import ../rules/bets { Bet, Kind, Side }
 import ../rules/correction { Choice }
 import ../state/betting { Pick }
-import ../state/desk
+import ../state/shown
 
 table title(kind: Kind) -> Str {
   :halfway  => "Over or under"
@@ -68,7 +68,7 @@ view Question(bet: Bet) {
   <Answer class="primary" bet={bet} choice={none}>"Either one. It's a fair bet"</Answer>
 }
 
-fn chance_of(side: Side) -> Text { words.percent(side.chance(desk.forecast.curve)) }
+fn chance_of(side: Side) -> Text { words.percent(side.chance(shown.forecast.curve)) }
 
 view Ticket(bet: Bet, choice: Choice) {
   live side = choice.side_of(bet)

@@ -1,34 +1,35 @@
 // The parts that every chart has. A chart's shapes are an SVG that stretches to fit, and its words
 // and handles are placed over that by percents, so they keep their size on any screen.
 import ../drawing/axis { round_step }
-import ../state/desk
+import ../state/dragging
+import ../state/shown
 
 // The quantity that's being pointed at, or that the keys have reached, in any of the charts.
 var pointed_at: Int? = none
 
-live probe: Int? = if desk.held is none
+live probe: Int? = if dragging.held is none
     and @pointed_at is some(quantity)
-    and desk.axis.has(quantity) {
+    and shown.axis.has(quantity) {
   quantity
 } else {
   none
 }
 
 fn point_at(pointer: PointerEvent) {
-  @pointed_at = desk.axis.quantity_at(100.0 * pointer.x / pointer.width)
+  @pointed_at = shown.axis.quantity_at(100.0 * pointer.x / pointer.width)
 }
 
 fn step_along(key: KeyEvent) {
   // A point on the curve has its own use for the arrows.
   if not key.target_is_self or key.ctrl or key.meta or key.alt { return }
-  (from, to) = (desk.axis.from, desk.axis.to)
-  quantity = @probe else desk.stock
+  (from, to) = (shown.axis.from, shown.axis.to)
+  quantity = @probe else shown.stock
   step = if key.shift { round_step(max((to - from) / 1000, 10)) } else { 1 }
   wanted = match key.key {
     "ArrowLeft" => quantity - step
     "ArrowRight" => quantity + step
-    "PageDown" => quantity - desk.axis.step
-    "PageUp" => quantity + desk.axis.step
+    "PageDown" => quantity - shown.axis.step
+    "PageUp" => quantity + shown.axis.step
     "Home" => from
     "End" => to
     else => return
@@ -44,7 +45,7 @@ pub view Chart(title: Str, reading: view(Int), children: view(), ...figure) {
   <figure ...>
     <figcaption>
       <h3>{title}</h3>
-      <p class="reading" class.probing={@probe is not none}>reading(@probe else desk.stock)</p>
+      <p class="reading" class.probing={@probe is not none}>reading(@probe else shown.stock)</p>
     </figcaption>
     <div
       class="plot"
@@ -57,16 +58,16 @@ pub view Chart(title: Str, reading: view(Int), children: view(), ...figure) {
       on.pointermove={point_at(event)}
       on.pointerleave={@pointed_at = none}
     >
-      for tick in desk.axis.ticks() {
-        <div class="tick" aria-hidden="true" style.left="{desk.axis.center_of(tick)}%">
+      for tick in shown.axis.ticks() {
+        <div class="tick" aria-hidden="true" style.left="{shown.axis.center_of(tick)}%">
           <span>{tick.with_commas()}</span>
         </div>
       }
-      if desk.axis.has(desk.stock) {
-        <div class="stock-line" style.left="{desk.axis.center_of(desk.stock)}%"></div>
+      if shown.axis.has(shown.stock) {
+        <div class="stock-line" style.left="{shown.axis.center_of(shown.stock)}%"></div>
       }
       if @probe is some(quantity) {
-        <div class="probe-line" style.left="{desk.axis.center_of(quantity)}%"></div>
+        <div class="probe-line" style.left="{shown.axis.center_of(quantity)}%"></div>
       }
       children()
     </div>

@@ -3,15 +3,16 @@ import ./words
 import ../drawing/paths
 import ../rules/offer { Offer }
 import ../state/desk
+import ../state/shown
 
 pub view CostChart() {
-  live ceiling = paths.cost_ceiling(desk.forecast, desk.axis)
-  live shape = paths.costs(desk.forecast, desk.stock, desk.axis)
-  live chosen = desk.offer.outcome(desk.order)
+  live ceiling = paths.cost_ceiling(shown.forecast, shown.axis)
+  live shape = paths.costs(shown.forecast, shown.stock, shown.axis)
+  live chosen = shown.offer.outcome(shown.order)
   live terms = desk.product.terms
   live on_hand = desk.product.on_hand
   live is_limited = @terms.per_case > 1 or @terms.minimum > 1 or @on_hand > 0
-  live placeable = paths.placeable(desk.offer, desk.axis)
+  live placeable = paths.placeable(shown.offer, shown.axis)
   live measure = if @on_hand > 0 { "stock" } else { "order" }
 
   <Chart
@@ -20,10 +21,10 @@ pub view CostChart() {
     class.limited={@is_limited}
     title="What each order would cost you"
   >
-    view reading(stock) { {reading_at(desk.offer, stock)} }
+    view reading(stock) { {reading_at(shown.offer, stock)} }
     <Level height={0.0} label="$0"/>
     <Level height={100.0} label={words.round_money(@ceiling)}/>
-    <Shapes label="The expected cost of each {@measure}, which is lowest at {desk.forecast.ideal}">
+    <Shapes label="The expected cost of each {@measure}, which is lowest at {shown.forecast.ideal}">
       <path class="wash" d={@shape.area}/>
       <path class="line" d={@shape.line}/>
       if @is_limited {
@@ -31,22 +32,22 @@ pub view CostChart() {
         <path class="placeable-dots" d={@placeable.dots}/>
       }
     </Shapes>
-    if desk.axis.has(@chosen.stock) {
+    if shown.axis.has(@chosen.stock) {
       <div
         class="stock-dot"
-        class.near-edge={desk.axis.center_of(@chosen.stock) > 90.0}
-        class.near-start={desk.axis.center_of(@chosen.stock) < 10.0}
+        class.near-edge={shown.axis.center_of(@chosen.stock) > 90.0}
+        class.near-start={shown.axis.center_of(@chosen.stock) < 10.0}
         class.near-top={@chosen.cost > @ceiling / 3 * 2}
-        style.left="{desk.axis.center_of(@chosen.stock)}%"
+        style.left="{shown.axis.center_of(@chosen.stock)}%"
         style.bottom="{100.0 * F64(@chosen.cost) / F64(@ceiling)}%"
       >
         if @on_hand > 0 {
           // It's too long to center, so it slides along itself to stay on the chart.
-          <span style.translate="{-desk.axis.center_of(@chosen.stock)}%">
-            "Order {desk.order.with_commas()}, with {@on_hand.with_commas()} on hand"
+          <span style.translate="{-shown.axis.center_of(@chosen.stock)}%">
+            "Order {shown.order.with_commas()}, with {@on_hand.with_commas()} on hand"
           </span>
         } else {
-          <span>"Order {desk.order.with_commas()}"</span>
+          <span>"Order {shown.order.with_commas()}"</span>
         }
       </div>
     }

@@ -4,23 +4,23 @@ import ./words
 import ../drawing/paths
 import ../rules/curve { certain }
 import ../rules/sketch { Guess }
-import ../state/desk
+import ../state/shown
 
 pub view CurveChart() {
-  live shape = paths.cumulative(desk.forecast.curve, desk.sketch, desk.axis)
+  live shape = paths.cumulative(shown.forecast.curve, shown.sketch, shown.axis)
 
   <Chart id="curve" class="curve-chart" title="The chance that people want this many or fewer">
     view reading(quantity) {
-      "{quantity.with_commas()} or fewer: {words.percent(desk.forecast.curve.at_most(quantity))}"
+      "{quantity.with_commas()} or fewer: {words.percent(shown.forecast.curve.at_most(quantity))}"
     }
     for guess in Guess.all {
       <Level height={F64(guess.percent)} label="{guess.percent}%"/>
     }
-    if desk.forecast.break_even() is some(needed) and 0 < needed < certain {
+    if shown.forecast.break_even() is some(needed) and 0 < needed < certain {
       <div
         class="needed"
         class.low={needed < certain / 2}
-        class.room-on-right={desk.axis.center_of(desk.forecast.ideal) < 50.0}
+        class.room-on-right={shown.axis.center_of(shown.forecast.ideal) < 50.0}
         style.bottom="{paths.height_of(needed)}%"
       >
         <span>"Your costs call for {words.percent(needed)}"</span>

@@ -5,6 +5,9 @@ import ./presses
 import ../drawing/drag { Spot, find_again }
 import ../rules/sketch { Point, max_quantity }
 import ../state/desk
+import ../state/dragging
+import ../state/point_edits
+import ../state/shown
 
 fn spot_of(pointer: PointerEvent) -> Spot {
   box = page.rect("#handles") else panic("the chart has to be there to be pointed at")
@@ -30,52 +33,55 @@ fn spot_after_typing(pointer: PointerEvent) -> Spot? {
 action grab_point(point: Point, pointer: PointerEvent) {
   overlap if running
 
-  before = copy desk.sketch
+  before = copy shown.sketch
   spot = await spot_after_typing(pointer) else return
-  desk.grab(pointer.id, find_again(point, before, desk.sketch) else return, spot)
+  index = find_again(point, before, shown.sketch) else return
+  dragging.grab(pointer.id, desk.product.sketch, index, spot)
 }
 
 action grab_curve(pointer: PointerEvent) {
   overlap if running
 
-  percent = spot_of(pointer).percent_on(desk.forecast.curve, desk.axis)
+  percent = spot_of(pointer).percent_on(shown.forecast.curve, shown.axis)
   spot = await spot_after_typing(pointer) else return
-  desk.grab_curve(pointer.id, percent, spot)
+
+  // The new point lies on the curve, so adding it changes little.
+  dragging.grab_new(pointer.id, desk.product.sketch, shown.forecast.curve.point_at(percent), spot)
 }
 
 // `line` is the curve's path.
 pub view Handles(line: Str) {
   <div
     id="handles"
-    class.dragging={desk.held is not none}
+    class.dragging={dragging.held is not none}
     // With this handler, the box goes on hearing a pointer that has left it.
     on.pointerdown={}
-    on.pointermove={desk.drag_to(event.id, spot_of(event))}
+    on.pointermove={dragging.move_to(event.id, spot_of(event))}
     on.pointerup={release(event)}
-    on.pointercancel={if desk.held?.pointer == event.id { desk.cancel_drag() }}
+    on.pointercancel={if dragging.is_by(event.id) { dragging.cancel() }}
   >
     <Shapes>
       <path class="grip" d={line} on.pointerdown={if event.button == 0 { grab_curve(event) }}/>
     </Shapes>
-    for index, point in desk.sketch.points key index { <Handle index={index} point={point}/> }
+    for index, point in shown.sketch.points key index { <Handle index={index} point={point}/> }
   </div>
 }
 
 // The point gets the focus even if it's new, so that the keys can go on from there.
 fn release(pointer: PointerEvent) {
-  if desk.held is some(held) { Window.focus("point-{held.index}") }
-  desk.release(pointer.id)
+  if dragging.held is some(held) { Window.focus("point-{held.index}") }
+  point_edits.drop_point(pointer.id)
 }
 
 view Handle(index: Size, point: Point) {
   live name = point.guess()?.label else "{point.percent}%"
-  live x = desk.axis.right_of(point.at_most)
+  live x = shown.axis.right_of(point.at_most)
 
   <div
     id="point-{index}"
     class="handle"
     class.added={point.guess() is none}
-    class.held={desk.held?.index == index}
+    class.held={dragging.held?.index == index}
     class.quiet={point.guess() is none | some(:fewest) | some(:most)}
     class.tag-after={@x < 14.0 or (point.percent > 50 and @x < 86.0)}
     style.left="{@x}%"
@@ -99,13 +105,13 @@ fn nudge(point: Point, key: KeyEvent) {
   if key.ctrl or key.meta or key.alt { return }
   step = if key.shift { 10 } else { 1 }
   match key.key {
-    "ArrowLeft" => desk.set_quantity(point, point.quantity() - step)
-    "ArrowRight" => desk.set_quantity(point, point.quantity() + step)
-    "ArrowUp" => desk.lift_point(point, point.percent + step)
-    "ArrowDown" => desk.lift_point(point, point.percent - step)
+    "ArrowLeft" => point_edits.set_quantity(point, point.quantity() - step)
+    "ArrowRight" => point_edits.set_quantity(point, point.quantity() + step)
+    "ArrowUp" => point_edits.lift_point(point, point.percent + step)
+    "ArrowDown" => point_edits.lift_point(point, point.percent - step)
 
     // The next point takes over the focus, so a key that's held would remove that one too.
-    "Delete" | "Backspace" => if not key.repeat { desk.remove_point(point) }
+    "Delete" | "Backspace" => if not key.repeat { point_edits.remove_point(point) }
     else => return
   }
 

@@ -3,21 +3,21 @@ import ./words
 import ../drawing/paths
 import ../rules/correction { Choice }
 import ../state/betting
-import ../state/desk
+import ../state/shown
 
 pub view HumpChart() {
-  live outline = paths.hump(desk.forecast.curve, desk.axis)
+  live outline = paths.hump(shown.forecast.curve, shown.axis)
 
   <Chart id="hump" class="hump-chart" title="How likely each quantity is">
     view reading(quantity) {
-      is_possible = desk.sketch.fewest() <= quantity <= desk.sketch.most()
-      odds = words.odds(desk.forecast.curve.exactly(quantity), is_possible)
+      is_possible = shown.sketch.fewest() <= quantity <= shown.sketch.most()
+      odds = words.odds(shown.forecast.curve.exactly(quantity), is_possible)
       "Exactly {quantity.with_commas()}: {odds}"
     }
     <Shapes label="The hump of likelihood, which is tallest where the curve is steepest">
       if betting.current is some(bet) {
         for choice in Choice.all {
-          for i, range in choice.side_of(bet).ranges(desk.axis.from, desk.axis.to) key i {
+          for i, range in choice.side_of(bet).ranges(shown.axis.from, shown.axis.to) key i {
             <Shading outline={@outline} from={range.0} to={range.1} choice={choice}/>
           }
         }
@@ -29,8 +29,8 @@ pub view HumpChart() {
 
 // Colors the part of the hump that wins a ticket. The inner <svg> is a window onto just that part.
 view Shading(outline: Str, from: Int, to: Int, choice: Choice) {
-  live left = desk.axis.left_of(from)
-  live width = desk.axis.right_of(to) - @left
+  live left = shown.axis.left_of(from)
+  live width = shown.axis.right_of(to) - @left
 
   <svg
     class="shading {choice.name}"

@@ -8,9 +8,10 @@ import ../rules/costs { Cost, cost_of_one_more, max_cost_cents }
 import ../rules/forecast { Forecast }
 import ../rules/offer { Offer }
 import ../state/desk
+import ../state/shown
 
 pub view OrderPanel() {
-  live chosen = desk.offer.outcome(desk.order)
+  live chosen = shown.offer.outcome(shown.order)
 
   <section class="panel">
     <h2 data-step="3">"What does a wrong guess cost?"</h2>
@@ -39,8 +40,8 @@ pub view OrderPanel() {
     </div>
     <TermsFields/>
     <div class="verdict">
-      <p class="order" role="status">"Order " <strong>{desk.order.with_commas()}</strong></p>
-      <p class="reason">{reason(desk.offer, desk.order)}</p>
+      <p class="order" role="status">"Order " <strong>{shown.order.with_commas()}</strong></p>
+      <p class="reason">{reason(shown.offer, shown.order)}</p>
     </div>
     <dl class="outcome">
       <div><dt>"Chance of running short"</dt><dd>{words.percent(@chosen.runs_short)}</dd></div>

@@ -11,6 +11,7 @@ import ../rules/offer { Offer }
 import ../rules/plan { max_budget_cents, uncut_outlay }
 import ../rules/shop { Product }
 import ../state/desk
+import ../state/shown
 
 // There are no `cases` of single items, and no `outlay` without a price. That's in cents.
 data Line {
@@ -51,7 +52,7 @@ fn Line.copied(self) -> Text {
 
 pub view OrderSheet() {
   live lines = List.filled_by(desk.products.size, i => {
-    line_for(desk.products[i], desk.offers[i], desk.plan.orders[i])
+    line_for(desk.products[i], shown.offers[i], shown.plan.orders[i])
   })
 
   // A shop that has nothing on hand, or no use for cases or prices, doesn't see their columns.
@@ -112,7 +113,7 @@ view Totals(lines: [Line]) {
   live cost = lines.sum(line => words.in_cents(line.outcome.cost))
   live unpriced = lines.filter(line => line.outlay is none).map(line => line.name)
   live counts_outlay = desk.budget is not none or @unpriced.size < lines.size
-  live uncut = uncut_outlay(desk.offers)
+  live uncut = uncut_outlay(shown.offers)
 
   <div class="foot">
     <MoneyField
@@ -136,10 +137,10 @@ view Totals(lines: [Line]) {
   if desk.budget is some(budget) and @uncut > budget.units {
     <p class="cut">
       "The uncut orders would need {words.dollars(@uncut)}. "
-      "The cut adds {words.money(desk.plan.cost_of_cut(desk.offers))} of expected cost."
+      "The cut adds {words.money(shown.plan.cost_of_cut(shown.offers))} of expected cost."
     </p>
   }
-  if not desk.plan.is_best {
+  if not shown.plan.is_best {
     <p class="unsettled alert warning">
       "These orders fit your budget, but may not be the best. There were too many to try quickly."
     </p>

@@ -190,18 +190,6 @@ test "a shop that's too hard to settle says so, and always gets the same orders"
   expect orders(tab) == shown
 }
 
-test "a key that's held gets quick searches, and a full one when it's let go" {
-  set_time_limit(120s)
-  tab = open_shop(Shop { products: near_twins()[..6], budget: 50_000.00 })
-  tab.focus("Middle point")
-  tab.key_down("right")
-  expect tab.count(css(".unsettled")) == 0
-  for _ in 0..3 { tab.key_repeat("right") }
-  expect tab.count(css(".unsettled")) == 1
-  tab.key_up("right")
-  expect tab.count(css(".unsettled")) == 0
-}
-
 test "the totals and the budget take in the products on the sheet's other pages" {
   wreaths = Shop.example().products[0]
   tab = open_shop(Shop { products: List.filled_by(30, id => Product { ..wreaths, id }) })

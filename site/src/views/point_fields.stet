@@ -5,7 +5,8 @@ import widgets/toasts
 import ./entries
 import ../rules/sketch { Guess, Percent, Point, max_quantity }
 import ../rules/typing { Refusal }
-import ../state/desk
+import ../state/point_edits
+import ../state/shown
 
 table hint(guess: Guess) -> Str {
   :fewest => "Surely no fewer"
@@ -17,7 +18,7 @@ table hint(guess: Guess) -> Str {
 
 pub view GuessFields() {
   <div class="guesses">
-    for point in desk.sketch.points key point.percent {
+    for point in shown.sketch.points key point.percent {
       guess = point.guess() else continue
       <label>
         {guess.label}
@@ -36,7 +37,7 @@ pub view GuessFields() {
 }
 
 fn enter_quantity(point: Point, label: Str, typed: Str) {
-  desk.set_quantity(point, entries.whole_number(label, typed, 0, max_quantity) else return)
+  point_edits.set_quantity(point, entries.whole_number(label, typed, 0, max_quantity) else return)
 }
 
 // The field that she has just left may have changed this one. Redrawing it loses the selection that
@@ -50,7 +51,7 @@ action select_quantity() {
 }
 
 pub view AddedPoints() {
-  live added = desk.sketch.points.filter(point => point.guess() is none)
+  live added = shown.sketch.points.filter(point => point.guess() is none)
 
   // Points have no ids, so each place in the list has a key, with enough for every percent. A point
   // that's typed past others takes its key along. So the focus stays with it, and a press that has
@@ -58,7 +59,7 @@ pub view AddedPoints() {
   var row_keys = List.filled_by(100, row => row)
 
   fn enter_percent(row: Size, point: Point, percent: Percent) {
-    if desk.set_percent(point, percent) is some(refusal) {
+    if point_edits.set_percent(point, percent) is some(refusal) {
       toasts.show(reason(refusal, percent))
       return
     }
@@ -72,8 +73,8 @@ pub view AddedPoints() {
   <div class="added-points" tabindex="-1">
     <button
       class="small"
-      disabled={desk.sketch.roomiest_percent() is none}
-      on.click={desk.add_point()}
+      disabled={shown.sketch.roomiest_percent() is none}
+      on.click={point_edits.add_point()}
     >
       <Icon name={icons.plus}/>"Add a point"
     </button>
@@ -125,7 +126,7 @@ view AddedPoint(number: Int, point: Point, on.percent: Percent) {
       class="ghost icon small"
       aria-label="Remove added point {number}"
       // The second half of a double click would remove the next point too.
-      on.click={if event.click_count < 2 { desk.remove_point(point) }}
+      on.click={if event.click_count < 2 { point_edits.remove_point(point) }}
     >
       <Icon name={icons.x}/>
     </button>

@@ -3,6 +3,7 @@ import widgets/tabs
 import widgets/toasts
 import ./presses
 import ../state/desk
+import ../state/saving
 
 pub view ProductBar() {
   fn add_product() {
@@ -28,12 +29,12 @@ pub view ProductBar() {
       // The click saves what she's typing, and then takes that back.
       <button
         class="ghost"
-        disabled={not desk.can_undo and not presses.is_typing}
+        disabled={not saving.can_undo and not presses.is_typing}
         on.click={desk.go_back()}
       >
         <Icon name={icons.undo_2}/>"Undo"
       </button>
-      <button class="ghost" disabled={not desk.can_redo} on.click={desk.go_forward()}>
+      <button class="ghost" disabled={not saving.can_redo} on.click={desk.go_forward()}>
         <Icon name={icons.redo_2}/>"Redo"
       </button>
     </div>

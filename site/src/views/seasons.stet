@@ -1,11 +1,12 @@
 // An average hides how differently a season can go, so this shows her stock in twenty of them.
 import widgets/list_keys
 import ../state/desk
+import ../state/shown
 
 const season_count = 20
 
 pub view Seasons() {
-  live stock = desk.stock
+  live stock = shown.stock
   live has_any_on_hand = desk.product.on_hand > 0
   live subject = if @has_any_on_hand {
     "Your stock of {@stock.with_commas()}"
@@ -13,7 +14,7 @@ pub view Seasons() {
     "This order"
   }
 
-  live seasons = desk.forecast.curve.typical_seasons(season_count)
+  live seasons = shown.forecast.curve.typical_seasons(season_count)
   live most_left = max(@stock - @seasons[0], 0)
   live most_missed = max(@seasons[season_count - 1] - @stock, 0)
 
