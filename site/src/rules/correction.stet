@@ -123,7 +123,7 @@ fn slide_for(sketch: Sketch, bet: Bet, choice: Choice, strength: Strength) -> Sl
   // A cramped curve may not answer to a gentle push, or to any.
   (slid, odds) = attempt(sketch, bet, choice, strength)
     else attempt(sketch, bet, choice, full_strength)
-    else return Slide { sketch, reach: :nowhere }
+    else return Slide { sketch: copy sketch, reach: :nowhere }
   Slide { sketch: slid, reach: reach_of(odds, strength) }
 }
 

@@ -73,6 +73,20 @@ pub fn Shop.add_product(edit self, now: Moment) {
   })
 }
 
+// Returns the closure's answer, or none if there's no such product.
+pub fn Shop.change_product<R: Owned + Copy, E>(
+  edit self,
+  id: Int,
+  make_change: fn(edit Product) -> R fails E,
+) -> R? fails E {
+  var answer: R? = none
+  for edit product in @products {
+    if product.id == id { answer = some(make_change(edit product)) }
+  }
+
+  answer
+}
+
 // The last product stays, so that there's always one to show.
 pub fn Shop.remove_product(edit self, id: Int) {
   claim every other in old @products { other.id == id or @products.has(other) }

@@ -4,6 +4,7 @@ import ./shown
 import ../rules/bets { Bet, Kind, even_bet }
 import ../rules/correction { Choice, Strength, corrected, full_strength, turned_back }
 import ../rules/curve { Curve }
+import ../rules/shop { Product }
 import ../rules/sketch { Sketch }
 
 pub data Step { choice: Choice, strength: Strength }
@@ -45,22 +46,26 @@ pub fn turn_to(kind: Kind) { @turned_to = (desk.product.id, kind) }
 
 fn offers(sketch: Sketch, bet: Bet) -> Bool { even_bet(Curve(sketch), bet.kind) == bet }
 
-// These two return false, and do nothing, if the saved sketch no longer offers the bet.
+// Returns false, and does nothing, if the saved sketch no longer offers the bet.
 pub fn accept(bet: Bet) -> Bool {
-  var is_counted = false
-  desk.change(it => {
-    is_counted = offers(it.sketch, bet)
-    if not is_counted or it.accepted.has(bet) { return }
-    it.accepted.retain(other => other.kind != bet.kind)
-    it.accepted.push(bet)
-  })
-
+  is_counted = desk.change(it => accept_for(edit it, bet)) else false
   if not is_counted { return false }
   @turned_to = none
   @latest_pick = none
   true
 }
 
+fn accept_for(edit product: Product, bet: Bet) -> Bool {
+  if not offers(product.sketch, bet) { return false }
+  if not product.accepted.has(bet) {
+    product.accepted.retain(other => other.kind != bet.kind)
+    product.accepted.push(bet)
+  }
+
+  true
+}
+
+// Returns false in the same way as `accept`.
 pub fn prefer(bet: Bet, choice: Choice) -> Bool {
   earlier = if @fresh_pick?.bet.kind == bet.kind { @fresh_pick?.latest_step } else { none }
   strength: Strength = match earlier {
@@ -69,19 +74,12 @@ pub fn prefer(bet: Bet, choice: Choice) -> Bool {
     some(last) => turned_back(last.strength)
   }
 
-  var is_counted = false, had_room = false
-  desk.change(it => {
-    is_counted = offers(it.sketch, bet)
-    if not is_counted { return }
-    leaned = corrected(it.sketch, bet, choice, strength)
-    had_room = leaned is not none
-    if leaned is some(sketch) { it.sketch = sketch }
-    it.accepted.retain(other => other.kind != bet.kind)
-  })
-
-  if not is_counted { return false }
+  step = Step { choice, strength }
+  effect = desk.change(it => lean(edit it, bet, step)) else :not_counted
+  if effect == :not_counted { return false }
+  had_room = effect == :leaned
   turn_to(bet.kind)
-  latest_step: Step? = if had_room { Step { choice, strength } } else { earlier }
+  latest_step: Step? = if had_room { step } else { earlier }
   @latest_pick = Pick {
     product_id: desk.product.id,
     bet,
@@ -92,4 +90,13 @@ pub fn prefer(bet: Bet, choice: Choice) -> Bool {
   }
 
   true
+}
+
+type Effect = not_counted | no_room | leaned
+
+fn lean(edit product: Product, bet: Bet, step: Step) -> Effect {
+  if not offers(product.sketch, bet) { return :not_counted }
+  product.accepted.retain(other => other.kind != bet.kind)
+  product.sketch = corrected(product.sketch, bet, step.choice, step.strength) else return :no_room
+  :leaned
 }

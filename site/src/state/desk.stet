@@ -28,14 +28,15 @@ fn change_shop(make_change: fn(edit Shop)) {
   open_changed(saving.save(shop))
 }
 
-// Changes the open product.
-pub fn change(make_change: fn(edit Product)) {
+// Changes the open product, and returns the closure's answer. That's none if another tab has just
+// removed the product. If the closure fails, nothing is saved.
+pub fn change<R: Owned + Copy, E>(make_change: fn(edit Product) -> R fails E) -> ignorable R?
+    fails E {
   id = @product.id
-  change_shop(shop => {
-    for edit it in shop.products {
-      if it.id == id { make_change(edit it) }
-    }
-  })
+  var shop = saving.newest()
+  answer = shop.change_product(id, make_change)
+  open_changed(saving.save(shop))
+  answer
 }
 
 pub fn go_back() { open_changed(saving.go_back()) }

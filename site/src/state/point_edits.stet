@@ -6,12 +6,15 @@ import ./shown
 import ../rules/sketch { Percent, Point, Sketch }
 import ../rules/typing { Refusal, with_percent }
 
-// The closure gets the point's index. It isn't called if another tab has taken the point away.
-fn change_point(point: Point, make_change: fn(edit Sketch, Size)) {
+// The closure gets the point's index. Returns false, without calling it, if another tab has taken
+// the point away.
+fn change_point<E>(point: Point, make_change: fn(edit Sketch, Size) fails E) -> ignorable Bool
+    fails E {
   desk.change(it => {
-    index = it.sketch.points.find_where(other => other.percent == point.percent) else return
+    index = it.sketch.points.find_where(other => other.percent == point.percent) else return false
     make_change(edit it.sketch, index)
-  })
+    true
+  }) else false
 }
 
 pub fn set_quantity(point: Point, quantity: Int) {
@@ -25,19 +28,9 @@ pub fn lift_point(point: Point, percent: Int) {
   change_point(point, (sketch, index) => sketch.lift(index, percent))
 }
 
-// Returns none if the point now has that very percent.
-pub fn set_percent(point: Point, percent: Percent) -> Refusal? {
-  var refusal: Refusal? = Refusal.point_gone
-  change_point(point, (sketch, index) => {
-    sketch = with_percent(sketch, index, percent) catch why {
-      refusal = why
-      return
-    }
-
-    refusal = none
-  })
-
-  refusal
+pub fn set_percent(point: Point, percent: Percent) fails Refusal {
+  is_found = change_point(point, (sketch, index) => sketch = with_percent(sketch, index, percent))
+  if not is_found { fail Refusal.point_gone }
 }
 
 pub fn remove_point(point: Point) { change_point(point, (sketch, index) => sketch.remove(index)) }

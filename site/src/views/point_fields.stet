@@ -59,7 +59,7 @@ pub view AddedPoints() {
   var row_keys = List.filled_by(100, row => row)
 
   fn enter_percent(row: Size, point: Point, percent: Percent) {
-    if point_edits.set_percent(point, percent) is some(refusal) {
+    point_edits.set_percent(point, percent) catch refusal {
       toasts.show(reason(refusal, percent))
       return
     }
