@@ -43,15 +43,7 @@ view Page() {
     }
   }
 
-  <main
-    class="page"
-    on.mount={presses.listen()}
-    on.keydown={press(event)}
-    on.keyup={held_keys.let_go()}
-    on.input={presses.set_typing(true)}
-    on.change={presses.set_typing(false)}
-    on.focusout={presses.set_typing(false)}
-  >
+  <presses.Main class="page" on.keydown={press(event)} on.keyup={held_keys.let_go()}>
     <header>
       <h1>"Sketch Your Uncertainty"</h1>
       <p>"No sales history? Drag the dots to draw what feels likely, and see how many to order."</p>
@@ -66,7 +58,7 @@ view Page() {
     <OrderSheet/>
     <toasts.ToastList/>
     <tooltips.Tooltips/>
-  </main>
+  </presses.Main>
 }
 
 view Workbench() {

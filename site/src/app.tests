@@ -28,6 +28,15 @@ test "the page fits a phone, even with long names and large numbers" {
   }
 }
 
+test "the keys for Undo work though nothing has the focus" {
+  tab = open_tab("/")
+  enter(tab, "Low", "60")
+  tab.click(css("h1"))
+  expect tab.count(css("main :focus")) == 0
+  tab.press("ctrl+z")
+  expect tab.value("Low") == "70"
+}
+
 test "nothing that's done at random makes the page panic" {
   set_time_limit(120s)
   open_tab("/").run_random_steps(80)

@@ -2,7 +2,7 @@
 // points that were pushed aside spring back.
 import ./axis { Axis }
 import ../rules/curve { Curve, one_percent }
-import ../rules/sketch { Percent, Point, Sketch }
+import ../rules/sketch { Percent, Sketch }
 
 // A press on the curve may miss it by this many percent of the chart's height.
 const aiming_error = 5.0
@@ -16,13 +16,6 @@ pub fn Spot.percent_on(self, curve: Curve, axis: Axis) -> Percent {
 
   // Where the curve is steep, the height of the press says more than its quantity does.
   above.clamp(@height - aiming_error, @height + aiming_error).round().to_int_clamped(1, 99)
-}
-
-// Finds the point that she pressed, once what she was typing has been saved. If its percent has
-// gone, that's what she typed over, so it's the point whose percent is new.
-pub fn find_again(pressed: Point, before: Sketch, after: Sketch) -> Size? {
-  after.points.find_where(point => point.percent == pressed.percent)
-    else after.points.find_where(point => before.points.all(it => it.percent != point.percent))
 }
 
 pub data Drag { pointer: Int, index: Size, from: Spot, to: Spot, start: Sketch }

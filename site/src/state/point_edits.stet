@@ -4,7 +4,7 @@ import ./dragging
 import ./saving
 import ./shown
 import ../rules/sketch { Percent, Point, Sketch }
-import ../rules/typing { Refusal, with_percent }
+import ../rules/typed_percent { Refusal, with_percent }
 
 // The closure gets the point's index. Returns false, without calling it, if another tab has taken
 // the point away.

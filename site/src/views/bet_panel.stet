@@ -82,7 +82,8 @@ view Ticket(bet: Bet, choice: Choice) {
 
 // A button that picks a ticket, or accepts the bet if there's no `choice`.
 view Answer(bet: Bet, choice: Choice?, children: view(), ...button) {
-  // The press itself may save a guess that she has typed, and so change the bet before the click.
+  // The click saves any guess that she's typing before this button hears it, which may change the
+  // bet. So this is the one that she saw as she pressed.
   var pressed: Bet? = none
 
   fn answer(click: PointerEvent) {

@@ -2,7 +2,7 @@
 import page
 import ./chart { Shapes }
 import ./presses
-import ../drawing/drag { Spot, find_again }
+import ../drawing/drag { Spot }
 import ../rules/sketch { Point, max_quantity }
 import ../state/desk
 import ../state/dragging
@@ -17,36 +17,22 @@ fn spot_of(pointer: PointerEvent) -> Spot {
   }
 }
 
-// Saves what she's typing, before a drag can redraw its field or be ended by it. That may move the
-// chart, so the press is measured afterward. Returns none if another tab had removed the product.
-fn spot_after_typing(pointer: PointerEvent) -> Spot? {
-  id = desk.product.id
-  presses.finish_typing()
-
-  // The field's handler only runs during the first wait, and what it changes is drawn in the
-  // second.
-  await next_draw()
-  await next_draw()
-  if desk.product.id == id { spot_of(pointer) } else { none }
-}
-
-action grab_point(point: Point, pointer: PointerEvent) {
+action press_point(point: Point, pointer: PointerEvent) {
   overlap if running
 
-  before = copy shown.sketch
-  spot = await spot_after_typing(pointer) else return
-  index = find_again(point, before, shown.sketch) else return
-  dragging.grab(pointer.id, desk.product.sketch, index, spot)
+  index = await presses.finish_typing_and_find(point) else return
+  dragging.grab(pointer.id, desk.product.sketch, index, spot_of(pointer))
 }
 
-action grab_curve(pointer: PointerEvent) {
+// It takes hold of a new point, at the percent that she saw. That lies on the curve, so adding it
+// changes little.
+action press_curve(pointer: PointerEvent) {
   overlap if running
 
   percent = spot_of(pointer).percent_on(shown.forecast.curve, shown.axis)
-  spot = await spot_after_typing(pointer) else return
-
-  // The new point lies on the curve, so adding it changes little.
-  dragging.grab_new(pointer.id, desk.product.sketch, shown.forecast.curve.point_at(percent), spot)
+  if not await presses.finish_typing_for_drag() { return }
+  point = shown.forecast.curve.point_at(percent)
+  dragging.grab_new(pointer.id, desk.product.sketch, point, spot_of(pointer))
 }
 
 // `line` is the curve's path.
@@ -61,7 +47,7 @@ pub view Handles(line: Str) {
     on.pointercancel={if dragging.is_by(event.id) { dragging.cancel() }}
   >
     <Shapes>
-      <path class="grip" d={line} on.pointerdown={if event.button == 0 { grab_curve(event) }}/>
+      <path class="grip" d={line} on.pointerdown={if event.button == 0 { press_curve(event) }}/>
     </Shapes>
     for index, point in shown.sketch.points key index { <Handle index={index} point={point}/> }
   </div>
@@ -92,7 +78,7 @@ view Handle(index: Size, point: Point) {
     aria-valuemin="0"
     aria-valuemax={max_quantity}
     aria-valuenow={point.quantity()}
-    on.pointerdown={if event.button == 0 { grab_point(point, event) }}
+    on.pointerdown={if event.button == 0 { press_point(point, event) }}
     on.keydown={nudge(point, event)}
   >
     <span class="tag">

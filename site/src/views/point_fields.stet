@@ -4,7 +4,7 @@ import icons { Icon }
 import widgets/toasts
 import ./entries
 import ../rules/sketch { Guess, Percent, Point, max_quantity }
-import ../rules/typing { Refusal }
+import ../rules/typed_percent { Refusal }
 import ../state/point_edits
 import ../state/shown
 
@@ -98,6 +98,9 @@ fn reason(refusal: Refusal, percent: Percent) -> Text {
 view AddedPoint(number: Int, point: Point, on.percent: Percent) {
   live percent_label = "Percent of added point {number}"
   live quantity_label = "Quantity of added point {number}"
+
+  // A percent that passes other points changes the quantity too, so Tab's selection has to be made
+  // again. That's only done after a percent, since a plain click should leave the digits to edit.
   var is_percent_new = false
 
   <div class="added-point">
