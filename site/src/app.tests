@@ -1,12 +1,11 @@
-import test_tabs { BrowserTab, css, open_tab, role }
-import ./reading { enter, enter_on_hand, enter_term }
+import test_tabs { css, open_tab }
+import ./steps { enter, enter_on_hand, enter_term, open_sleds, start_over_with_sleds }
 
 with test_tabs
 
 test "the page fits a phone, even with long names and large numbers" {
-  tab = open_tab("/")
+  tab = open_sleds()
   tab.resize(360, 740)
-  tab.click(role(:tab, "Sleds"))
   expect not tab.overflows_horizontally(css("html"))
   enter(tab, "Product name", "Hand-painted wooden sleds with red ropes")
   for field in ["Most", "High", "Each missed sale"] { enter(tab, field, "100000") }
@@ -42,21 +41,13 @@ test "nothing that's done at random makes the page panic" {
   open_tab("/").run_random_steps(80)
 }
 
-// Puts the examples back, and opens the one that has added points.
-fn start_over(tab: BrowserTab) {
-  tab.store(:local, "shop", none)
-  tab.reload()
-  tab.click(role(:tab, "Sleds"))
-}
-
 test "a double click on any of a product's buttons saves what one click does, unless it only adds" {
   set_time_limit(120s)
-  tab = open_tab("/")
+  tab = open_sleds()
   tab.resize(1280, 1500)
-  start_over(tab)
   for box in tab.bounding_boxes(css(".workbench button:not(.added-points > button)")) {
     saved = [false, true].map(is_double => {
-      start_over(tab)
+      start_over_with_sleds(tab)
       tab.point_at(css("html"), box.x + box.width / 2.0, box.y + box.height / 2.0)
       if is_double {
         tab.double_click(css("html"))
@@ -77,7 +68,7 @@ test "a key that's held on any point removes no more than its first press did" {
   tab = open_tab("/")
   key = each("delete", "backspace")
   for index in 0..7 {
-    start_over(tab)
+    start_over_with_sleds(tab)
     tab.click("Add a point")
     tab.focus(css("#point-{index}"))
     tab.key_down(key)

@@ -1,5 +1,6 @@
 import test_tabs { css, open_tab, role, wait }
-import ../reading { enter, guesses }
+import ../reading { guesses }
+import ../steps { enter, save_unheard }
 
 with test_tabs
 
@@ -58,7 +59,7 @@ test "an edit to a product that another tab has removed doesn't go to a new one"
   other.click("Remove this product")
   other.click("New product")
   enter(other, "Product name", "Candles")
-  tab.store(:local, "shop", other.stored(:local, "shop"), is_heard: false)
+  save_unheard(tab, other.stored(:local, "shop"))
   enter(tab, "Most", "30")
   tab.click(role(:tab, "Candles"))
   expect guesses(tab) == "0 25 50 75 100"

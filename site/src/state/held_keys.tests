@@ -1,7 +1,8 @@
 import test_tabs { css, open_tab }
-import ../reading { enter, guesses, open_shop, orders }
+import ../reading { guesses, orders }
 import ../rules/samples { near_twins }
 import ../rules/shop { Shop }
+import ../steps { enter, open_shop }
 
 with test_tabs
 

@@ -1,5 +1,6 @@
-import test_tabs { css, open_blank_tab, open_tab, role }
-import ../reading { enter, guesses }
+import test_tabs { css, open_tab, role }
+import ../reading { guesses, on_hand, orders }
+import ../steps { change_unheard, enter, open_saved, open_sleds, save_unheard, terms }
 
 with test_tabs
 
@@ -16,7 +17,7 @@ test "two tabs keep each other's work, and neither can undo the other's" {
 test "a change that a sleeping tab never heard of isn't overwritten" {
   tab = open_tab("/")
   enter(tab, "Low", "60")
-  tab.store(:local, "shop", tab.stored(:local, "shop")?.replace("Sleds", "Skis"), is_heard: false)
+  change_unheard(tab, "Sleds", "Skis")
   if each(true, false) { enter(tab, "Low", "65") } else { tab.click("Undo") }
   expect tab.texts(role(:tab)) == ["Wreaths", "Skis", "Gift hampers"]
 }
@@ -25,31 +26,42 @@ test "a tab that wakes shows, and copies, the orders that another saved while it
   (tab, other) = (open_tab("/"), open_tab("/", browser: "other"))
   tab.hide()
   enter(other, "Each leftover", "0")
-  tab.store(:local, "shop", other.stored(:local, "shop"), is_heard: false)
+  save_unheard(tab, other.stored(:local, "shop"))
   tab.show()
   expect tab.texts(css(".order")) == ["Order 300"]
   tab.click("Copy the orders")
   expect tab.copied() == "Wreaths: 300\nSleds: 39\nGift hampers: 8"
 }
 
+// A product's fields as the first version of the page saved them, so they're written out by hand.
+const holly = `"id":1,"name":"Holly","sketch":{"points":[{"percent":0,"at_most":19},`
+  + `{"percent":10,"at_most":70},{"percent":50,"at_most":120},{"percent":90,"at_most":200},`
+  + `{"percent":100,"at_most":300}]},"costs":{"leftover":9.00,"missed":21.00},"accepted":[]`
+
+test "a shop that was saved before there were terms opens with the orders that it had" {
+  tab = open_saved(`{"products":[{` + holly + `}]}`)
+  expect tab.value("Product name") == "Holly" and orders(tab) == "150"
+  expect tab.value("Budget") == "" and terms(tab) == ["", "1", "0"]
+}
+
+test "a shop that was saved before she could have any on hand opens with the orders that it had" {
+  rest = `,"terms":{"price":12.00,"per_case":24,"minimum":0}}],"budget":1500.00}`
+  tab = open_saved(`{"products":[{` + holly + rest)
+  expect tab.value("Product name") == "Holly" and on_hand(tab) == "0" and orders(tab) == "120"
+}
+
 test "saved text that can't be read gives way to the examples" {
-  tab = open_blank_tab()
-  tab.store(:local, "shop", each("nonsense", `{"products":[]}`))
-  tab.visit("/")
+  tab = open_saved(each("nonsense", `{"products":[]}`))
   expect guesses(tab) == "20 70 120 200 300"
 }
 
 test "she's told when what she saved can't be read" {
-  tab = open_blank_tab()
-  tab.store(:local, "shop", "nonsense")
-  tab.visit("/")
+  tab = open_saved("nonsense")
   expect tab.has_text(css("main"), "Your saved products couldn't be read")
 }
 
 test "text that can't be read is left alone until her first change, which sets it aside" {
-  tab = open_blank_tab()
-  tab.store(:local, "shop", "nonsense")
-  tab.visit("/")
+  tab = open_saved("nonsense")
   expect tab.stored(:local, "shop") == "nonsense" and tab.stored(:local, "shop.unread") is none
   expect tab.has_text(css("main"), "couldn't be read")
   enter(tab, "Low", "60")
@@ -77,9 +89,8 @@ test "a reload doesn't drop a name that she has typed without asking" {
 
 test "the browser asks before she leaves just when a field shows what a reload would lose" {
   set_time_limit(120s)
-  tab = open_tab("/")
+  tab = open_sleds()
   (key, is_full) = (each("home", "enter", "tab"), each(false, true))
-  tab.click(role(:tab, "Sleds"))
   enter(tab, "Most", "180")
   for field in [
     "Product name",

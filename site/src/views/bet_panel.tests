@@ -1,9 +1,12 @@
 import json
 import test_tabs { BrowserTab, css, open_tab, role }
-import ../reading { added, enter, enter_costs, enter_guesses, guesses, open_flat }
+import ../reading { added, guesses }
 import ../rules/bets { even_bet }
 import ../rules/curve { Curve }
 import ../rules/shop { Shop }
+import ../steps {
+  change_unheard, enter, enter_costs, enter_guesses, open_flat, open_sleds, save_unheard,
+}
 
 with test_tabs
 
@@ -157,8 +160,7 @@ test "a bet that can't be split exactly shows each ticket's own chance" {
 test "a pick on a bet that another tab has outdated doesn't say that there's no room" {
   tab = open_tab("/")
   enter_guesses(tab, [0, 0, 1, 4, 5])
-  changed = tab.stored(:local, "shop")?.replace(`"at_most":1}`, `"at_most":3}`)
-  tab.store(:local, "shop", changed, is_heard: false)
+  change_unheard(tab, `"at_most":1}`, `"at_most":3}`)
   tab.click(css(".ticket.second"))
   expect guesses(tab) == "0 0 3 4 5" and not tab.has_text(css(".news"), "no room")
 }
@@ -182,11 +184,7 @@ test "no answer changes anything, if its bet has changed since she saw it" {
       tab.store(:local, "shop", none)
       tab.reload()
       tab.click(css(".progress button:nth-child({number})"))
-      if is_typed {
-        tab.type("Low", "150")
-      } else {
-        tab.store(:local, "shop", changed, is_heard: false)
-      }
+      if is_typed { tab.type("Low", "150") } else { save_unheard(tab, changed) }
 
       tab.click(css(answer))
       expect tab.stored(:local, "shop") == changed
@@ -330,8 +328,7 @@ test "a pick doesn't leave its bet even, though Low is next to Fewest" {
 }
 
 test "a curve with two humps leans toward near, and then half as far back" {
-  tab = open_tab("/")
-  tab.click(role(:tab, "Sleds"))
+  tab = open_sleds()
   tab.click("Near or far")
   tab.click(css(".ticket strong", text: "23 to 119"))
   expect tab.has_text(css(".news"), "“23 to 119” is now 59.8%, against 40.2%")

@@ -1,8 +1,6 @@
 import test_tabs { BrowserTab, css, open_tab, role }
-import ../reading {
-  corners, enter, enter_costs, enter_guesses, enter_on_hand, enter_term, is_near, open_flat,
-  passes_through,
-}
+import ../reading { corners, is_near, passes_through }
+import ../steps { enter, enter_costs, enter_guesses, enter_on_hand, enter_term, open_flat }
 
 with test_tabs
 

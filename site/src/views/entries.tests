@@ -1,5 +1,6 @@
-import test_tabs { css, open_blank_tab, open_tab, role }
-import ../reading { enter, guesses }
+import test_tabs { css, open_blank_tab, open_tab }
+import ../reading { guesses }
+import ../steps { enter, open_sleds }
 
 test "an amount may have a dollar sign and thousands" {
   for typed in ["$4.50", "4.5", " $ 4.50 ", "+4.50", "٤٫٥", "＄４.５０"] {
@@ -51,8 +52,7 @@ test "a money field that refuses her text says what it takes" with test_tabs {
 }
 
 test "so does each field of the sketch" with test_tabs {
-  tab = open_tab("/")
-  tab.click(role(:tab, "Sleds"))
+  tab = open_sleds()
   (field, most) = each(
     ("Middle", "100,000"),
     ("Quantity of added point 1", "100,000"),

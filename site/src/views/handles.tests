@@ -1,5 +1,7 @@
 import test_tabs { BrowserTab, css, open_tab }
-import ../reading { added, enter, guesses, move_to, open_flat, passes_through, place }
+import ../pointing { move_to, place }
+import ../reading { added, guesses, passes_through }
+import ../steps { change_unheard, enter, open_flat }
 
 with test_tabs
 
@@ -62,9 +64,7 @@ test "a change in another tab ends a drag, and is kept" {
 
 test "a drag doesn't overwrite a change that this tab never heard of" {
   tab = dragging_middle_to(70)
-  changed =
-    tab.stored(:local, "shop")?.replace(`"percent":10,"at_most":10`, `"percent":10,"at_most":20`)
-  tab.store(:local, "shop", changed, is_heard: false)
+  change_unheard(tab, `"percent":10,"at_most":10`, `"percent":10,"at_most":20`)
   tab.pointer_up()
   expect guesses(tab) == "1 20 50 90 100"
 }
@@ -146,8 +146,7 @@ test "points can be added, changed and removed without a pointer" {
 test "removing a point that another tab has moved doesn't take a different one" {
   tab = open_flat()
   tab.click("Add a point")
-  changed = tab.stored(:local, "shop")?.replace(`"percent":30`, `"percent":25`)
-  tab.store(:local, "shop", changed, is_heard: false)
+  change_unheard(tab, `"percent":30`, `"percent":25`)
   tab.click("Remove added point 1")
   expect added(tab) == ["25% 30"]
 }

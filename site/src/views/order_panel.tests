@@ -1,7 +1,6 @@
-import test_tabs { BrowserTab, css, open_blank_tab, open_tab, role }
-import ../reading {
-  enter, enter_costs, enter_guesses, enter_on_hand, enter_term, guesses, on_hand, open_flat, orders,
-}
+import test_tabs { BrowserTab, css, open_tab, role }
+import ../reading { guesses, on_hand, orders }
+import ../steps { enter, enter_costs, enter_guesses, enter_on_hand, enter_term, open_flat }
 
 with test_tabs
 
@@ -123,20 +122,6 @@ test "On hand takes a whole number up to 100,000, and says so if it's given anyt
   enter_on_hand(tab, typed)
   refusal = "On hand: “{typed}” isn't valid. Enter a whole number from 0 to 100,000."
   expect tab.has_text(css(".toasts"), refusal) and on_hand(tab) == "100000"
-}
-
-test "a shop that was saved before she could have any on hand opens with the orders that it had" {
-  tab = open_blank_tab()
-  tab.store(
-    :local,
-    "shop",
-    `{"products":[{"id":1,"name":"Holly","sketch":{"points":[{"percent":0,"at_most":19},`
-      + `{"percent":10,"at_most":70},{"percent":50,"at_most":120},{"percent":90,"at_most":200},`
-      + `{"percent":100,"at_most":300}]},"costs":{"leftover":9.00,"missed":21.00},"accepted":[],`
-      + `"terms":{"price":12.00,"per_case":24,"minimum":0}}],"budget":1500.00}`,
-  )
-  tab.visit("/")
-  expect tab.value("Product name") == "Holly" and on_hand(tab) == "0" and orders(tab) == "120"
 }
 
 test "the largest stock and costs are as worked out by hand" {

@@ -1,12 +1,11 @@
 import test_tabs { css, open_tab, role }
-import ../reading {
-  enter, enter_costs, enter_on_hand, enter_term, guesses, move_to, on_hand, open_flat, open_shop,
-  orders,
-}
+import ../pointing { move_to }
+import ../reading { guesses, on_hand, orders }
 import ../rules/costs { Costs }
 import ../rules/samples { flat, near_twins, twenty_products }
 import ../rules/shop { Shop }
 import ../rules/terms { Terms }
+import ../steps { enter, enter_costs, enter_on_hand, enter_term, open_flat, open_shop }
 
 with test_tabs
 

@@ -1,17 +1,11 @@
 import json
-import test_tabs { BrowserTab, css, open_tab, role, wait }
-import ../reading { added, enter, guesses }
+import test_tabs { BrowserTab, css, open_tab, wait }
+import ../reading { added, guesses }
 import ../rules/shop { Shop }
 import ../rules/sketch { Sketch }
+import ../steps { change_unheard, enter, open_sleds }
 
 with test_tabs
-
-// Its guesses are 0, 14, 44, 138 and 170, and its added points are 35% at 28 and 65% at 104.
-fn open_sleds() -> BrowserTab {
-  tab = open_tab("/")
-  tab.click(role(:tab, "Sleds"))
-  tab
-}
 
 test "a typed percent passes her guesses, and moves none of them" {
   tab = open_tab("/")
@@ -128,8 +122,7 @@ test "a plain click in an added point's quantity leaves its digits to be edited"
 test "a percent for a point that another tab has moved is refused with a reason" {
   tab = open_tab("/")
   tab.click("Add a point")
-  changed = tab.stored(:local, "shop")?.replace(`"percent":30`, `"percent":25`)
-  tab.store(:local, "shop", changed, is_heard: false)
+  change_unheard(tab, `"percent":30`, `"percent":25`)
   enter(tab, "Percent of added point 1", "95")
   expect added(tab) == ["25% 98"] and tab.has_text(css(".toasts"), "That point had just changed")
 }

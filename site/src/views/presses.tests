@@ -1,9 +1,10 @@
 // Going straight from typing to a click or a drag.
 import json
 import test_tabs { BrowserTab, css, open_blank_tab, open_tab, role, wait }
-import ../reading { added, corners, enter, guesses, orders }
+import ../reading { added, corners, guesses, orders }
 import ../rules/curve { Curve }
 import ../rules/shop { Shop }
+import ../steps { enter, start_over_with_sleds }
 
 with test_tabs
 
@@ -77,12 +78,9 @@ table Entry | field: Str                 | text: Str {
 // The browser can't scroll this to make up for a shift, and a long name wraps the row of tabs.
 fn open_tall() -> BrowserTab { open_window(740, 2400) }
 
-// Puts the examples back, and types in one of Sleds' fields.
 fn start_typing(tab: BrowserTab, entry: Entry) {
-  tab.store(:local, "shop", none)
-  tab.store(:tab, "open product", "2")
   tab.set_clipboard("")
-  tab.reload()
+  start_over_with_sleds(tab)
   tab.type(role(:field, entry.field), entry.text)
 }
 

@@ -1,5 +1,5 @@
 import test_tabs { css, open_tab, role, wait }
-import ../reading { enter_costs, enter_on_hand, open_flat }
+import ../steps { enter_costs, enter_on_hand, open_flat }
 
 with test_tabs
 

@@ -1,5 +1,6 @@
 import test_tabs { css, open_tab }
-import ../reading { corners, enter, enter_guesses, guesses, is_near, open_flat, passes_through }
+import ../reading { corners, guesses, is_near, passes_through }
+import ../steps { enter, enter_guesses, open_flat }
 
 with test_tabs
 

@@ -1,12 +1,8 @@
-import test_tabs { BrowserTab, css, open_blank_tab, open_tab, role }
-import ../reading { enter_costs, enter_term, guesses, open_flat, orders }
+import test_tabs { css, open_tab, role }
+import ../reading { guesses, orders }
+import ../steps { enter_costs, enter_term, open_flat, terms }
 
 with test_tabs
-
-fn terms(tab: BrowserTab) -> List<Text> {
-  if tab.count(css("details[open]")) == 0 { tab.click(css("summary")) }
-  ["Price each", "Items per case", "Minimum order"].map(field => tab.value(field))
-}
 
 test "the examples are priced, a new product isn't, and the terms start folded away" {
   tab = open_tab("/")
@@ -76,20 +72,4 @@ test "a term that's refused says what it takes" {
   tab = open_tab("/")
   enter_term(tab, field, typed)
   expect tab.has_text(css(".toasts"), "Enter {wanted}") and terms(tab) == ["12.00", "1", "0"]
-}
-
-test "a shop that was saved before there were terms opens with the orders that it had" {
-  tab = open_blank_tab()
-  tab.store(
-    :local,
-    "shop",
-    `{"products":[{"id":1,"name":"Holly","sketch":{"points":[{"percent":0,"at_most":19},`
-      + `{"percent":10,"at_most":70},{"percent":50,"at_most":120},{"percent":90,"at_most":200},`
-      + `{"percent":100,"at_most":300}]},"costs":{"leftover":9.00,"missed":21.00},"accepted":[]}]}`,
-  )
-  tab.visit("/")
-  expect tab.value("Budget") == ""
-  expect tab.value("Product name") == "Holly"
-    and orders(tab) == "150"
-    and terms(tab) == ["", "1", "0"]
 }
