@@ -1,4 +1,6 @@
 import test_tabs { BrowserTab, css, open_tab, role }
+import ../drawing/drag { Spot }
+import ../pointing { pixels, point_at_quantity }
 import ../reading { corners, is_near, passes_through }
 import ../steps { enter, enter_costs, enter_guesses, enter_on_hand, enter_term, open_flat }
 
@@ -6,10 +8,18 @@ with test_tabs
 
 // Whether the middle of a mark is at these percents from the left and the bottom of a chart.
 fn is_marked(tab: BrowserTab, chart: Str, mark: Str, x: F64, height: F64) -> Bool {
-  (plot, box) = (tab.bounding_box(css("{chart} .plot")), tab.bounding_box(css("{chart} {mark}")))
-  across = box.x + box.width / 2.0 - (plot.x + plot.width * x / 100.0)
-  down = box.y + box.height / 2.0 - (plot.y + plot.height * (1.0 - height / 100.0))
+  plot = css("{chart} .plot")
+  (corner, box) = (tab.bounding_box(plot), tab.bounding_box(css("{chart} {mark}")))
+  wanted = pixels(tab, plot, Spot { x, height })
+  across = box.x + box.width / 2.0 - (corner.x + wanted.0)
+  down = box.y + box.height / 2.0 - (corner.y + wanted.1)
   across.abs() < 1.0 and down.abs() < 1.0
+}
+
+// Whether all three charts mark this stock. `slots` is how many quantities the axis has, from 0 on.
+fn all_mark(tab: BrowserTab, stock: Int, slots: Int) -> Bool {
+  x = 100.0 * (F64(stock) + 0.5) / F64(slots)
+  ["#curve", "#hump", "#cost"].all(chart => is_marked(tab, chart, ".stock-line", x, 50.0))
 }
 
 test "the costs are drawn as worked out by hand, and her stock is marked on each chart" {
@@ -32,14 +42,13 @@ test "pointing at a quantity reads all three charts there, and leaving goes back
   enter_costs(tab, "1", "3")
 
   // A stock of 41 leaves (1 + … + 40) / 100 = 8.2, and misses (1 + … + 59) / 100 = 17.7.
-  plot = tab.bounding_box(css("#hump .plot"))
-  tab.point_at(css("#hump .plot"), plot.width * 41.5 / 121.0, 10.0)
+  point_at_quantity(tab, css("#hump .plot"), 41)
   expect tab.texts(css(".reading")) == [
     "41 or fewer: 41%",
     "Exactly 41: 1%",
     "Ordering 41: $61.30 on average, $23.80 above the lowest",
   ]
-  tab.point_at(css("#hump .plot"), plot.width * 76.5 / 121.0, 10.0)
+  point_at_quantity(tab, css("#hump .plot"), 76)
   expect tab.has_text(css("#cost"), "Ordering 76: $37.50 on average, tied for the lowest")
   tab.hover("Low")
   expect tab.has_text(css("#cost"), "Ordering 75: $37.50 on average, the lowest")
@@ -64,18 +73,13 @@ test "all three charts reach an order that's above her most" {
     and tab.texts(css(".stock-dot")) == ["Order 48"]
 
   // The axis has the 51 slots from 0 to 50.
-  for chart in ["#curve", "#hump", "#cost"] {
-    expect is_marked(tab, chart, ".stock-line", 48.5 / 0.51, 50.0)
-  }
-
+  expect all_mark(tab, 48, 51)
   expect tab.texts(css(".reading"))[..2] == ["48 or fewer: 100%", "Exactly 48: 0%"]
 
   // For this one, it has to reach to 120.
   enter(tab, "Each leftover", "0.01")
   enter_term(tab, "Items per case", "100")
-  for chart in ["#curve", "#hump", "#cost"] {
-    expect is_marked(tab, chart, ".stock-line", 100.5 / 1.21, 50.0)
-  }
+  expect all_mark(tab, 100, 121)
 }
 
 test "the order's label stays on the cost chart, even in its top corner" {
@@ -146,7 +150,7 @@ test "the keys read each chart wherever the pointer can, and leaving goes back t
     ("shift+left", 0), ("pageup", 20),
   ]
   pointed = moves.map(((_, quantity)) => {
-    tab.point_at(plot, tab.bounding_box(plot).width * (F64(quantity) + 0.5) / 121.0, 40.0)
+    point_at_quantity(tab, plot, quantity)
     tab.texts(css(".reading"))
   })
 
@@ -191,12 +195,6 @@ test "single items are drawn as a line from the minimum on" {
   expect corners(tab, ".placeable-dots").size == 1
 }
 
-// `slots` is how many quantities the axis has, from 0 on.
-fn all_mark(tab: BrowserTab, stock: Int, slots: Int) -> Bool {
-  x = 100.0 * (F64(stock) + 0.5) / F64(slots)
-  ["#curve", "#hump", "#cost"].all(chart => is_marked(tab, chart, ".stock-line", x, 50.0))
-}
-
 test "the charts mark and read her stock, and the label gives the order and what's on hand" {
   tab = open_tab("/")
   enter_on_hand(tab, "30")
@@ -229,13 +227,12 @@ test "the cost chart reads the order that would bring her to a quantity, unless 
 
   // A stock of 20 leaves (1 + … + 19) / 100 = 1.9, and misses (1 + … + 80) / 100 = 32.4.
   for (quantity, reading) in [
-    (60.0, "Ordering 40: $129.50 on average, $4.50 above the lowest"),
-    (20.0, "Ordering 0: $171.50 on average, $46.50 above the lowest"),
-    (19.0, "You already have more than 19"),
-    (10.0, "You already have more than 10"),
+    (60, "Ordering 40: $129.50 on average, $4.50 above the lowest"),
+    (20, "Ordering 0: $171.50 on average, $46.50 above the lowest"),
+    (19, "You already have more than 19"),
+    (10, "You already have more than 10"),
   ] {
-    plot = css("#cost .plot")
-    tab.point_at(plot, tab.bounding_box(plot).width * (quantity + 0.5) / 121.0, 10.0)
+    point_at_quantity(tab, css("#cost .plot"), quantity)
     expect tab.texts(css("#cost .reading")) == [reading]
   }
 }

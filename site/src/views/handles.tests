@@ -1,5 +1,5 @@
 import test_tabs { BrowserTab, css, open_tab }
-import ../pointing { move_to, place }
+import ../pointing { move_to, on_flat, swipe_to, touch }
 import ../reading { added, guesses, passes_through }
 import ../steps { change_unheard, enter, open_flat }
 
@@ -7,9 +7,9 @@ with test_tabs
 
 fn dragging_middle_to(at_most: Int) -> BrowserTab {
   tab = open_flat()
-  move_to(tab, 50, 50)
+  move_to(tab, on_flat(50, 50))
   tab.pointer_down()
-  move_to(tab, at_most, 20)
+  move_to(tab, on_flat(at_most, 20))
   tab
 }
 
@@ -17,9 +17,9 @@ test "a guess follows the pointer sideways, and the whole drag is one step to un
   tab = dragging_middle_to(60)
   expect guesses(tab) == "1 10 60 90 100"
   expect passes_through(tab, "#curve .line", 61.0 / 1.21, 50.0)
-  move_to(tab, 30, 80)
+  move_to(tab, on_flat(30, 80))
   tab.pointer_up()
-  move_to(tab, 80, 20)
+  move_to(tab, on_flat(80, 20))
   expect tab.texts(css(".handle")) == ["Fewest 1", "Low 10", "Middle 30", "High 90", "Most 100"]
   tab.click("Undo")
   expect guesses(tab) == "1 10 50 90 100"
@@ -28,7 +28,7 @@ test "a guess follows the pointer sideways, and the whole drag is one step to un
 test "points that a drag has pushed spring back" {
   tab = dragging_middle_to(110)
   expect guesses(tab) == "1 10 110 111 112"
-  move_to(tab, 70, 50)
+  move_to(tab, on_flat(70, 50))
   expect guesses(tab) == "1 10 70 90 100"
 }
 
@@ -43,7 +43,7 @@ test "a drag that ends outside the chart is saved, and the axis then makes room"
 test "Escape takes a drag back" {
   tab = dragging_middle_to(70)
   tab.press("escape")
-  move_to(tab, 80, 50)
+  move_to(tab, on_flat(80, 50))
   tab.pointer_up()
   expect guesses(tab) == "1 10 50 90 100"
 }
@@ -71,11 +71,10 @@ test "a drag doesn't overwrite a change that this tab never heard of" {
 
 test "a second finger is ignored, and an interrupted touch changes nothing" {
   tab = open_flat()
-  (middle, high, target) = (place(tab, 50, 50), place(tab, 90, 90), place(tab, 70, 50))
-  tab.finger_down(css("#handles"), middle.0, middle.1)
-  tab.finger_move(css("#handles"), target.0, target.1)
-  tab.finger_down(css("#handles"), high.0, high.1, finger: 2)
-  tab.finger_move(css("#handles"), high.0 + 40.0, high.1, finger: 2)
+  touch(tab, on_flat(50, 50))
+  swipe_to(tab, on_flat(70, 50))
+  touch(tab, on_flat(90, 90), finger: 2)
+  swipe_to(tab, on_flat(90, 90), right: 40.0, finger: 2)
   tab.finger_up(finger: 2)
   expect guesses(tab) == "1 10 70 90 100"
   tab.cancel_touch()
@@ -91,10 +90,10 @@ test "the arrow keys move a point by one, or by ten with Shift" {
 
 test "a press near the curve adds a point on it, which drags both ways, and Delete removes" {
   tab = open_flat()
-  move_to(tab, 30, 32)
+  move_to(tab, on_flat(30, 32))
   tab.pointer_down()
   expect added(tab) == ["30% 30"]
-  move_to(tab, 20, 42)
+  move_to(tab, on_flat(20, 42))
   tab.pointer_up()
   expect added(tab) == ["40% 20"] and passes_through(tab, "#curve .line", 21.0 / 1.21, 40.0)
   tab.press("up")
@@ -108,9 +107,9 @@ test "a press near the curve adds a point on it, which drags both ways, and Dele
 
 test "a drag and the arrow keys stop a point at its neighbors" {
   tab = open_flat()
-  move_to(tab, 30, 30)
+  move_to(tab, on_flat(30, 30))
   tab.pointer_down()
-  move_to(tab, 30, 95)
+  move_to(tab, on_flat(30, 95))
   tab.pointer_up()
   expect added(tab) == ["49% 30"]
   for _ in 0..4 { tab.press("shift+down") }
@@ -121,10 +120,10 @@ test "a drag and the arrow keys stop a point at its neighbors" {
 
 test "a press away from the curve adds nothing, and nor does one that's taken back" {
   tab = open_flat()
-  move_to(tab, 30, 70)
+  move_to(tab, on_flat(30, 70))
   tab.pointer_down()
   tab.pointer_up()
-  move_to(tab, 70, 70)
+  move_to(tab, on_flat(70, 70))
   tab.pointer_down()
   expect added(tab) == ["70% 70"]
   tab.press("escape")

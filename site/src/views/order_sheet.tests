@@ -1,5 +1,5 @@
 import test_tabs { css, open_tab, role }
-import ../pointing { move_to }
+import ../pointing { move_to, on_flat }
 import ../reading { guesses, on_hand, orders }
 import ../rules/costs { Costs }
 import ../rules/samples { flat, near_twins, twenty_products }
@@ -167,9 +167,9 @@ test "the sheet follows a drag, and the other orders make way for the one that's
   tab = open_flat()
   enter(tab, "Budget", "$1,500")
   before = orders(tab)
-  move_to(tab, 50, 50)
+  move_to(tab, on_flat(50, 50))
   tab.pointer_down()
-  move_to(tab, 85, 50)
+  move_to(tab, on_flat(85, 50))
   (dragged, totals) = (orders(tab), tab.texts(css(".totals dd")))
   expect tab.texts(css(".order")) == ["Order {dragged.cut(' ').0}"]
   expect dragged.cut(' ').0 != before.cut(' ').0 and dragged.cut(' ').1 != before.cut(' ').1
@@ -262,11 +262,11 @@ test "what's on hand comes off the order during a drag too, and stays as it was"
   tab = open_flat()
   enter_costs(tab, "5", "5")
   enter_on_hand(tab, "20")
-  move_to(tab, 50, 50)
+  move_to(tab, on_flat(50, 50))
   tab.pointer_down()
-  move_to(tab, 15, 50)
+  move_to(tab, on_flat(15, 50))
   expect orders(tab) == "0 39 8" and tab.has_text(css(".reason"), "15, but you already have 20.")
-  move_to(tab, 70, 50)
+  move_to(tab, on_flat(70, 50))
   expect orders(tab) == "50 39 8" and tab.texts(css(".stock-dot")) == ["Order 50, with 20 on hand"]
   tab.pointer_up()
   expect orders(tab) == "50 39 8" and on_hand(tab) == "20"

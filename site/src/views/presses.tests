@@ -1,7 +1,8 @@
 // Going straight from typing to a click or a drag.
 import json
 import test_tabs { BrowserTab, css, open_blank_tab, open_tab, role, wait }
-import ../reading { added, corners, guesses, orders }
+import ../pointing { drag_from, on_curve, swipe_to, touch }
+import ../reading { added, guesses, orders }
 import ../rules/curve { Curve }
 import ../rules/shop { Shop }
 import ../steps { enter, start_over_with_sleds }
@@ -134,42 +135,12 @@ test "so it does if her entry adds a column, changes the points or is refused" {
   acts_as_after_enter(tab, :nonsense, role(:button, "Copy the orders"))
 }
 
-// Where the curve is at this percent, in pixels on its chart.
-fn on_curve(tab: BrowserTab, percent: Int) -> (F64, F64) {
-  (x, height) =
-    corners(tab, "#curve .line").min_by(it => (it.1 - F64(percent)).abs()) else panic("it's drawn")
-  box = tab.bounding_box(css("#handles"))
-  (box.width * x / 100.0, box.height * (100.0 - height) / 100.0)
-}
-
-// Where a point is, in pixels on its chart.
-fn on_point(tab: BrowserTab, name: Str) -> (F64, F64) {
-  (dot, box) = (tab.bounding_box("{name} point"), tab.bounding_box(css("#handles")))
-  (dot.x + dot.width / 2.0 - box.x, dot.y + dot.height / 2.0 - box.y)
-}
-
-// Presses a place on the chart, and goes level across the window, even if the chart moves.
-fn drag(tab: BrowserTab, from: (F64, F64), across: F64, is_touch: Bool = false) {
-  tab.point_at(css("#handles"), from.0, from.1)
-  before = tab.bounding_box(css("#handles"))
-  if is_touch { tab.finger_down(css("#handles"), from.0, from.1) } else { tab.pointer_down() }
-  after = tab.bounding_box(css("#handles"))
-  (x, y) = (from.0 + across + before.x - after.x, from.1 + before.y - after.y)
-  if is_touch {
-    tab.finger_move(css("#handles"), x, y)
-    tab.finger_up()
-  } else {
-    tab.point_at(css("#handles"), x, y)
-    tab.pointer_up()
-  }
-}
-
 test "what she typed for an added point is kept, though she next presses the curve below it" {
   tab = open_window()
   (field, text, upper) = each(("Quantity", "180", "70% 180"), ("Percent", "75", "75% 149"))
-  drag(tab, on_curve(tab, 70), 0.0)
+  drag_from(tab, on_curve(tab, 70), 0.0)
   tab.type("{field} of added point 1", text)
-  drag(tab, on_curve(tab, 30), 0.0)
+  drag_from(tab, on_curve(tab, 30), 0.0)
   expect added(tab).size == 2 and added(tab)[0].starts_with("30% ") and added(tab)[1] == upper
   if field == "Quantity" { expect orders(tab) == "180 39 8" }
   tab.click("Undo")
@@ -183,9 +154,9 @@ test "it's kept if she scrolls with a finger that starts on the curve" {
   tab.visit("/")
   tab.tap(role(:tab, "Sleds"))
   tab.type("Quantity of added point 1", "40")
-  (x, y) = on_curve(tab, 22)
-  tab.finger_down(css("#handles"), x, y)
-  tab.finger_move(css("#handles"), x, y - 150.0)
+  spot = on_curve(tab, 22)
+  touch(tab, spot)
+  swipe_to(tab, spot, down: -150.0)
   tab.finger_up()
   expect added(tab) == ["35% 40", "65% 104"]
   swiped = orders(tab)
@@ -199,7 +170,7 @@ test "her first drag after typing a name moves its point" {
   tab = open_window()
   tab.click("New product")
   tab.type("Product name", "Candles")
-  drag(tab, on_point(tab, "Middle"), 60.0)
+  drag_from(tab, on_curve(tab, 50), 60.0)
   expect guesses(tab) == "0 25 61 75 100" and tab.texts(role(:tab)).last() == "Candles"
   tab.click("Undo")
   expect guesses(tab) == "0 25 50 75 100" and tab.texts(role(:tab)).last() == "Candles"
@@ -208,7 +179,7 @@ test "her first drag after typing a name moves its point" {
 test "so does her first drag after typing a cost" {
   tab = open_window()
   tab.type("Each leftover", "12")
-  drag(tab, on_point(tab, "Middle"), 60.0)
+  drag_from(tab, on_curve(tab, 50), 60.0)
   expect tab.value("Each leftover") == "12.00" and guesses(tab) == "20 70 152 200 300"
 }
 
@@ -217,15 +188,16 @@ test "a drag of a point, by mouse or by touch, does what it would after Enter" {
   set_time_limit(5m)
   tab = open_tall()
   for entry in Entry.all {
-    for name in ["35%", "Middle"] {
+    for percent in [35, 50] {
       start_typing(tab, entry)
       tab.press("enter")
-      drag(tab, on_point(tab, if (entry, name) == (:percent, "35%") { "95%" } else { name }), 30.0)
+      typed = if (entry, percent) == (:percent, 35) { 95 } else { percent }
+      drag_from(tab, on_curve(tab, typed), 30.0)
       expected = outcome(tab)
       for is_touch in [false, true] {
         start_typing(tab, entry)
-        drag(tab, on_point(tab, name), 30.0, is_touch)
-        expect (entry, name, is_touch, outcome(tab)) == (entry, name, is_touch, expected)
+        drag_from(tab, on_curve(tab, percent), 30.0, is_touch)
+        expect (entry, percent, is_touch, outcome(tab)) == (entry, percent, is_touch, expected)
       }
     }
   }
@@ -241,7 +213,7 @@ test "a press on the curve adds a point at the percent that she pressed, as its 
     curve = Curve(json.decode<Shop>(entered).products[1].sketch)
     for is_touch in [false, true] {
       start_typing(tab, entry)
-      drag(tab, on_curve(tab, 75), 0.0, is_touch)
+      drag_from(tab, on_curve(tab, 75), 0.0, is_touch)
       expect added(tab).has("75% {curve.nearest_to(750_000)}") and added(tab).size == 3
       expect tab.has_text(css(".toasts"), "isn't valid") == (entry == :nonsense)
       tab.click("Undo")
