@@ -7,7 +7,7 @@ import ./sketch { Sketch }
 import ./terms { Terms }
 
 fn offers_for(products: [Product]) -> List<Offer> {
-  products.map(it => Offer(Forecast(it.sketch, it.costs), it.terms))
+  products.map(it => Offer(Forecast(it.sketch, it.costs), it.terms, on_hand: it.on_hand))
 }
 
 fn best(orders: List<Int>) -> Plan { Plan { orders, is_best: true } }
@@ -20,6 +20,13 @@ test "the examples are cut just as far as the budget needs" {
   offers = offers_for(Shop.example().products)
   expect Plan(offers, none) == best([150, 39, 8]) and Plan(offers, 3100.00) == best([150, 39, 8])
   expect Plan(offers, 2000.00) == best([122, 17, 3]) and Plan(offers, 0.00) == best([0, 0, 0])
+}
+
+test "what's on hand comes off the orders, and takes nothing from the budget" {
+  var products = Shop.example().products
+  (products[0].on_hand, products[1].on_hand) = (30, 9)
+  offers = offers_for(products)
+  expect Plan(offers, 2560.00) == best([120, 30, 8]) and Plan(offers, 1460.00) == best([92, 8, 3])
 }
 
 test "a larger budget may order fewer of one product, to meet another's minimum" {
@@ -104,26 +111,23 @@ fn slow_orders(offers: [Offer], budget: Int) -> List<Int> {
   (cheapest else panic("she can always order nothing")).1
 }
 
-test "the orders are those of a slow model, ties and all" (seed: u32) {
-  var rng = random.new(seed)
-  for products in 1..=7 {
-    offers = List.filled_by(products, _ => small_offer(edit rng))
-    budget = rng.below(uncut_outlay(offers) + 3)
-    expect Plan(offers, Money.units(budget)) == best(slow_orders(offers, budget))
-  }
-}
-
 // She may have none of it, or anything up to a little more than the ideal.
 fn with_some_on_hand(offer: Offer, edit rng: random.Rng) -> Offer {
   Offer(offer.forecast, offer.terms, on_hand: rng.below(offer.forecast.ideal + 3))
 }
 
-test "they're also the slow model's when she has some on hand" (seed: u32) {
-  var rng = random.new(seed)
-  for products in 1..=7 {
-    offers = List.filled_by(products, _ => with_some_on_hand(small_offer(edit rng), edit rng))
-    budget = rng.below(uncut_outlay(offers) + 3)
-    expect Plan(offers, Money.units(budget)) == best(slow_orders(offers, budget))
+test "the orders are those of a slow model, ties and all, with or without any on hand" (seed: u32) {
+  for has_any in [false, true] {
+    var rng = random.new(seed)
+    for products in 1..=7 {
+      offers = List.filled_by(products, _ => {
+        offer = small_offer(edit rng)
+        if has_any { with_some_on_hand(offer, edit rng) } else { offer }
+      })
+
+      budget = rng.below(uncut_outlay(offers) + 3)
+      expect Plan(offers, Money.units(budget)) == best(slow_orders(offers, budget))
+    }
   }
 }
 
