@@ -1,7 +1,27 @@
 import test_tabs { css, open_tab }
-import ./steps { enter, enter_on_hand, enter_term, open_sleds, start_over_with_sleds }
+import ./steps {
+  enter, enter_costs, enter_guesses, enter_on_hand, enter_term, open_sleds, start_over_with_sleds,
+}
 
 with test_tabs
+
+test "the example in README.md runs as it's shown" {
+  tab = open_tab("/")
+  tab.click("New product")
+  enter(tab, "Product name", "Candles")
+  enter_guesses(tab, [10, 40, 80, 140, 200])
+  enter_costs(tab, "4", "6")
+  expect tab.texts(css(".order")) == ["Order 91"] and tab.has_text(css(".reason"), "reach 60%.")
+  expect tab.texts(css(".ticket strong")) == ["80 or fewer", "81 or more"]
+  tab.click(css(".ticket.second"))
+  expect tab.has_text(css(".news"), "“81 or more” is now 60.6%") and tab.value("Middle") == "91"
+  expect tab.texts(css(".ticket strong")) == ["91 or fewer", "92 or more"]
+  tab.click("Either one. It's a fair bet")
+  expect tab.has_text(css(".question"), "A slow season.")
+  expect tab.texts(css(".order")) == ["Order 103"] and tab.texts(css(".outcome dd"))[3] == "$160.30"
+  enter_on_hand(tab, "20")
+  expect tab.texts(css(".order")) == ["Order 83"]
+}
 
 test "the page fits a phone, even with long names and large numbers" {
   tab = open_sleds()
