@@ -95,6 +95,7 @@ fn best_to_place(forecast: Forecast, terms: Terms, on_hand: Quantity) -> Quantit
         or (other >= above and cost_of(forecast, on_hand, above) <= cost)
     }
   } by {
+    // It's whole cases, so it can't lie between `below` and `above`.
     placed_in_cases(terms, other)
     nearer_is_cheaper(forecast.curve, forecast.costs, on_hand + other, on_hand + below)
     nearer_is_cheaper(forecast.curve, forecast.costs, on_hand + above, on_hand + other)

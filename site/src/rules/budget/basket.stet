@@ -53,8 +53,6 @@ pub fn undominated(take baskets: List<Basket>) -> List<Basket> {
   baskets.sort_with((a, b) => a.outlay < b.outlay or (a.outlay == b.outlay and a.is_better(b)))
   var kept = List<Basket>()
   for basket in baskets {
-    invariant every it in kept { baskets.has(it) }
-
     if kept.is_empty() or not kept[kept.size - 1].dominates(basket) { kept.push(basket) }
   }
 

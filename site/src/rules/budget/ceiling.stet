@@ -49,7 +49,6 @@ pub fn Ceiling.without_first(self, menus: [Menu], rest: [Int]) -> Ceiling {
   claim if @is_over(menus, rest) { result.is_over(menus, rest[1..]) }
 
   (menu, cases) = (menus[rest[0]], @picks[rest[0]])
-  proof first_and_rest(menus, @picks, rest)
   Ceiling { ..self, outlay: @outlay - menu.outlay(cases), saving: @saving - menu.saving(cases) }
 }
 

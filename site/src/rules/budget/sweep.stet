@@ -119,7 +119,6 @@ fn Stage.advance(self, edit beam: Beam) {
   parents = replace(edit beam.baskets, [])
   beam.bar = @best.saving
   for at, parent in parents {
-    invariant not beam.is_whole or (old beam.is_whole and beam.bar == @best.saving)
     invariant every limit: i128 {
       if @caps(beam, limit) {
         every done in parents[..at] { @caps_parent(done, limit) }
